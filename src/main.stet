@@ -1,0 +1,40 @@
+// breath-tuner --port PORT [--data FOLDER]
+//
+// Collects a sip-and-puff controller's readings, and suggests settings that take less effort.
+// README.md has the protocol.
+import cli
+import net
+import system
+import tasks
+import server/listener
+import server/saved_state
+import ./state { database }
+import ./talk
+
+data Options is cli.Cli {
+  port: net.Port,   // where the player connects by TCP, on this machine
+  data: cli.File?,  // the folder that holds the recordings (data by default)
+}
+
+fn serve(port: net.Port) {
+  has_listened = listener.serve(
+    "127.0.0.1",
+    port,
+    talk.options,
+    number => Console.line("ready on port {number}"),
+    connection => talk.handle_connection(edit connection),
+    talk.send_goodbye,
+  )
+  if not has_listened { tasks.quit(1) }
+}
+
+// The exit code is 2 for a bad option, 3 if the data is in use, 4 if it's damaged, and 1 for any
+// other failure.
+fn main() {
+  system.private_file_modes()  // The recordings say a lot about the player's health.
+  options = cli.read<Options>("breath-tuner")
+  data: Path = options.data?.path() else "data"
+  with saved_state.Store = database.open_in(data, saved_state.Options {}) {
+    database.upkeep().run(() => serve(options.port))
+  }
+}
