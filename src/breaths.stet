@@ -1,4 +1,6 @@
 // Cuts samples into breaths, and replays a breath under any settings. A position counts samples.
+part proofs/breaths
+
 import ./tuning { Command, Direction, Force, PeriodMs, Pressure, Settings, Triggers }
 
 // A run of samples that are all outside the rest band, on the same side of it.
@@ -7,7 +9,69 @@ pub data Breath { start: Size, direction: Direction, period_ms: PeriodMs, sample
 // The command that a breath gives, and the position in that breath of the sample that gives it.
 pub data Reading { force: Force, offset: Size }
 
-pub data Firing { at: Size, command: Command }
+pub data Firing { at: Int, command: Command }
+
+// ## The controller's rule
+//
+// This is the rule in README.md, as a device would follow it: a sample at a time, with no notion of
+// a whole breath. It calls none of the code that it judges.
+
+pub spec data Device {
+  sign: Int,  // of the last sample, or 0 if that was at rest
+  band: Force?,
+  held_ms: Int,
+  is_spent: Bool,  // whether it has fired since the sign last changed
+  fired: List<(Int, Command)>,
+}
+
+// The device after the first `count` samples.
+pub spec fn device(samples: [Pressure], count: Int, period_ms: Int, settings: Settings) -> Device {
+  if count <= 0 or count > samples.size {
+    return Device { sign: 0, band: none, held_ms: 0, is_spent: false, fired: [] }
+  }
+
+  before = device(samples, count - 1, period_ms, settings)
+  pressure = Int(samples[count - 1])
+  sign = if pressure >= 50 { 1 } else if pressure <= -50 { -1 } else { 0 }
+  if sign == 0 {
+    return Device { sign, band: none, held_ms: 0, is_spent: false, fired: before.fired }
+  }
+
+  triggers = if sign > 0 { settings.puff } else { settings.sip }
+  strength = pressure.abs()
+  band: Force? = if strength >= triggers.hard.threshold {
+    :hard
+  } else if strength >= triggers.soft.threshold {
+    :soft
+  } else {
+    none
+  }
+
+  held_ms = period_ms + if sign == before.sign and band == before.band { before.held_ms } else { 0 }
+  is_spent = sign == before.sign and before.is_spent
+  hold_ms = if band == :hard { triggers.hard.hold_ms } else { triggers.soft.hold_ms }
+  if band is some(force) and held_ms >= hold_ms and not is_spent {
+    command = Command { force, direction: if sign > 0 { :puff } else { :sip } }
+    return Device {
+      sign,
+      band,
+      held_ms,
+      is_spent: true,
+      fired: before.fired + [(count - 1, command)],
+    }
+  }
+
+  Device { sign, band, held_ms, is_spent, fired: before.fired }
+}
+
+// **Exact replay.** Cutting any samples into breaths and replaying those gives the commands that
+// the device gives, in the same order and at the same samples.
+pub proof fn replay_is_exact(samples: [Pressure], period_ms: PeriodMs, settings: Settings) {
+  claim replay(cut(samples, period_ms), settings).map(firing => (firing.at, firing.command))
+    == device(samples, samples.size, period_ms, settings).fired
+}
+
+// ## Breaths
 
 pub fn direction_of(pressure: Pressure) -> Direction? {
   if pressure >= tuning.rest_band { return :puff }
@@ -15,12 +79,34 @@ pub fn direction_of(pressure: Pressure) -> Direction? {
 }
 
 pub fn cut(samples: [Pressure], period_ms: PeriodMs) -> List<Breath> {
+  claim every settings: Settings {
+    firings_of(result, settings) == device(samples, samples.size, period_ms, settings).fired
+  }
+
   var breaths = List<Breath>(), start = 0
   while start < samples.size {
+    invariant 0 <= start <= samples.size and is_boundary(samples, start)
+    invariant every settings: Settings {
+      firings_of(breaths, settings) == device(samples, start, period_ms, settings).fired
+    }
+
     var end = start + 1
     if direction_of(samples[start]) is some(direction) {
-      while end < samples.size and direction_of(samples[end]) == direction { end += 1 }
-      breaths.push(Breath { start, direction, period_ms, samples: copy samples[start..end] })
+      while end < samples.size and direction_of(samples[end]) == direction {
+        invariant start < end <= samples.size
+        invariant every at in start..end { direction_of(samples[at]) == direction }
+
+        end += 1
+      }
+
+      breath = Breath { start, direction, period_ms, samples: copy samples[start..end] }
+      prove every settings: Settings {
+        firings_of(breaths + [breath], settings) == device(samples, end, period_ms, settings).fired
+      } by {
+        device_follows(samples, breath, end - start, settings)
+      }
+
+      breaths.push(breath)
     }
 
     start = end
@@ -47,12 +133,22 @@ pub fn band_of(pressure: Pressure, soft_threshold: Int, hard_threshold: Int) -> 
 
 // A breath gives one command at most, when it first stays in a band for that band's hold time.
 pub fn Breath.read(self, triggers: Triggers) -> Reading? {
+  spec whole = progress(self, @samples.size, triggers)
+
+  claim result?.force == whole.force
+  claim if result is some(reading) { reading.offset == whole.offset }
+
   var band: Force? = none, held_ms = 0
   for offset, sample in @samples {
+    invariant progress(self, offset, triggers).band == band
+    invariant progress(self, offset, triggers).held_ms == held_ms
+    invariant progress(self, offset, triggers).force is none
+
     next_band = band_of(sample, triggers.soft.threshold, triggers.hard.threshold)
     held_ms = if next_band == band { held_ms + @period_ms } else { @period_ms }
     band = next_band
     if band is some(force) and held_ms >= triggers.trigger(force).hold_ms {
+      proof reading_stays(self, offset + 1, @samples.size, triggers)
       return Reading { force, offset }
     }
   }
@@ -61,8 +157,13 @@ pub fn Breath.read(self, triggers: Triggers) -> Reading? {
 }
 
 pub fn replay(breaths: [Breath], settings: Settings) -> List<Firing> {
+  claim result.map(firing => (firing.at, firing.command)) == firings_of(breaths, settings)
+
   var firings = List<Firing>()
-  for breath in breaths {
+  for done, breath in breaths {
+    invariant firings.map(firing => (firing.at, firing.command))
+      == firings_of(breaths[..done], settings)
+
     reading = breath.read(settings.triggers(breath.direction)) else continue
     command = Command { force: reading.force, direction: breath.direction }
     firings.push(Firing { at: breath.start + reading.offset, command })

@@ -2,7 +2,7 @@ import ./fixtures { hard_puff, hard_sip, soft_puff, soft_sip, usual }
 
 // At 10 ms, the usual settings need three samples for a soft command and two for a hard one.
 fn fired(samples: [Pressure]) -> List<(Int, Command)> {
-  replay(cut(samples, 10), usual).map(firing => (Int(firing.at), firing.command))
+  replay(cut(samples, 10), usual).map(firing => (firing.at, firing.command))
 }
 
 test "a breath ends at rest, at a change of direction, or with the samples" {
