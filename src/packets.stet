@@ -1,0 +1,100 @@
+// The datagrams that a controller sends. README.md has their format.
+import ./tuning { Command, PeriodMs, Pressure, Settings }
+
+// These limits are generous: a session can last almost 14 hours at 100 samples a second.
+pub const max_session_samples = 5_000_000
+pub const max_datagram_size = 8_192
+const max_events_per_sample = 3
+
+// The controller numbers its sessions, and a later one has a higher number.
+pub type SessionId = Int where it >= 0
+
+// A count of samples from the start of a session.
+pub type Position = Int where 0 <= it <= max_session_samples
+
+// What stays the same for a whole session.
+pub data Setup { period_ms: PeriodMs, settings: Settings }
+
+pub type Event = prompt(Command) | undo | fired(Command)
+
+// An event, and the sample that it came with, counted from the first in the same run of samples.
+pub data Mark { at: Position, event: Event }
+
+// Consecutive samples, and all that happened during them. So an event is only ever lost together
+// with its sample, which leaves a gap that can be seen.
+pub data Chunk { samples: List<Pressure>, marks: List<Mark> }
+
+// The first words of a datagram, which the reply repeats.
+pub type Header = start(SessionId) | data(SessionId, first: Position) | end(SessionId)
+
+pub type Packet =
+  | start(SessionId, Setup)
+  | data(SessionId, first: Position, Chunk)
+  | end(SessionId, length: Position)
+
+pub fn Header.words(self) -> Text {
+  match self {
+    :start(id) => "start {id}"
+    :data(id, first) => "data {id} {first}"
+    :end(id) => "end {id}"
+  }
+}
+
+pub fn parse_session_id(word: Str) -> SessionId? { SessionId.of(try word.parse_digits(10)) }
+
+fn parse_position(word: Str) -> Position? { Position.of(try word.parse_digits(10)) }
+
+pub fn parse_header(words: [Str]) -> Header? {
+  match words {
+    ["start", id, ..] => :start(try parse_session_id(id))
+    ["data", id, first, ..] => :data(try parse_session_id(id), try parse_position(first))
+    ["end", id, ..] => :end(try parse_session_id(id))
+    else => none
+  }
+}
+
+pub fn parse(words: [Str]) -> Packet? {
+  match try parse_header(words) {
+    :start(id) => :start(id, try parse_setup(words[2..]))
+    :data(id, first) => {
+      chunk = try parse_chunk(words[3..])
+      if first + chunk.samples.size > max_session_samples { return none }
+      :data(id, first, chunk)
+    }
+    :end(id) => {
+      [_, _, length] = words else return none
+      :end(id, try parse_position(length))
+    }
+  }
+}
+
+fn parse_setup(words: [Str]) -> Setup? {
+  period_ms = try PeriodMs.of(try (try words.first()).parse_digits(10))
+  Setup { period_ms, settings: try tuning.parse_settings(words[1..]) }
+}
+
+// Reads at least one sample. Each may be followed by its events.
+pub fn parse_chunk(words: [Str]) -> Chunk? {
+  var samples = List<Pressure>(), marks = List<Mark>(), events_on_sample = 0
+  for word in words {
+    if word.to_int() is some(number) {
+      samples.push(try i16.of(number))
+      events_on_sample = 0
+    } else {
+      events_on_sample += 1
+      if events_on_sample > max_events_per_sample { return none }
+      marks.push(Mark { at: try Position.of(samples.size - 1), event: try parse_event(word) })
+    }
+  }
+
+  if samples.is_empty() { none } else { Chunk { samples, marks } }
+}
+
+fn parse_event(word: Str) -> Event? {
+  match word.cut(':') {
+    ("undo", none) => :undo
+    ("prompt", some(name)) => :prompt(try tuning.parse_command(name))
+    ("fired", some(name)) => :fired(try tuning.parse_command(name))
+    else => none
+  }
+}
