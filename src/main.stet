@@ -1,4 +1,4 @@
-// breath-tuner --port PORT [--data FOLDER]
+// breath-tuner --controller HOST:PORT --port PORT [--data FOLDER]
 //
 // Collects a sip-and-puff controller's readings, and suggests settings that take less effort.
 // README.md has the protocol.
@@ -8,15 +8,26 @@ import system
 import tasks
 import server/listener
 import server/saved_state
+import server/saved_state_disk
+import ./collector
 import ./state { database }
 import ./talk
 
 data Options is cli.Cli {
-  port: net.Port,   // where the player connects by TCP, on this machine
-  data: cli.File?,  // the folder that holds the recordings (data by default)
+  controller: net.Address,  // where the controller sends its datagrams
+  port: net.Port,           // where the player connects by TCP, on this machine
+  data: cli.File?,          // the folder that holds the recordings (data by default)
 }
 
-fn serve(port: net.Port) {
+fn collect(socket: net.Socket) {
+  collector.collect(socket)
+  if not tasks.is_canceled() {
+    Log.line("the controller's socket failed")
+    tasks.quit(1)
+  }
+}
+
+fn serve(port: net.Port, socket: net.Socket) {
   has_listened = listener.serve(
     "127.0.0.1",
     port,
@@ -24,6 +35,7 @@ fn serve(port: net.Port) {
     number => Console.line("ready on port {number}"),
     connection => talk.handle_connection(edit connection),
     talk.send_goodbye,
+    background: () => collect(socket),
   )
   if not has_listened { tasks.quit(1) }
 }
@@ -34,7 +46,8 @@ fn main() {
   system.private_file_modes()  // The recordings say a lot about the player's health.
   options = cli.read<Options>("breath-tuner")
   data: Path = options.data?.path() else "data"
-  with saved_state.Store = database.open_in(data, saved_state.Options {}) {
-    database.upkeep().run(() => serve(options.port))
+  with saved_state.Store = saved_state_disk.open_in(database, data) {
+    socket = net.listen_udp(options.controller.host, options.controller.port)
+    database.upkeep().run(() => serve(options.port, socket))
   }
 }

@@ -1,9 +1,21 @@
 // These tests run the real main on a simulated network, disk and clock.
-import server/scenarios { checkpoint, power_loss, send_sigterm, set_disk_fault, start, write_bytes }
+import tasks
+import server/scenarios {
+  checkpoint, power_loss, send_sigterm, set_disk_fault, start, udp_connect_to, write_bytes,
+}
+import ./fixtures { usual_words }
 
 with scenarios
 
-fn with_server(scenario: fn()) { scenarios.run(main, settings: ["--port", "8090"], scenario) }
+fn with_server(scenario: fn()) {
+  scenarios.run(main, settings: ["--controller", "127.0.0.1:8091", "--port", "8090"], scenario)
+}
+
+// Sends a datagram as the controller, and returns the reply, which is empty if there wasn't one.
+fn send(datagram: Str, socket: Str = "controller") -> Text {
+  udp_connect_to(socket, 8091)
+  write_bytes(socket, datagram, 5s).bytes().utf8_lossy().trim_end()
+}
 
 // Sends a line as the player, and returns the page without its closing dot.
 fn ask(line: Str, connection: Str = "player") -> Text {
@@ -53,5 +65,87 @@ test "a shutdown doesn't wait for an idle client" {
     since = checkpoint()
     send_sigterm()
     expect since.exit_codes() == [0] and checkpoint().at - since.at < 1000
+  })
+}
+
+// ## Collecting
+
+fn start_session(id: Int) {
+  expect send("start {id} 10 {usual_words}") == "ok start {id}"
+}
+
+test "datagrams may come late or twice, and a session is complete once they've all come" {
+  with_server(() => {
+    expect send("data 7 0 1 2") == "no data 7 0 unknown_session"
+    start_session(7)
+    expect send("data 7 2 3 4 5") == "ok data 7 2"
+    expect ask("sessions").ends_with("not ended")
+    expect send("end 7 5") == "ok end 7"
+    expect ask("sessions").ends_with("2 samples missing")
+
+    for _ in 0..2 {
+      expect send("data 7 0 1 2") == "ok data 7 0"
+      start_session(7)
+      expect send("end 7 5") == "ok end 7"
+      expect ask("sessions").ends_with("0:00:00  complete")
+    }
+  })
+}
+
+test "a datagram that disagrees with what's saved is rejected" {
+  with_server(() => {
+    for id in 6..=8 {
+      start_session(id)
+      expect send("data {id} 2 3 4 5") == "ok data {id} 2"
+    }
+
+    expect send("start 7 20 {usual_words}") == "no start 7 conflict"
+    for (first, rest) in [(2, "3 4 6"), (2, "3 4 5 undo"), (2, "3"), (1, "2 3"), (4, "5 6")] {
+      expect send("data 7 {first} {rest}") == "no data 7 {first} conflict"
+    }
+
+    expect send("data 7 0 1 2 3 4 5 6") == "no data 7 0 conflict"
+    expect send("end 7 4") == "no end 7 conflict"
+    expect send("end 7 6") == "ok end 7"
+    expect send("end 7 7") == "no end 7 conflict"
+    expect send("data 7 5 6 7") == "no data 7 5 conflict"
+    expect ask("sessions").lines()[2].ends_with("3 samples missing")
+  })
+}
+
+test "a malformed datagram is refused, and one that isn't ours gets no reply" {
+  with_server(() => {
+    expect send("data 7 0 1 x") == "no data 7 0 malformed"
+    for datagram in ["ok start 7", "data", "hello"] { expect send(datagram) == "" }
+  })
+}
+
+test "of overlapping datagrams that arrive at once, only one is saved" {
+  with_server(() => {
+    start_session(7)
+    replies = simulate(only: [], () => {
+      tasks.map_index(3, i => send("data 7 {i} 1 2 3", "socket-{i}"))
+    })
+
+    expect replies.count(reply => reply.starts_with("ok")) == 1
+    expect replies.count(reply => reply.ends_with("conflict")) == 2
+    expect send("end 7 5") == "ok end 7"
+    expect ask("sessions").ends_with("2 samples missing")
+  })
+}
+
+test "whatever fails, acknowledged samples are kept, and sending the rest again completes them" {
+  with_server(() => {
+    start_session(7)
+    expect send("end 7 3") == "ok end 7"
+
+    // A copy that arrives while the first is being saved mustn't be acknowledged early.
+    replies = simulate(() => tasks.map_index(2, i => send("data 7 0 1 2 3", "socket-{i}")))
+    if not replies.has("ok data 7 0") { expect send("data 7 0 1 2 3") == "ok data 7 0" }
+
+    power_loss()
+    start([])
+    expect ask("sessions").ends_with("complete")
+    expect send("data 7 0 1 2 4") == "no data 7 0 conflict"
   })
 }

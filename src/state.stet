@@ -1,9 +1,26 @@
 // The saved data, and the changes that can be made to it.
 import server/saved_state
 import server/store
+import ./packets { Chunk, Packet, Position, SessionId, Setup }
 import ./tuning { Limit }
 
-pub type State { pub limit: Limit? = none }
+const max_sessions = 10_000
+
+pub data Session {
+  setup: Setup,
+  started: Moment,
+  received: Size = 0,        // how many samples have arrived
+  length: Position? = none,  // how many were sent, once the controller has said
+}
+
+// Chunks never overlap or run past the end, so if the counts agree then nothing is missing.
+pub fn Session.is_complete(self) -> Bool { @length is some(length) and length == @received }
+
+pub type State {
+  pub limit: Limit? = none,
+  pub readonly sessions: store.Table<SessionId, Session> = store.Table(max_rows: max_sessions),
+  chunks: store.Table<(SessionId, Position), Chunk, store.OnDisk> = store.Table(),
+}
 
 pub State is store.Tables
 
@@ -12,3 +29,55 @@ pub State is saved_state.Stored {
 }
 
 pub const database = saved_state.Database<State>.new()
+
+// Why a packet wasn't saved. The controller is sent the case's name.
+pub type Rejection = unknown_session | conflict | full
+
+// Packets may come in any order after the start, and any number of times. One that disagrees with
+// what's already saved is rejected.
+pub fn State.record(edit self, packet: Packet, now: Moment) fails Rejection {
+  match packet {
+    :start(id, setup) => @start_session(id, setup, now)
+    :data(id, first, chunk) => @add_chunk(id, first, chunk)
+    :end(id, length) => @end_session(id, length)
+  }
+}
+
+fn State.start_session(edit self, id: SessionId, setup: Setup, now: Moment) fails Rejection {
+  if @sessions.get(id) is some(session) {
+    if session.setup != setup { fail :conflict }
+    return
+  }
+
+  if @sessions.size() >= max_sessions { fail :full }
+  @sessions.insert(id, Session { setup, started: now })
+}
+
+fn State.add_chunk(edit self, id: SessionId, first: Position, chunk: Chunk) fails Rejection {
+  session = @sessions.get(id) else fail :unknown_session
+  if @chunks.get((id, first)) == chunk { return }
+
+  end = Position(first + chunk.samples.size)
+  if session.length is some(length) and end > length { fail :conflict }
+  if @reach(id, starting_before: end) > first { fail :conflict }
+  @chunks.insert((id, first), chunk)
+  @sessions.put(id, Session { ..session, received: session.received + chunk.samples.size })
+}
+
+fn State.end_session(edit self, id: SessionId, length: Position) fails Rejection {
+  session = @sessions.get(id) else fail :unknown_session
+  if session.length == length { return }
+  if session.length is not none or @reach(id) > length { fail :conflict }
+  @sessions.put(id, Session { ..session, length })
+}
+
+// The position just past the last of a session's chunks that start before the given one.
+fn State.reach(
+  self,
+  id: SessionId,
+  starting_before: Position = packets.max_session_samples,
+) -> Int {
+  var earlier = @chunks.all().under(id).before((id, starting_before)).reversed()
+  row = earlier.next() else return 0
+  row.key().1 + row.value().samples.size
+}

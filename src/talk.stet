@@ -4,6 +4,7 @@ import error
 import net
 import server/listener
 import server/rules
+import ./reports
 import ./state { database }
 import ./tuning { Limit }
 
@@ -15,6 +16,7 @@ pub const options: listener.Options = listener.Options { idle_timeout: 1h, shutd
 const help = """
   limit SIP PUFF    state the most pressure that's comfortable, in pascals
   limit             show that limit
+  sessions          list the recorded sessions
   help              show this list
   """
 
@@ -48,8 +50,9 @@ pub fn send_goodbye(_socket: net.Conn, _reason: listener.EndReason) {}
 fn respond(words: [Str]) -> Text {
   match words {
     [] | ["help", ..] => help
-    ["limit"] => describe_limit(stated_limit())
+    ["limit"] => reports.limit(stated_limit())
     ["limit", ..] => set_limit(words[1..])
+    ["sessions", ..] => reports.sessions(database.state().sessions.all().to_list())
     else => fail UnknownCommand {}
   }
 }
@@ -57,10 +60,6 @@ fn respond(words: [Str]) -> Text {
 fn stated_limit() -> Limit {
   database.state().limit
     else fail Refusal { reason: "State your comfortable limit first, as in: limit 1200 1800" }
-}
-
-fn describe_limit(limit: Limit) -> Text {
-  "Your comfortable limit is {limit.sip} Pa for sips and {limit.puff} Pa for puffs."
 }
 
 fn parse_limit(words: [Str]) -> Limit? {
@@ -74,5 +73,5 @@ fn set_limit(words: [Str]) -> Text {
   }
 
   database.change(rules.no_caller(), (state, _) => { state.limit = limit })
-  describe_limit(limit)
+  reports.limit(limit)
 }

@@ -1,0 +1,49 @@
+// Receives the controller's datagrams, and acknowledges each one once it's safely on disk.
+import error
+import net
+import tasks
+import server/rules
+import ./packets
+import ./state { database, Rejection }
+
+data Datagram { sender: net.Peer, bytes: List<u8> }
+
+// Runs until it's canceled or the socket fails. Each datagram has a task of its own, so that those
+// which arrive together are saved together.
+pub fn collect(socket: net.Socket) {
+  tasks.workers<Datagram>(
+    limits: tasks.request_limits,
+    () => next_datagram(socket),
+    datagram => {
+      // If the reply is lost, the controller sends the datagram again.
+      if respond(datagram.bytes) is some(reply) { _ = Udp.reply(socket, datagram.sender, reply) }
+    },
+  )
+}
+
+fn next_datagram(socket: net.Socket) -> tasks.Next<Datagram> {
+  var bytes = List<u8>()
+  match Udp.receive(socket, edit bytes, packets.max_datagram_size) {
+    :ok(_, sender) => :ok(Datagram { sender, bytes })
+    :refused | :timed_out => :not_yet
+    :closed | :canceled | :malformed => :done
+  }
+}
+
+// Anything without a header gets no reply, or two servers could answer each other forever.
+fn respond(bytes: [u8]) -> Text? {
+  words = (try bytes.utf8()).words().list()
+  header = (try packets.parse_header(words)).words()
+  packet = packets.parse(words) else return "no {header} malformed\n"
+  database.change(rules.no_caller(), (state, tx) => state.record(packet, tx.now)) catch e {
+    match e {
+      Rejection(reason) => return "no {header} {reason.name}\n"
+      error.Error(failure) => {
+        Log.line("can't save a datagram: {failure}")
+        return "no {header} try_again\n"
+      }
+    }
+  }
+
+  "ok {header}\n"
+}
