@@ -149,3 +149,30 @@ test "whatever fails, acknowledged samples are kept, and sending the rest again 
     expect send("data 7 0 1 2 4") == "no data 7 0 conflict"
   })
 }
+
+// ## Reading a session
+
+// Records a whole session from one datagram of samples.
+fn record(id: Int, words: Str) {
+  start_session(id)
+  expect send("data {id} 0 {words}") == "ok data {id} 0"
+  expect send("end {id} {words.words().list().count(word => word.to_int() is not none)}")
+    == "ok end {id}"
+}
+
+test "a report says whether the replay matches the controller" {
+  with_server(() => {
+    expect ask("report") == "Nothing has been recorded yet."
+    record(8, "0 500 500 500 fired:soft-puff 0")
+    record(7, "0 500 500 500 fired:hard-puff 0")
+
+    expect ask("report").lines()[..3].join("\n") == """
+      Session 8: 0:00:00 recorded, complete.
+      Played with {usual_words}
+      The replay matches the controller exactly: 1 command.
+      """
+    expect ask("report 7").ends_with("its replay differs from the controller at 0:00:00.")
+    expect ask("report 9").starts_with("There's no such session.")
+    expect ask("report 7 8").starts_with("Give one session's number")
+  })
+}

@@ -1,6 +1,7 @@
 // The pages that the player reads.
 import unicode
 import ./packets { SessionId }
+import ./recordings { Recording }
 import ./state { Session }
 import ./tuning { Limit }
 
@@ -23,6 +24,26 @@ fn completeness(session: Session) -> Text {
   if session.is_complete() { return "complete" }
   length = session.length else return "not ended"
   "{count(length - session.received, "sample")} missing"
+}
+
+// ## One session
+
+pub fn session(id: SessionId, row: Session, recording: Recording) -> Text {
+  heading = """
+    Session {id}: {clock(row.received * row.setup.period_ms)} recorded, {completeness(row)}.
+    Played with {row.setup.settings.words()}
+    """
+  match recording.check() {
+    :differs(at_ms) => "{heading}\n{mismatch(id, at_ms)}"
+    :matches(commands) => {
+      scope = if row.is_complete() { "" } else { ", in the parts that arrived" }
+      "{heading}\nThe replay matches the controller exactly{scope}: {count(commands, "command")}."
+    }
+  }
+}
+
+fn mismatch(id: SessionId, at_ms: Int) -> Text {
+  "Session {id} can't be used: its replay differs from the controller at {clock(at_ms)}."
 }
 
 // ## Formatting

@@ -2,6 +2,7 @@
 import server/saved_state
 import server/store
 import ./packets { Chunk, Packet, Position, SessionId, Setup }
+import ./recordings { Run }
 import ./tuning { Limit }
 
 const max_sessions = 10_000
@@ -29,6 +30,19 @@ pub State is saved_state.Stored {
 }
 
 pub const database = saved_state.Database<State>.new()
+
+// The session with the highest number. Its settings are the player's current ones.
+pub fn State.latest(self) -> (SessionId, Session)? {
+  var rows = @sessions.all().reversed()
+  row = try rows.next()
+  (row.key(), row.value())
+}
+
+pub fn State.runs(self, id: SessionId) -> List<Run> {
+  var runs = List<Run>()
+  for row in @chunks.all().under(id) { recordings.add_chunk(edit runs, row.key().1, row.value()) }
+  runs
+}
 
 // Why a packet wasn't saved. The controller is sent the case's name.
 pub type Rejection = unknown_session | conflict | full

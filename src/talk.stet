@@ -1,11 +1,15 @@
 // Handles one of the player's connections. He sends a line, and gets a page of text that ends with
 // a line holding only a dot.
+import cores
 import error
 import net
 import server/listener
 import server/rules
+import server/store
+import ./packets { SessionId }
+import ./recordings { Recording, Run }
 import ./reports
-import ./state { database }
+import ./state { database, Session, State }
 import ./tuning { Limit }
 
 const max_line_size = 1_024
@@ -17,6 +21,7 @@ const help = """
   limit SIP PUFF    state the most pressure that's comfortable, in pascals
   limit             show that limit
   sessions          list the recorded sessions
+  report [N]        show what was misread in session N, or in the latest
   help              show this list
   """
 
@@ -53,9 +58,12 @@ fn respond(words: [Str]) -> Text {
     ["limit"] => reports.limit(stated_limit())
     ["limit", ..] => set_limit(words[1..])
     ["sessions", ..] => reports.sessions(database.state().sessions.all().to_list())
+    ["report", ..] => report(words[1..])
     else => fail UnknownCommand {}
   }
 }
+
+// ## The limit
 
 fn stated_limit() -> Limit {
   database.state().limit
@@ -74,4 +82,45 @@ fn set_limit(words: [Str]) -> Text {
 
   database.change(rules.no_caller(), (state, _) => { state.limit = limit })
   reports.limit(limit)
+}
+
+// ## Reading sessions
+
+data Loaded { id: SessionId, session: Session, runs: List<Run> }
+
+fn Loaded.recording(self) -> Recording { Recording(@session.setup, @session.length, @runs) }
+
+fn latest(state: State) -> (SessionId, Session) {
+  state.latest() else fail Refusal { reason: "Nothing has been recorded yet." }
+}
+
+fn find_session(state: State, word: Str) -> (SessionId, Session) {
+  if packets.parse_session_id(word) is some(id) and state.sessions.get(id) is some(session) {
+    return (id, session)
+  }
+
+  fail Refusal { reason: "There's no such session. To list them, type: sessions" }
+}
+
+// Loads the session that the words name, or else the latest.
+fn load_one(words: [Str]) -> Loaded {
+  store.read_state(database.state(), state => {
+    (id, session) = match words {
+      [] => latest(state)
+      [word] => find_session(state, word)
+      else => fail Refusal { reason: "Give one session's number, or none for the latest." }
+    }
+
+    Loaded { id, session, runs: state.runs(id) }
+  })
+}
+
+// Long work runs on another thread, so that datagrams are still collected meanwhile.
+fn compute(write_page: pure fn() -> Text) -> Text {
+  cores.compute(write_page) else fail Refusal { reason: "That was interrupted. Ask again." }
+}
+
+fn report(words: [Str]) -> Text {
+  loaded = load_one(words)
+  compute(() => reports.session(loaded.id, loaded.session, loaded.recording()))
 }
