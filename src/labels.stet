@@ -1,0 +1,185 @@
+// Works out what the player most likely meant by each breath.
+import ./breaths { Breath }
+import ./packets { Setup }
+import ./recordings { Recording, Stretch }
+import ./tuning { Command, Force, Settings }
+
+const answer_window_ms = 3_000  // from a prompt to the start of its answer
+const undo_window_ms = 2_000    // from the end of a breath to its undo
+const redo_window_ms = 2_000    // from an undo to the start of the next try
+const retry_window_ms = 1_000   // from the end of a breath that did nothing to the next try
+
+// A command is always in the breath's own direction.
+pub type Intent = command(Force) | anything_but(Force) | nothing
+
+// Why a breath has its label.
+pub type Evidence = prompted | corrected | undone | retried | kept | stray
+
+pub data Label { intent: Intent, evidence: Evidence }
+
+pub data Labeled { breath: Breath, at_ms: Int, label: Label }
+
+pub fn Intent.accepts(self, outcome: Force?) -> Bool {
+  match self {
+    :command(force) => outcome == force
+    :anything_but(force) => outcome != force
+    :nothing => outcome is none
+  }
+}
+
+// The command that these settings would give.
+pub fn Labeled.outcome(self, settings: Settings) -> Force? {
+  @breath.read(settings.triggers(@breath.direction))?.force
+}
+
+pub fn Labeled.is_misread(self, settings: Settings) -> Bool {
+  not @label.intent.accepts(@outcome(settings))
+}
+
+pub fn Labeled.is_meant_as(self, command: Command) -> Bool {
+  @breath.direction == command.direction and @label.intent == :command(command.force)
+}
+
+// Leaves out any breath whose label could depend on something that didn't arrive.
+pub fn label(recording: Recording) -> List<Labeled> {
+  recording.stretches.flat_map(stretch => label_stretch(stretch, recording.setup))
+}
+
+// What happened in and around one breath.
+data Clues {
+  fired: Force?,
+  fired_at: Int?,
+  is_deliberate: Bool,
+  prompted: Force? = none,
+  undone_at: Int? = none,
+}
+
+// The next deliberate breath, which may be another try at the same thing.
+data Next { index: Size, label: Label? }
+
+fn label_stretch(stretch: Stretch, setup: Setup) -> List<Labeled> {
+  var clues = stretch.breaths.map(breath => first_clues(breath, setup.settings))
+  add_prompts(edit clues, stretch, setup.period_ms)
+  add_undos(edit clues, stretch, setup.period_ms)
+
+  // This goes backward, because a failed try takes its meaning from the one that worked.
+  var labeled = List<Labeled>(), next: Next? = none
+  for index, breath in reverse stretch.breaths {
+    found = if is_clear_of_gaps(breath, stretch) {
+      decide(clues[index], retry_of(breath, clues[index], next, stretch))
+    } else {
+      none
+    }
+
+    // A breath that a gap cut short may have gone on to be deliberate.
+    is_cut_short = breath.end() == stretch.length and not stretch.ends_session
+    if clues[index].is_deliberate or is_cut_short { next = Next { index, label: found } }
+    if found is some(known) {
+      at_ms = (stretch.first + breath.start) * setup.period_ms
+      labeled.push(Labeled { breath, at_ms, label: known })
+    }
+  }
+
+  labeled.reverse()
+  labeled
+}
+
+fn first_clues(breath: Breath, settings: Settings) -> Clues {
+  triggers = settings.triggers(breath.direction)
+  reading = breath.read(triggers)
+  Clues {
+    fired: reading?.force,
+    fired_at: reading.map(it => breath.start + it.offset),
+    is_deliberate: 2 * breath.peak() >= triggers.soft.threshold,
+  }
+}
+
+// A prompt is answered by the first deliberate breath in its direction, unless another prompt comes
+// first.
+fn add_prompts(edit clues: [Clues], stretch: Stretch, period_ms: Int) {
+  var open: (Int, Command)? = none, marks_seen = 0
+  for index, breath in stretch.breaths {
+    while stretch.marks.get(marks_seen) is some(mark) and mark.at <= breath.start {
+      if mark.event is :prompt(command) { open = (mark.at, command) }
+      marks_seen += 1
+    }
+
+    (at, asked) = open else continue
+    is_in_time = (breath.start - at) * period_ms <= answer_window_ms
+    if is_in_time and breath.direction == asked.direction and clues[index].is_deliberate {
+      clues[index].prompted = asked.force
+      open = none
+    }
+  }
+}
+
+// An undo is about the last command before it. Repeating it adds nothing.
+fn add_undos(edit clues: [Clues], stretch: Stretch, period_ms: Int) {
+  var last_fired: Int? = none, breaths_seen = 0
+  for mark in stretch.marks {
+    if mark.event is not :undo { continue }
+    while stretch.breaths.get(breaths_seen) is some(breath) and breath.start < mark.at {
+      if clues[breaths_seen].fired_at is some(at) {
+        if at >= mark.at { break }
+        last_fired = breaths_seen
+      }
+
+      breaths_seen += 1
+    }
+
+    index = last_fired else continue
+    is_in_time = (mark.at - stretch.breaths[index].end()) * period_ms <= undo_window_ms
+    if is_in_time and clues[index].undone_at is none { clues[index].undone_at = mark.at }
+  }
+}
+
+// A gap could hide the breath's prompt, its undo or the next try.
+fn is_clear_of_gaps(breath: Breath, stretch: Stretch) -> Bool {
+  ms_before = (breath.start - stretch.known_from) * breath.period_ms
+  ms_after = (stretch.length - breath.end()) * breath.period_ms
+  (stretch.first == 0 or ms_before > answer_window_ms)
+    and (stretch.ends_session or ms_after > undo_window_ms + redo_window_ms)
+}
+
+type Retry = not_retried | unknown | meant(Intent)
+
+fn retry_of(breath: Breath, clues: Clues, next: Next?, stretch: Stretch) -> Retry {
+  Next { index, label: next_label } = next else return :not_retried
+  later = stretch.breaths[index]
+  (since, window_ms) = match clues.undone_at {
+    some(at) => (max(at, breath.end()), redo_window_ms)
+    none => (breath.end(), retry_window_ms)
+  }
+
+  is_in_time = (later.start - since) * breath.period_ms <= window_ms
+  if not is_in_time or later.direction != breath.direction { return :not_retried }
+
+  // The answer to a new prompt says nothing about what came before it.
+  known = next_label else return :unknown
+  if known.evidence is :prompted { :not_retried } else { :meant(known.intent) }
+}
+
+fn decide(clues: Clues, retry: Retry) -> Label? {
+  if clues.prompted is some(force) {
+    return Label { intent: :command(force), evidence: :prompted }
+  }
+
+  if clues.fired is some(fired) {
+    if clues.undone_at is none { return Label { intent: :command(fired), evidence: :kept } }
+    return match retry {
+      :meant(:command(force)) if force != fired => Label {
+        intent: :command(force),
+        evidence: :corrected,
+      }
+      :meant(_) | :not_retried => Label { intent: :anything_but(fired), evidence: :undone }
+      :unknown => none
+    }
+  }
+
+  if not clues.is_deliberate { return Label { intent: :nothing, evidence: :stray } }
+  match retry {
+    :meant(:command(force)) => Label { intent: :command(force), evidence: :retried }
+    :meant(:nothing) | :not_retried => Label { intent: :nothing, evidence: :stray }
+    :meant(:anything_but(_)) | :unknown => none
+  }
+}

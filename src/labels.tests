@@ -1,0 +1,113 @@
+import random
+import ./fixtures { usual }
+import ./packets { Chunk, Mark, Position }
+import ./recordings { Run }
+
+// At 100 ms, one sample is long enough for any command: 300 is a failed puff, 500 a soft one and
+// 1500 a hard one.
+const setup = Setup { period_ms: 100, settings: usual }
+
+fn rest(samples: Int) -> Text { " 0".repeat(samples) }
+
+fn chunk_of(text: Str) -> Chunk {
+  packets.parse_chunk(text.words().list()) else panic("a bad chunk")
+}
+
+fn label_whole(chunk: Chunk) -> List<Labeled> {
+  label(Recording(setup, Position(chunk.samples.size), [Run { first: 0, chunk }]))
+}
+
+fn labels(text: Str) -> Text {
+  label_whole(chunk_of(text))
+    .map(it => match it.label.intent {
+      :command(force) => "{it.label.evidence.name} {force.name}"
+      :anything_but(force) => "{it.label.evidence.name} not {force.name}"
+      :nothing => "{it.label.evidence.name}"
+    })
+    .join(", ")
+}
+
+expect labels("0") == ""
+expect labels("500 0 -1500 0 60") == "kept soft, kept hard, stray"
+
+test "a prompt labels the first deliberate breath in its direction" {
+  expect labels("0 prompt:hard-puff 199 -500 200 0 500")
+    == "stray, kept soft, prompted hard, kept soft"
+  expect labels("0 prompt:hard-puff 0 prompt:soft-sip 500 -1500") == "kept soft, prompted soft"
+  expect labels("500 500 prompt:hard-puff 0") == "kept soft"
+  expect labels("0 prompt:hard-puff {rest(29)} 500") == "prompted hard"
+  expect labels("0 prompt:hard-puff {rest(30)} 500") == "kept soft"
+}
+
+test "an undo marks the last command as wrong, if it's in time" {
+  expect labels("500 0 1500 0 60 0 undo 0 undo") == "kept soft, undone not hard, stray"
+  expect labels("500 {rest(21)} undo") == "undone not soft"
+  expect labels("500 {rest(22)} undo") == "kept soft"
+  expect labels("0 undo 500 undo") == "kept soft"
+}
+
+test "the next try after an undo shows what was meant" {
+  expect labels("500 0 undo 0 500 0 undo 1500") == "corrected hard, corrected hard, kept hard"
+  expect labels("500 0 undo {rest(19)} 1500") == "corrected hard, kept hard"
+  expect labels("500 0 undo {rest(20)} 1500") == "undone not soft, kept hard"
+  expect labels("500 0 undo -1500") == "undone not soft, kept hard"
+  expect labels("500 0 undo 500") == "undone not soft, kept soft"
+  expect labels("500 0 undo prompt:hard-puff 1500") == "undone not soft, prompted hard"
+}
+
+test "a deliberate breath that did nothing takes its meaning from a quick retry" {
+  expect labels("300 0 300 0 60 0 500") == "retried soft, retried soft, stray, kept soft"
+  expect labels("300 {rest(10)} 500") == "retried soft, kept soft"
+  expect labels("300 {rest(11)} 500") == "stray, kept soft"
+  expect labels("300 0 500 0 undo") == "undone not soft"
+}
+
+fn part(chunk: Chunk, from: Int, to: Int) -> Run {
+  marks = chunk.marks.filter(mark => from <= mark.at < to)
+  Run {
+    first: from,
+    chunk: Chunk {
+      samples: copy chunk.samples[from..to],
+      marks: marks.map(mark => Mark { ..mark, at: mark.at - from }),
+    },
+  }
+}
+
+const moves: List<Text> = [
+  "0 100 300",
+  "0 100 500",
+  "0 100 1500",
+  "500",
+  "-500",
+  "0 undo",
+  "0 prompt:hard-puff",
+  "0 prompt:soft-sip",
+  rest(4),
+  rest(9),
+  rest(17),
+]
+
+test "wherever samples are lost, each label that's left is one that the whole recording has" (
+  seed: u32,
+  lost: u8,
+) {
+  var rng = random.new(seed)
+  chunk = chunk_of(List.filled_by(60, _ => moves[rng.below(moves.size)]).join(" "))
+  whole = label_whole(chunk)
+  length = chunk.samples.size
+  gap = 1 + lost % 20
+  for gap_start in 1..length - gap {
+    runs = [part(chunk, 0, gap_start), part(chunk, gap_start + gap, length)]
+    for labeled in label(Recording(setup, Position(length), runs)) {
+      same = whole.first_where(it => it.at_ms == labeled.at_ms)
+      expect same?.label == labeled.label and same?.breath.samples == labeled.breath.samples
+    }
+  }
+}
+
+test "only the breaths near a gap go unlabeled" {
+  chunk = chunk_of("500 {rest(9)} ".repeat(20))
+  runs = [part(chunk, 0, 95), part(chunk, 96, 200)]
+  seconds = label(Recording(setup, 200, runs)).map(it => it.at_ms / 1000)
+  expect seconds == [0, 1, 2, 3, 4, 5, 13, 14, 15, 16, 17, 18, 19]
+}
