@@ -176,3 +176,30 @@ test "a report says whether the replay matches the controller" {
     expect ask("report 7 8").starts_with("Give one session's number")
   })
 }
+
+test "a report lists the misread breaths" {
+  with_server(() => {
+    slow_puff = "500 800 1100 fired:soft-puff 1500 1500 0"
+    record(7, """
+      0 prompt:hard-puff {slow_puff} {slow_puff} undo 1300 1300 fired:hard-puff 0
+      -250 -250 -250 0 -350 -350 -350 fired:soft-sip 0 60 0
+      """)
+    expect ask("report").lines()[3..].join("\n") == """
+      6 breaths, of which 6 could be labeled: 1 prompted, 1 corrected, 1 retried, 2 kept, 1 stray.
+
+      Misread: 3 (50%)
+      Times  Meant      Read as
+          2  hard-puff  soft-puff
+          1  soft-sip   nothing
+
+      The latest:
+      Time     Meant      Read as       Peak  Length  Evidence
+      0:00:00  hard-puff  soft-puff  1500 Pa   50 ms  prompted
+      0:00:00  hard-puff  soft-puff  1500 Pa   50 ms  corrected
+      0:00:00  soft-sip   nothing     250 Pa   30 ms  retried
+      """
+
+    start_session(8)
+    expect ask("report").ends_with("0 breaths, of which 0 could be labeled.\n\nNone was misread.")
+  })
+}

@@ -1,9 +1,12 @@
 // The pages that the player reads.
 import unicode
+import ./labels { Evidence, Labeled }
 import ./packets { SessionId }
 import ./recordings { Recording }
 import ./state { Session }
-import ./tuning { Limit }
+import ./tuning { Command, Direction, Force, Limit, Settings }
+
+const max_listed_misreads = 10
 
 pub fn limit(stated: Limit) -> Text {
   "Your comfortable limit is {stated.sip} Pa for sips and {stated.puff} Pa for puffs."
@@ -37,7 +40,14 @@ pub fn session(id: SessionId, row: Session, recording: Recording) -> Text {
     :differs(at_ms) => "{heading}\n{mismatch(id, at_ms)}"
     :matches(commands) => {
       scope = if row.is_complete() { "" } else { ", in the parts that arrived" }
-      "{heading}\nThe replay matches the controller exactly{scope}: {count(commands, "command")}."
+      labeled = labels.label(recording)
+      """
+        {heading}
+        The replay matches the controller exactly{scope}: {count(commands, "command")}.
+        {evidence_summary(recording, labeled)}
+
+        {misreads(labeled, row.setup.settings)}
+        """
     }
   }
 }
@@ -46,7 +56,73 @@ fn mismatch(id: SessionId, at_ms: Int) -> Text {
   "Session {id} can't be used: its replay differs from the controller at {clock(at_ms)}."
 }
 
+fn evidence_summary(recording: Recording, labeled: [Labeled]) -> Text {
+  found = recording.stretches.sum(stretch => stretch.breaths.size)
+  kinds = Evidence.all.filter_map(evidence => {
+    total = labeled.count(it => it.label.evidence == evidence)
+    if total > 0 { "{total} {evidence.name}" } else { none }
+  })
+
+  details = if kinds.is_empty() { "" } else { ": {kinds.join(", ")}" }
+  "{count(found, "breath")}, of which {labeled.size} could be labeled{details}."
+}
+
+fn misreads(labeled: [Labeled], settings: Settings) -> Text {
+  wrong = labeled.filter(it => it.is_misread(settings))
+  if wrong.is_empty() { return "None was misread." }
+
+  var totals = Map<(Text, Text), Int>()
+  for it in wrong { totals.increment((meant(it), read_as(it, settings))) }
+  var kinds: List<List<Text>> = [["Times", "Meant", "Read as"]]
+  for entry in totals.entry_list().sorted_by(entry => -entry.value) {
+    kinds.push(["{entry.value}", entry.key.0, entry.key.1])
+  }
+
+  var latest: List<List<Text>> = [["Time", "Meant", "Read as", "Peak", "Length", "Evidence"]]
+  for it in wrong.last_items(max_listed_misreads) {
+    peak = "{it.breath.peak()} Pa"
+    length = "{it.breath.samples.size * it.breath.period_ms} ms"
+    latest.push([
+      clock(it.at_ms),
+      meant(it),
+      read_as(it, settings),
+      peak,
+      length,
+      it.label.evidence.name,
+    ])
+  }
+
+  """
+    Misread: {wrong.size} ({percent(wrong.size, labeled.size)}%)
+    {table_of(kinds, [:right])}
+
+    The latest:
+    {table_of(latest, [:left, :left, :left, :right, :right])}
+    """
+}
+
+fn meant(labeled: Labeled) -> Text {
+  direction = labeled.breath.direction
+  match labeled.label.intent {
+    :command(force) => name_of(force, direction)
+    :anything_but(force) => "not {name_of(force, direction)}"
+    :nothing => "nothing"
+  }
+}
+
+fn read_as(labeled: Labeled, settings: Settings) -> Text {
+  name_of(labeled.outcome(settings) else return "nothing", labeled.breath.direction)
+}
+
 // ## Formatting
+
+fn name_of(force: Force, direction: Direction) -> Text { Command { force, direction }.name() }
+
+fn percent(part: Int, whole: Int) -> Int {
+  require whole > 0
+
+  part.mul_div(100, whole, :half_even) else panic("a percentage of counts or pressures is small")
+}
 
 fn table_of(cells: [List<Text>], alignments: [unicode.Align]) -> Text {
   unicode.format_table(cells, alignments).trim_end()
