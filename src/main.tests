@@ -203,3 +203,38 @@ test "a report lists the misread breaths" {
     expect ask("report").ends_with("0 breaths, of which 0 could be labeled.\n\nNone was misread.")
   })
 }
+
+test "strength is shown through the session, and counts the breaths that fell short" {
+  with_server(() => {
+    // A prompted hard puff each second, and each is weaker than the last.
+    seconds = List.filled_by(12, i => {
+      peak = 2000 - 100 * i
+      puff = if peak >= 1200 { "fired:hard-puff {peak}" } else { "{peak} fired:soft-puff" }
+      "0 prompt:hard-puff {peak} {peak} {puff}{" 0".repeat(96)}"
+    })
+
+    record(7, seconds.join(" "))
+    expect ask("strength") == """
+      Session 7: your median peak pressure, in pascals.
+      From       soft-sip  hard-sip  soft-puff  hard-puff  Misread
+      0:00:00           -         -          -       1950   0 of 2
+      0:00:02           -         -          -       1750   0 of 2
+      0:00:04           -         -          -       1550   0 of 2
+      0:00:06           -         -          -       1350   0 of 2
+      0:00:08           -         -          -       1150   1 of 2
+      0:00:10           -         -          -        950   2 of 2
+      Threshold       300       900        400       1200
+
+      From the first third to the last:
+      soft-sip: too few breaths to tell
+      hard-sip: too few breaths to tell
+      soft-puff: too few breaths to tell
+      hard-puff: 43% weaker (1850 to 1050 Pa)
+      """
+
+    record(8, "0 60 0")
+    expect ask("strength") == "Session 8 has no breaths that were meant as commands."
+    record(9, "0 500 500 500 0")
+    expect ask("strength").starts_with("Session 9 can't be used")
+  })
+}

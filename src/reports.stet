@@ -4,6 +4,7 @@ import ./labels { Evidence, Labeled }
 import ./packets { SessionId }
 import ./recordings { Recording }
 import ./state { Session }
+import ./strength
 import ./tuning { Command, Direction, Force, Limit, Settings }
 
 const max_listed_misreads = 10
@@ -52,7 +53,7 @@ pub fn session(id: SessionId, row: Session, recording: Recording) -> Text {
   }
 }
 
-fn mismatch(id: SessionId, at_ms: Int) -> Text {
+pub fn mismatch(id: SessionId, at_ms: Int) -> Text {
   "Session {id} can't be used: its replay differs from the controller at {clock(at_ms)}."
 }
 
@@ -112,6 +113,43 @@ fn meant(labeled: Labeled) -> Text {
 
 fn read_as(labeled: Labeled, settings: Settings) -> Text {
   name_of(labeled.outcome(settings) else return "nothing", labeled.breath.direction)
+}
+
+// ## Strength
+
+pub fn strength_over_time(id: SessionId, labeled: [Labeled], settings: Settings) -> Text {
+  parts = strength.parts(labeled, settings)
+  if parts.is_empty() {
+    return "Session {id} has no breaths that were meant as commands."
+  }
+
+  var cells = List<List<Text>>()
+  cells.push(["From"] + tuning.commands.map(command => command.name()) + ["Misread"])
+  for part in parts {
+    peaks = part.peaks.map(peak => if peak is some(pascals) { "{pascals}" } else { "-" })
+    cells.push([clock(part.from_ms)] + peaks + ["{part.misreads} of {part.breaths}"])
+  }
+
+  cells.push(["Threshold"] + tuning.commands.map(it => "{settings.trigger(it).threshold}"))
+  """
+    Session {id}: your median peak pressure, in pascals.
+    {table_of(cells, [:left, :right, :right, :right, :right, :right])}
+
+    From the first third to the last:
+    {tuning.commands.map(command => trend_line(labeled, command)).join("\n")}
+    """
+}
+
+fn trend_line(labeled: [Labeled], command: Command) -> Text {
+  trend = strength.trend(labeled, command) else return "{command.name()}: too few breaths to tell"
+  change = percent(trend.late - trend.early, trend.early)
+  verdict = match change.sign() {
+    -1 => "{-change}% weaker"
+    0 => "steady"
+    else => "{change}% stronger"
+  }
+
+  "{command.name()}: {verdict} ({trend.early} to {trend.late} Pa)"
 }
 
 // ## Formatting

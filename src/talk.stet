@@ -6,6 +6,7 @@ import net
 import server/listener
 import server/rules
 import server/store
+import ./labels
 import ./packets { SessionId }
 import ./recordings { Recording, Run }
 import ./reports
@@ -22,6 +23,7 @@ const help = """
   limit             show that limit
   sessions          list the recorded sessions
   report [N]        show what was misread in session N, or in the latest
+  strength [N]      show how your strength changed during it
   help              show this list
   """
 
@@ -59,6 +61,7 @@ fn respond(words: [Str]) -> Text {
     ["limit", ..] => set_limit(words[1..])
     ["sessions", ..] => reports.sessions(database.state().sessions.all().to_list())
     ["report", ..] => report(words[1..])
+    ["strength", ..] => show_strength(words[1..])
     else => fail UnknownCommand {}
   }
 }
@@ -123,4 +126,13 @@ fn compute(write_page: pure fn() -> Text) -> Text {
 fn report(words: [Str]) -> Text {
   loaded = load_one(words)
   compute(() => reports.session(loaded.id, loaded.session, loaded.recording()))
+}
+
+fn show_strength(words: [Str]) -> Text {
+  loaded = load_one(words)
+  compute(() => {
+    recording = loaded.recording()
+    if recording.check() is :differs(at_ms) { return reports.mismatch(loaded.id, at_ms) }
+    reports.strength_over_time(loaded.id, labels.label(recording), recording.setup.settings)
+  })
 }
