@@ -1,5 +1,8 @@
 // Values that several modules' tests use.
-import ./tuning { Command, Settings, Trigger, Triggers }
+import random
+import ./breaths { Breath }
+import ./labels { Intent, Label, Labeled }
+import ./tuning { Command, Direction, Pressure, Settings, Trigger, Triggers }
 
 pub const soft_sip = Command { force: :soft, direction: :sip }
 pub const hard_sip = Command { force: :hard, direction: :sip }
@@ -17,4 +20,30 @@ pub const usual = Settings {
     soft: Trigger { threshold: 400, hold_ms: 30 },
     hard: Trigger { threshold: 1200, hold_ms: 20 },
   },
+}
+
+// A breath at 10 ms, from its strengths.
+pub fn example(direction: Direction, intent: Intent, strengths: [Int]) -> Labeled {
+  samples = strengths.map(it => Pressure(if direction is :sip { -it } else { it }))
+  Labeled {
+    breath: Breath { start: 0, direction, period_ms: 10, samples },
+    at_ms: 0,
+    label: Label { intent, evidence: :prompted },
+  }
+}
+
+// Breaths that waver around the usual thresholds, with labels that are often at odds with them.
+pub fn random_examples(seed: Int, count: Size) -> List<Labeled> {
+  intents: List<(Intent, Int)> = [
+    (:command(:soft), 300),
+    (:command(:hard), 900),
+    (:anything_but(:soft), 300),
+    (:nothing, 50),
+  ]
+  var rng = random.new(u64.wrap(seed))
+  List.filled_by(count, _ => {
+    (intent, floor) = intents[rng.below(intents.size)]
+    direction = Direction.all[rng.below(2)]
+    example(direction, intent, List.filled_by(1 + rng.below(8), _ => floor + 20 * rng.below(30)))
+  })
 }

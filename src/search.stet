@@ -1,0 +1,162 @@
+// Tries a grid of thresholds and hold times for one direction. A sip's triggers can't affect a
+// puff, so each direction is searched by itself. advice.stet checks what this proposes.
+import ./breaths { Breath }
+import ./labels { Labeled }
+import ./tuning { Command, Direction, Force, HoldMs, Threshold, Trigger, Triggers }
+
+// With fewer examples of a command than this, its trigger is left alone if the limit allows.
+pub const min_examples = 10
+
+pub data Candidate { triggers: Triggers, misreads: Int, effort: Int }
+
+// Returns the candidates that no other beats in both effort and misreads, lightest first. Of those
+// that tie, it keeps the one that's nearest to the current triggers.
+pub fn frontier(
+  labeled: [Labeled],
+  direction: Direction,
+  current: Triggers,
+  limit: Threshold,
+) -> List<Candidate> {
+  var all = candidates(labeled, direction, current, limit), best = List<Candidate>()
+  all.sort_by(it => (it.effort, it.misreads, distance(it.triggers, current)))
+  for candidate in all {
+    if best.last() is some(lighter) and lighter.misreads <= candidate.misreads { continue }
+    best.push(candidate)
+  }
+
+  best
+}
+
+fn distance(a: Triggers, b: Triggers) -> (Int, Int) {
+  (
+    (a.soft.threshold - b.soft.threshold).abs() + (a.hard.threshold - b.hard.threshold).abs(),
+    (a.soft.hold_ms - b.soft.hold_ms).abs() + (a.hard.hold_ms - b.hard.hold_ms).abs(),
+  )
+}
+
+// The values to try for one command, in rising order, and how often the player meant it.
+data Choices { thresholds: List<Threshold>, holds: List<HoldMs>, uses: Size }
+
+// He breathes to suit the settings that he has, so a replay says little about very different ones.
+// Thresholds go from half to 120% of the current one, and hold times from about half to 150%.
+fn choices(labeled: [Labeled], command: Command, current: Trigger, limit: Threshold) -> Choices {
+  uses = labeled.count(it => it.is_meant_as(command))
+  if uses < min_examples and current.threshold <= limit {
+    return Choices { thresholds: [current.threshold], holds: [current.hold_ms], uses }
+  }
+
+  base = min(current.threshold, limit)
+  var thresholds = List<Threshold>(), holds = List<HoldMs>()
+  for percent in 50..=120 by 5 {
+    if Threshold.of(min(base * percent / 100, limit)) is some(it) { thresholds.push_unique(it) }
+  }
+
+  step_ms = max(current.hold_ms / 4, 1).round_up(10)
+  for steps in -2..=2 {
+    if HoldMs.of(current.hold_ms + steps * step_ms) is some(it) { holds.push(it) }
+  }
+
+  Choices { thresholds, holds, uses }
+}
+
+fn candidates(
+  labeled: [Labeled],
+  direction: Direction,
+  current: Triggers,
+  limit: Threshold,
+) -> List<Candidate> {
+  soft = choices(labeled, Command { force: :soft, direction }, current.soft, limit)
+  hard = choices(labeled, Command { force: :hard, direction }, current.hard, limit)
+  var found = List<Candidate>()
+  for low in soft.thresholds {
+    for high in hard.thresholds {
+      if low >= high { continue }
+      var tally = Tally(low, high, soft.holds, hard.holds)
+      for it in labeled {
+        if it.breath.direction == direction { tally.add(it) }
+      }
+
+      for i, soft_hold in soft.holds {
+        for j, hard_hold in hard.holds {
+          triggers = Triggers {
+            soft: Trigger { threshold: low, hold_ms: soft_hold },
+            hard: Trigger { threshold: high, hold_ms: hard_hold },
+          }
+
+          effort = soft.uses * low + hard.uses * high
+          found.push(Candidate { triggers, misreads: tally.misreads(i, j), effort })
+        }
+      }
+    }
+  }
+
+  found
+}
+
+// Counts the misreads of every pair of hold times at once, for one pair of thresholds. A single
+// pass over a breath finds when each hold time is first met, and the earlier of a pair is what
+// fires.
+type Tally {
+  low: Threshold,
+  high: Threshold,
+  soft: Timer,
+  hard: Timer,
+  by_pair: List<Int>,
+  under_all: Int = 0,  // misreads of breaths that meet no hold time
+}
+
+// `met_at` has a position for each of the hold times that the present breath has met.
+type Timer { holds: List<HoldMs>, met_at: List<Int> = [] }
+
+fn Timer.advance(edit self, held_ms: Int, offset: Int) {
+  while @holds.get(@met_at.size) is some(hold_ms) and held_ms >= hold_ms { @met_at.push(offset) }
+}
+
+fn Tally.new(low: Threshold, high: Threshold, soft: List<HoldMs>, hard: List<HoldMs>) -> Tally {
+  by_pair = List.filled(soft.size * hard.size, 0)
+  Tally { low, high, soft: Timer { holds: soft }, hard: Timer { holds: hard }, by_pair }
+}
+
+fn Tally.add(edit self, labeled: Labeled) {
+  @time(labeled.breath)
+  if @soft.met_at.is_empty() and @hard.met_at.is_empty() {
+    if not labeled.label.intent.accepts(none) { @under_all += 1 }
+    return
+  }
+
+  for i in 0..@soft.holds.size {
+    for j in 0..@hard.holds.size {
+      outcome = earlier(@soft.met_at.get(i), @hard.met_at.get(j))
+      if not labeled.label.intent.accepts(outcome) { @by_pair[i * @hard.holds.size + j] += 1 }
+    }
+  }
+}
+
+fn Tally.time(edit self, breath: Breath) {
+  @soft.met_at.clear()
+  @hard.met_at.clear()
+  var band: Force? = none, held_ms = 0
+  for offset, sample in breath.samples {
+    next_band = breaths.band_of(sample, @low, @high)
+    held_ms = if next_band == band { held_ms + breath.period_ms } else { breath.period_ms }
+    band = next_band
+    match band {
+      some(:soft) => @soft.advance(held_ms, offset)
+      some(:hard) => @hard.advance(held_ms, offset)
+      none => {}
+    }
+  }
+}
+
+fn earlier(soft_at: Int?, hard_at: Int?) -> Force? {
+  match (soft_at, hard_at) {
+    (some(soft), some(hard)) => if soft < hard { :soft } else { :hard }
+    (some(_), none) => :soft
+    (none, some(_)) => :hard
+    (none, none) => none
+  }
+}
+
+fn Tally.misreads(self, soft_index: Int, hard_index: Int) -> Int {
+  @under_all + @by_pair[soft_index * @hard.holds.size + hard_index]
+}

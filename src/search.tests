@@ -1,0 +1,52 @@
+import ./fixtures { example, random_examples, soft_puff, usual }
+import ./tuning { Settings }
+
+test "each candidate's count is what a plain replay gives" {
+  labeled = random_examples(each(0..3), 240)
+  puffs = labeled.filter(it => it.breath.direction is :puff)
+  found = candidates(labeled, :puff, usual.puff, each(450, 2000))
+  expect found.size > 1000
+  for candidate in found {
+    settings = Settings { ..usual, puff: candidate.triggers }
+    expect candidate.misreads == puffs.count(it => it.is_misread(settings))
+  }
+}
+
+test "the frontier matches or beats every candidate, and has nothing that's beaten" {
+  labeled = random_examples(each(0..3), 240)
+  best = frontier(labeled, :sip, usual.sip, 1000)
+  for other in candidates(labeled, :sip, usual.sip, 1000) {
+    expect best.any(it => it.effort <= other.effort and it.misreads <= other.misreads)
+  }
+
+  for i in 1..best.size {
+    expect best[i - 1].effort < best[i].effort and best[i - 1].misreads > best[i].misreads
+  }
+}
+
+fn soft_puffs(count: Size) -> List<Labeled> {
+  List.filled(count, example(:puff, :command(:soft), [500; 8]))
+}
+
+test "a command with few examples keeps its trigger, unless that's over the limit" {
+  current = usual.puff.soft
+  expect choices(soft_puffs(9), soft_puff, current, 400).thresholds == [400]
+  expect choices(soft_puffs(9), soft_puff, current, 399).thresholds.last() == 399
+
+  wide = choices(soft_puffs(10), soft_puff, current, 2000)
+  expect wide.thresholds == List.filled_by(15, i => Threshold(200 + 20 * i))
+  expect wide.holds == [10, 20, 30, 40, 50]
+}
+
+test "nothing is changed for no gain" {
+  expect frontier(soft_puffs(10), :puff, usual.puff, 1000).map(it => it.triggers) == [
+    Triggers {
+      soft: Trigger { threshold: 200, hold_ms: 30 },
+      hard: Trigger { threshold: 1000, hold_ms: 20 },
+    },
+  ]
+}
+
+test "the lowest limit leaves no room for two thresholds" {
+  expect frontier(soft_puffs(10), :puff, usual.puff, 50).is_empty()
+}
