@@ -1,0 +1,91 @@
+// Chooses settings to suggest, and checks each one against the promises made to the player.
+import ./labels { Labeled }
+import ./search
+import ./tuning { Limit, Settings }
+
+pub type Goal = accurate | balanced | lightest
+
+pub data Suggestion { goal: Goal, settings: Settings }
+
+pub fn misreads(labeled: [Labeled], settings: Settings) -> Size {
+  labeled.count(it => it.is_misread(settings))
+}
+
+// The total pressure that the settings demand for the commands that the player meant.
+pub fn effort(labeled: [Labeled], settings: Settings) -> Int {
+  labeled.sum(it => match it.label.intent {
+    :command(force) => Int(settings.triggers(it.breath.direction).trigger(force).threshold)
+    :anything_but(_) | :nothing => 0
+  })
+}
+
+pub fn is_comfortable(settings: Settings, limit: Limit) -> Bool {
+  settings.sip.hard.threshold <= limit.sip and settings.puff.hard.threshold <= limit.puff
+}
+
+// Returns up to three different suggestions, from the most accurate to the lightest.
+pub fn suggest(labeled: [Labeled], current: Settings, limit: Limit) -> List<Suggestion> {
+  // **Comfort.** No threshold is over the limit for its direction.
+  claim every it in result {
+    max(it.settings.sip.soft.threshold, it.settings.sip.hard.threshold) <= limit.sip
+      and max(it.settings.puff.soft.threshold, it.settings.puff.hard.threshold) <= limit.puff
+  }
+
+  // **Accuracy.** No more breaths are misread than now.
+  claim every it in result { misreads(labeled, it.settings) <= misreads(labeled, current) }
+
+  // **Effort.** It's less than now.
+  claim every it in result { effort(labeled, it.settings) < effort(labeled, current) }
+
+  proposed = propose(labeled, current, limit)
+
+  // The search counts in its own faster way, so its answers are replayed in the plain one.
+  if not proposed.all(it => keeps_promises(it.settings, labeled, current, limit)) {
+    panic("the search proposed settings that break a promise")
+  }
+
+  proposed
+}
+
+fn keeps_promises(settings: Settings, labeled: [Labeled], current: Settings, limit: Limit) -> Bool {
+  is_comfortable(settings, limit)
+    and misreads(labeled, settings) <= misreads(labeled, current)
+    and effort(labeled, settings) < effort(labeled, current)
+}
+
+data Pairing { settings: Settings, misreads: Int, effort: Int }
+
+// Pairs each sip candidate with each puff candidate, and keeps those that improve on `current`.
+fn improvements(labeled: [Labeled], current: Settings, limit: Limit) -> List<Pairing> {
+  misreads_now = misreads(labeled, current)
+  effort_now = effort(labeled, current)
+  puffs = search.frontier(labeled, :puff, current.puff, limit.puff)
+  search.frontier(labeled, :sip, current.sip, limit.sip)
+    .flat_map(sip => puffs.map(puff => Pairing {
+      settings: Settings { sip: sip.triggers, puff: puff.triggers },
+      misreads: sip.misreads + puff.misreads,
+      effort: sip.effort + puff.effort,
+    }))
+    .filter(it => it.misreads <= misreads_now and it.effort < effort_now)
+}
+
+fn propose(labeled: [Labeled], current: Settings, limit: Limit) -> List<Suggestion> {
+  pairings = improvements(labeled, current, limit)
+  accurate = pairings.min_by(it => (it.misreads, it.effort)) else return []
+  lightest = lightest_within(pairings, Int.max_value())
+  balanced = lightest_within(pairings, (accurate.misreads + lightest.misreads) / 2)
+
+  var proposed: List<Suggestion> = [Suggestion { goal: :accurate, settings: accurate.settings }]
+  for (goal, pairing) in [(Goal.balanced, balanced), (Goal.lightest, lightest)] {
+    if proposed.all(it => it.settings != pairing.settings) {
+      proposed.push(Suggestion { goal, settings: pairing.settings })
+    }
+  }
+
+  proposed
+}
+
+fn lightest_within(pairings: [Pairing], max_misreads: Int) -> Pairing {
+  pairings.filter(it => it.misreads <= max_misreads).min_by(it => (it.effort, it.misreads))
+    else panic("the most accurate pairing is within any bound that's asked for")
+}
