@@ -29,12 +29,20 @@ pub fn parts(labeled: [Labeled], settings: Settings) -> List<Part> {
 }
 
 pub fn trend(labeled: [Labeled], command: Command) -> Trend? {
-  (start_ms, span_ms) = try span(labeled)
-  end_ms = start_ms + span_ms
-  early = peaks(between(labeled, start_ms, start_ms + span_ms / 3), command)
-  late = peaks(between(labeled, end_ms - span_ms / 3, end_ms), command)
+  early = peaks(first_third(labeled), command)
+  late = peaks(last_third(labeled), command)
   if min(early.size, late.size) < min_breaths_for_trend { return none }
   Trend { early: try median(early), late: try median(late) }
+}
+
+fn first_third(labeled: [Labeled]) -> [Labeled] {
+  (start_ms, span_ms) = span(labeled) else return []
+  between(labeled, start_ms, start_ms + span_ms / 3)
+}
+
+pub fn last_third(labeled: [Labeled]) -> [Labeled] {
+  (start_ms, span_ms) = span(labeled) else return []
+  between(labeled, start_ms + span_ms - span_ms / 3, start_ms + span_ms)
 }
 
 // The start and the length of the play. A controller that's left on after it doesn't add to it.
