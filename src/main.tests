@@ -238,3 +238,78 @@ test "strength is shown through the session, and counts the breaths that fell sh
     expect ask("strength").starts_with("Session 9 can't be used")
   })
 }
+
+// ## Suggestions
+
+// Twelve soft puffs and twelve prompted hard ones, of which the last three fall short.
+fn tiring_puffs() -> Text {
+  soft = "0 500 500 500 fired:soft-puff "
+  hard = "0 prompt:hard-puff 1500 1500 fired:hard-puff 1500 "
+  weak = "0 prompt:hard-puff 1000 1000 1000 fired:soft-puff "
+  (soft + hard).repeat(9) + (soft + weak).repeat(3) + "0 250 250 250 250 250 0"
+}
+
+test "a suggestion needs a limit and a recording, and shows its tradeoffs" {
+  with_server(() => {
+    expect ask("suggest").starts_with("State your comfortable limit first")
+    expect ask("limit 1200 1100").ends_with("1100 Pa for puffs.")
+    expect ask("suggest") == "Nothing has been recorded yet."
+
+    record(7, tiring_puffs())
+    expect ask("suggest") == """
+      Replayed 25 labeled breaths from session 7.
+      Your comfortable limit is 1200 Pa for sips and 1100 Pa for puffs.
+      Your current settings ask for more than that.
+      Tuning soft-sip takes at least 10 examples of it.
+      Tuning hard-sip takes at least 10 examples of it.
+
+                                    Current  Accurate  Lightest
+      soft-sip (Pa/ms)               300/30    300/30    300/30
+      hard-sip (Pa/ms)               900/20    900/20    900/20
+      soft-puff (Pa/ms)              400/30    260/30    200/30
+      hard-puff (Pa/ms)             1200/20    550/20    550/20
+      Average pressure needed (Pa)      800       405       375
+      Added delay (ms)                    0         0         0
+      Misread                             3         0         1
+        late in a session                 3         0         0
+        fired by accident                 0         0         1
+      Misreads fixed                      0         3         3
+      New misreads                        0         0         1
+
+      Accurate: soft-sip=300/30 hard-sip=900/20 soft-puff=260/30 hard-puff=550/20
+      Lightest: soft-sip=300/30 hard-sip=900/20 soft-puff=200/30 hard-puff=550/20
+      """
+
+    expect ask("limit 1200 500").ends_with("500 Pa for puffs.")
+    expect ask("suggest").ends_with("within your limit and as accurate.")
+  })
+}
+
+test "a suggestion is measured against the latest settings, even on an older session" {
+  with_server(() => {
+    expect ask("limit 1200 1800") == usual_limit
+    record(7, tiring_puffs())
+    lighter = "soft-sip=300/30 hard-sip=900/20 soft-puff=260/30 hard-puff=550/20"
+    expect send("start 8 10 {lighter}") == "ok start 8"
+    page = ask(each("suggest", "suggest 7", "suggest 7 7"))
+    expect page.starts_with("Replayed 25 labeled breaths from session 7.")
+    expect page.lines().has("Misread                             0         0")
+    expect page.ends_with("soft-puff=260/30 hard-puff=522/20")
+  })
+}
+
+test "the ten latest sessions are used, apart from any whose replay differs" {
+  with_server(() => {
+    expect ask("limit 1200 1800") == usual_limit
+    for id in 1..=11 {
+      record(id, "0 500 500 500 {if id == 5 { "" } else { "fired:soft-puff" }}")
+    }
+
+    expect ask("suggest").lines()[..2] == [
+      "Session 5 can't be used: its replay differs from the controller at 0:00:00.",
+      "Replayed 9 labeled breaths from sessions 11, 10, 9, 8, 7, 6, 4, 3, 2.",
+    ]
+    expect ask("suggest 5").lines()[1] == "There's no usable recording."
+    expect ask("suggest 1 12").starts_with("There's no such session.")
+  })
+}

@@ -1,10 +1,13 @@
 // The pages that the player reads.
 import unicode
+import ./advice { Goal }
 import ./labels { Evidence, Labeled }
 import ./packets { SessionId }
 import ./recordings { Recording }
 import ./state { Session }
+import ./search
 import ./strength
+import ./tradeoffs { History }
 import ./tuning { Command, Direction, Force, Limit, Settings }
 
 const max_listed_misreads = 10
@@ -32,22 +35,22 @@ fn completeness(session: Session) -> Text {
 
 // ## One session
 
-pub fn session(id: SessionId, row: Session, recording: Recording) -> Text {
+pub fn session(id: SessionId, saved: Session, recording: Recording) -> Text {
   heading = """
-    Session {id}: {clock(row.received * row.setup.period_ms)} recorded, {completeness(row)}.
-    Played with {row.setup.settings.words()}
+    Session {id}: {clock(saved.received * saved.setup.period_ms)} recorded, {completeness(saved)}.
+    Played with {saved.setup.settings.words()}
     """
   match recording.check() {
     :differs(at_ms) => "{heading}\n{mismatch(id, at_ms)}"
     :matches(commands) => {
-      scope = if row.is_complete() { "" } else { ", in the parts that arrived" }
+      scope = if saved.is_complete() { "" } else { ", in the parts that arrived" }
       labeled = labels.label(recording)
       """
         {heading}
         The replay matches the controller exactly{scope}: {count(commands, "command")}.
         {evidence_summary(recording, labeled)}
 
-        {misreads(labeled, row.setup.settings)}
+        {misreads(labeled, saved.setup.settings)}
         """
     }
   }
@@ -126,7 +129,7 @@ pub fn strength_over_time(id: SessionId, labeled: [Labeled], settings: Settings)
   var cells = List<List<Text>>()
   cells.push(["From"] + tuning.commands.map(command => command.name()) + ["Misread"])
   for part in parts {
-    peaks = part.peaks.map(peak => if peak is some(pascals) { "{pascals}" } else { "-" })
+    peaks = part.peaks.map(number_or_dash)
     cells.push([clock(part.from_ms)] + peaks + ["{part.misreads} of {part.breaths}"])
   }
 
@@ -152,7 +155,79 @@ fn trend_line(labeled: [Labeled], command: Command) -> Text {
   "{command.name()}: {verdict} ({trend.early} to {trend.late} Pa)"
 }
 
+// ## Other settings
+
+table title_of(goal: Goal) -> Str {
+  :accurate => "Accurate"
+  :balanced => "Balanced"
+  :lightest => "Lightest"
+}
+
+pub fn suggestions(history: History, current: Settings, stated: Limit) -> Text {
+  var lines: List<Text> = [basis(history), limit(stated)]
+  if not advice.is_comfortable(current, stated) {
+    lines.push("Your current settings ask for more than that.")
+  }
+
+  for command in tuning.commands {
+    if history.labeled.count(it => it.is_meant_as(command)) < search.min_examples {
+      lines.push("Tuning {command.name()} takes at least {search.min_examples} examples of it.")
+    }
+  }
+
+  columns = advice.suggest(history.labeled, current, stated)
+    .map(it => Column { title: title_of(it.goal), settings: it.settings })
+  if columns.is_empty() {
+    lines.push("\nNo lighter settings were found that are within your limit and as accurate.")
+  } else {
+    lines.push("\n{comparison(history, current, columns)}\n")
+    for column in columns { lines.push("{column.title}: {column.settings.words()}") }
+  }
+
+  lines.join("\n")
+}
+
+fn basis(history: History) -> Text {
+  ids = history.used.map(id => "{id}").join(", ")
+  used = match history.used.size {
+    0 => "There's no usable recording."
+    1 => "Replayed {count(history.labeled.size, "labeled breath")} from session {ids}."
+    else => "Replayed {count(history.labeled.size, "labeled breath")} from sessions {ids}."
+  }
+
+  (history.mismatched.map(((id, at_ms)) => mismatch(id, at_ms)) + [used]).join("\n")
+}
+
+data Column { title: Text, settings: Settings }
+
+fn comparison(history: History, current: Settings, others: List<Column>) -> Text {
+  columns = [Column { title: "Current", settings: current }] + others
+  results = columns.map(it => tradeoffs.measure(history, it.settings, current))
+  var cells: List<List<Text>> = [row("", columns.map(it => it.title))]
+  for command in tuning.commands {
+    triggers = columns.map(it => it.settings.trigger(command))
+    cells.push(row("{command.name()} (Pa/ms)", triggers.map(it => "{it.threshold}/{it.hold_ms}")))
+  }
+
+  cells.append([
+    row("Average pressure needed (Pa)", results.map(it => number_or_dash(it.average_pressure))),
+    row("Added delay (ms)", results.map(it => number_or_dash(it.added_delay_ms))),
+    row("Misread", results.map(it => "{it.misreads}")),
+    row("  late in a session", results.map(it => "{it.tired_misreads}")),
+    row("  fired by accident", results.map(it => "{it.accidental}")),
+    row("Misreads fixed", results.map(it => "{it.fixed}")),
+    row("New misreads", results.map(it => "{it.broken}")),
+  ])
+  table_of(cells, [:left, :right, :right, :right, :right])
+}
+
 // ## Formatting
+
+fn row(title: Text, cells: List<Text>) -> List<Text> { [title] + cells }
+
+fn number_or_dash(number: Int?) -> Text {
+  if number is some(n) { "{n}" } else { "-" }
+}
 
 fn name_of(force: Force, direction: Direction) -> Text { Command { force, direction }.name() }
 

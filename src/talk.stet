@@ -11,9 +11,11 @@ import ./packets { SessionId }
 import ./recordings { Recording, Run }
 import ./reports
 import ./state { database, Session, State }
-import ./tuning { Limit }
+import ./tradeoffs { History }
+import ./tuning { Limit, Settings }
 
 const max_line_size = 1_024
+const max_recent_sessions = 10
 
 // A person is typing, and may take his time.
 pub const options: listener.Options = listener.Options { idle_timeout: 1h, shutdown_timeout: 4s }
@@ -24,6 +26,7 @@ const help = """
   sessions          list the recorded sessions
   report [N]        show what was misread in session N, or in the latest
   strength [N]      show how your strength changed during it
+  suggest [N ...]   suggest lighter settings, from those sessions or the recent ones
   help              show this list
   """
 
@@ -57,19 +60,20 @@ pub fn send_goodbye(_socket: net.Conn, _reason: listener.EndReason) {}
 fn respond(words: [Str]) -> Text {
   match words {
     [] | ["help", ..] => help
-    ["limit"] => reports.limit(stated_limit())
+    ["limit"] => reports.limit(stated_limit(database.state()))
     ["limit", ..] => set_limit(words[1..])
     ["sessions", ..] => reports.sessions(database.state().sessions.all().to_list())
     ["report", ..] => report(words[1..])
     ["strength", ..] => show_strength(words[1..])
+    ["suggest", ..] => suggest(words[1..])
     else => fail UnknownCommand {}
   }
 }
 
 // ## The limit
 
-fn stated_limit() -> Limit {
-  database.state().limit
+fn stated_limit(state: State) -> Limit {
+  state.limit
     else fail Refusal { reason: "State your comfortable limit first, as in: limit 1200 1800" }
 }
 
@@ -135,4 +139,58 @@ fn show_strength(words: [Str]) -> Text {
     if recording.check() is :differs(at_ms) { return reports.mismatch(loaded.id, at_ms) }
     reports.strength_over_time(loaded.id, labels.label(recording), recording.setup.settings)
   })
+}
+
+// ## Other settings
+
+fn current_settings(state: State) -> Settings { latest(state).1.setup.settings }
+
+// The latest sessions that have samples, up to as many samples as one session may have.
+fn recent_sessions(state: State) -> Map<SessionId, Session> {
+  var chosen = Map<SessionId, Session>(), samples = 0
+  for row in state.sessions.all().reversed() {
+    session = row.value()
+    samples += session.received
+    if samples > packets.max_session_samples or chosen.size == max_recent_sessions { break }
+    if session.received > 0 { chosen[row.key()] = session }
+  }
+
+  chosen
+}
+
+// Loads the sessions that the words name, each once, or else the recent ones.
+fn load_several(state: State, words: [Str]) -> List<Loaded> {
+  chosen = if words.is_empty() {
+    recent_sessions(state)
+  } else {
+    Map.of(words, word => find_session(state, word))
+  }
+
+  if chosen.values().sum(session => session.received) > packets.max_session_samples {
+    fail Refusal { reason: "Those sessions are too long to replay together. Name fewer." }
+  }
+
+  chosen.map((id, session) => Loaded { id, session, runs: state.runs(id) })
+}
+
+fn history_of(sessions: [Loaded]) -> History {
+  var history = History {}
+  for loaded in sessions { history.add(loaded.id, loaded.recording()) }
+  history
+}
+
+fn suggest(words: [Str]) -> Text {
+  (limit, current, sessions) = store.read_state(database.state(), state => {
+    (stated_limit(state), current_settings(state), load_several(state, words))
+  })
+
+  page = compute(() => reports.suggestions(history_of(sessions), current, limit))
+
+  // The work can take seconds, and the promises are about the limit and settings that he has now.
+  now = database.state()
+  if stated_limit(now) != limit or current_settings(now) != current {
+    fail Refusal { reason: "Your limit or your settings changed meanwhile. Ask again." }
+  }
+
+  page
 }
