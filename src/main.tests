@@ -313,3 +313,30 @@ test "the ten latest sessions are used, apart from any whose replay differs" {
     expect ask("suggest 1 12").starts_with("There's no such session.")
   })
 }
+
+test "the player can try his own settings, and is warned if they're over his limit" {
+  with_server(() => {
+    record(7, tiring_puffs())
+    expect ask("try hard-puff=1000/30 soft-puff=400/40") == """
+      Replayed 25 labeled breaths from session 7.
+
+                                    Current    Tried
+      soft-sip (Pa/ms)               300/30   300/30
+      hard-sip (Pa/ms)               900/20   900/20
+      soft-puff (Pa/ms)              400/30   400/40
+      hard-puff (Pa/ms)             1200/20  1000/30
+      Average pressure needed (Pa)      800      700
+      Added delay (ms)                    0       10
+      Misread                             3       12
+        late in a session                 3        4
+        fired by accident                 0        0
+      Misreads fixed                      0        3
+      New misreads                        0       12
+      """
+
+    expect ask("limit 1200 1800") == usual_limit
+    expect not ask("try hard-puff=1800/20").contains("more than your comfortable limit")
+    expect ask("try hard-puff=1801/20").contains("more than your comfortable limit")
+    expect ask("try hard-puff=400/20").starts_with("Write each change as in")
+  })
+}

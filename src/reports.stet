@@ -187,6 +187,14 @@ pub fn suggestions(history: History, current: Settings, stated: Limit) -> Text {
   lines.join("\n")
 }
 
+// These settings are the player's own idea, so they're shown even if they're worse.
+pub fn trial(history: History, current: Settings, tried: Settings, stated: Limit?) -> Text {
+  is_over = stated is some(most) and not advice.is_comfortable(tried, most)
+  warning = if is_over { "\nThese settings ask for more than your comfortable limit." } else { "" }
+  columns: List<Column> = [Column { title: "Tried", settings: tried }]
+  "{basis(history)}{warning}\n\n{comparison(history, current, columns)}"
+}
+
 fn basis(history: History) -> Text {
   ids = history.used.map(id => "{id}").join(", ")
   used = match history.used.size {

@@ -27,6 +27,7 @@ const help = """
   report [N]        show what was misread in session N, or in the latest
   strength [N]      show how your strength changed during it
   suggest [N ...]   suggest lighter settings, from those sessions or the recent ones
+  try CHANGE ...    replay the recent ones with your own changes, as in: try hard-puff=900/40
   help              show this list
   """
 
@@ -66,6 +67,7 @@ fn respond(words: [Str]) -> Text {
     ["report", ..] => report(words[1..])
     ["strength", ..] => show_strength(words[1..])
     ["suggest", ..] => suggest(words[1..])
+    ["try", ..] => try_changes(words[1..])
     else => fail UnknownCommand {}
   }
 }
@@ -193,4 +195,17 @@ fn suggest(words: [Str]) -> Text {
   }
 
   page
+}
+
+fn try_changes(words: [Str]) -> Text {
+  (limit, current, tried, sessions) = store.read_state(database.state(), state => {
+    base = current_settings(state)
+    changed = tuning.parse_settings(words, base) else fail Refusal {
+      reason: "Write each change as in hard-puff=900/40, and keep soft thresholds under hard ones.",
+    }
+
+    (state.limit, base, changed, load_several(state, []))
+  })
+
+  compute(() => reports.trial(history_of(sessions), current, tried, limit))
 }
