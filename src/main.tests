@@ -340,3 +340,34 @@ test "the player can try his own settings, and is warned if they're over his lim
     expect ask("try hard-puff=400/20").starts_with("Write each change as in")
   })
 }
+
+// ## Forgetting
+
+test "a forgotten session stays gone, and its neighbors are kept" {
+  with_server(() => {
+    for id in 6..=8 { record(id, "0 500 500 500 fired:soft-puff") }
+    expect ask("forget") == "Give the number of one session: forget N"
+    expect ask("forget 7") == "Forgot session 7."
+    expect ask("forget 7").starts_with("There's no such session.")
+
+    power_loss()
+    start([])
+    for id in [6, 8] {
+      expect ask("report {id}", "later").contains("exactly: 1 command.")
+    }
+
+    expect ask("forget 8", "later").ends_with("session 6 now count as your current ones.")
+    expect send("data 7 0 1") == "no data 7 0 unknown_session"
+    record(7, "1 2 3")
+  })
+}
+
+test "samples that arrive while a session is forgotten aren't left behind" {
+  with_server(() => {
+    start_session(7)
+    expect send("data 7 0 1 2") == "ok data 7 0"
+    (page, _) = simulate(only: [], () => tasks.all(() => ask("forget 7"), () => send("data 7 2 3")))
+    expect page == "Forgot session 7."
+    record(7, "4 5 6 7")
+  })
+}

@@ -85,6 +85,25 @@ fn State.end_session(edit self, id: SessionId, length: Position) fails Rejection
   @sessions.put(id, Session { ..session, length })
 }
 
+// Removes up to `max_chunks` from the end of a session, and then the session itself if none is
+// left. Returns whether it's gone. Until then, it's like any session that lost datagrams.
+pub fn State.forget_part(edit self, id: SessionId, max_chunks: Size) -> Bool {
+  session = @sessions.get(id) else return true
+  var received = session.received
+  for (key, chunk) in @chunks.all().under(id).reversed().limit(max_chunks).to_list() {
+    @chunks.remove(key)
+    received -= chunk.samples.size
+  }
+
+  if received == 0 {
+    @sessions.remove(id)
+  } else {
+    @sessions.put(id, Session { ..session, received })
+  }
+
+  received == 0
+}
+
 // The position just past the last of a session's chunks that start before the given one.
 fn State.reach(
   self,

@@ -16,6 +16,7 @@ import ./tuning { Limit, Settings }
 
 const max_line_size = 1_024
 const max_recent_sessions = 10
+const chunks_forgotten_at_once = 1_000  // Datagrams wait for each batch.
 
 // A person is typing, and may take his time.
 pub const options: listener.Options = listener.Options { idle_timeout: 1h, shutdown_timeout: 4s }
@@ -28,6 +29,7 @@ const help = """
   strength [N]      show how your strength changed during it
   suggest [N ...]   suggest lighter settings, from those sessions or the recent ones
   try CHANGE ...    replay the recent ones with your own changes, as in: try hard-puff=900/40
+  forget N          delete session N
   help              show this list
   """
 
@@ -68,6 +70,7 @@ fn respond(words: [Str]) -> Text {
     ["strength", ..] => show_strength(words[1..])
     ["suggest", ..] => suggest(words[1..])
     ["try", ..] => try_changes(words[1..])
+    ["forget", ..] => forget(words[1..])
     else => fail UnknownCommand {}
   }
 }
@@ -208,4 +211,24 @@ fn try_changes(words: [Str]) -> Text {
   })
 
   compute(() => reports.trial(history_of(sessions), current, tried, limit))
+}
+
+// ## Forgetting
+
+fn forget(words: [Str]) -> Text {
+  [word] = words else fail Refusal { reason: "Give the number of one session: forget N" }
+  (id, _) = find_session(database.state(), word)
+  var is_gone = false
+  while not is_gone {
+    is_gone = database.change(rules.no_caller(), (state, tx) => {
+      tx.allow_when_full()
+      state.forget_part(id, chunks_forgotten_at_once)
+    })
+  }
+
+  if database.state().latest() is some((earlier, _)) and earlier < id {
+    return "Forgot session {id}. The settings of session {earlier} now count as your current ones."
+  }
+
+  "Forgot session {id}."
 }
