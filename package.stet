@@ -5,3 +5,6 @@ limits src/main.stet
   may listen on 127.0.0.1:$--port, $--controller
   may read $BACKUP_SENT
   may edit $--data, data
+
+limits demo/main.stet
+  may connect to 127.0.0.1:$--port
