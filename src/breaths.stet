@@ -71,6 +71,19 @@ pub proof fn replay_is_exact(samples: [Pressure], period_ms: PeriodMs, settings:
     == device(samples, samples.size, period_ms, settings).fired
 }
 
+// **No command is out of reach.** Under any triggers, a steady breath at just a command's threshold
+// gives that command. So a player who can reach the thresholds never needs more than them.
+pub proof fn threshold_is_enough(breath: Breath, triggers: Triggers, force: Force) {
+  spec trigger = if force is :soft { triggers.soft } else { triggers.hard }
+
+  require every sample in breath.samples { Int(sample).abs() == trigger.threshold }
+  require breath.samples.size > 0 and breath.samples.size * breath.period_ms >= trigger.hold_ms
+
+  claim breath.read(triggers)?.force == force
+
+  steady_progress(breath, breath.samples.size, triggers, force)
+}
+
 // ## Breaths
 
 pub fn direction_of(pressure: Pressure) -> Direction? {

@@ -71,3 +71,20 @@ proof fn device_follows(samples: [Pressure], breath: Breath, count: Int, setting
 
   if count > 1 { device_follows(samples, breath, count - 1, settings) }
 }
+
+// A breath that stays at a threshold stays in its band, and can give no other command.
+proof fn steady_progress(breath: Breath, count: Int, triggers: Triggers, force: Force) {
+  require 1 <= count <= breath.samples.size
+  require every sample in breath.samples { Int(sample).abs() == triggers.trigger(force).threshold }
+
+  spec so_far = progress(breath, count, triggers)
+
+  claim so_far.band == force and so_far.held_ms == count * breath.period_ms
+  claim if so_far.held_ms >= triggers.trigger(force).hold_ms {
+    so_far.force == force
+  } else {
+    so_far.force is none
+  }
+
+  if count > 1 { steady_progress(breath, count - 1, triggers, force) }
+}
