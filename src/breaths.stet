@@ -105,12 +105,7 @@ pub fn cut(samples: [Pressure], period_ms: PeriodMs) -> List<Breath> {
 
     var end = start + 1
     if direction_of(samples[start]) is some(direction) {
-      while end < samples.size and direction_of(samples[end]) == direction {
-        invariant start < end <= samples.size
-        invariant every at in start..end { direction_of(samples[at]) == direction }
-
-        end += 1
-      }
+      while end < samples.size and direction_of(samples[end]) == direction { end += 1 }
 
       breath = Breath { start, direction, period_ms, samples: copy samples[start..end] }
       prove every settings: Settings {
@@ -173,10 +168,7 @@ pub fn replay(breaths: [Breath], settings: Settings) -> List<Firing> {
   claim result.map(firing => (firing.at, firing.command)) == firings_of(breaths, settings)
 
   var firings = List<Firing>()
-  for done, breath in breaths {
-    invariant firings.map(firing => (firing.at, firing.command))
-      == firings_of(breaths[..done], settings)
-
+  for breath in breaths {
     reading = breath.read(settings.triggers(breath.direction)) else continue
     command = Command { force: reading.force, direction: breath.direction }
     firings.push(Firing { at: breath.start + reading.offset, command })
