@@ -1,3 +1,88 @@
 # Breath tuner
 
-A server that records a sip-and-puff controller, finds the commands that it misread, and suggests settings that take less effort.
+A server for a player who uses a sip-and-puff controller. It records the controller's pressure over UDP, cuts out each breath, works out what he meant by it, and replays the breaths under other thresholds and hold times. He can read what was misread, how his strength changed during a session, and which settings would take less effort.
+
+## Running it
+
+    stet build
+    tmp/main --controller 127.0.0.1:7000 --port 7001 --data data
+
+The controller sends datagrams to the first address. The player connects to the second port by TCP, from the same machine. There's no sign-in, so only put `--controller` on a network that you trust.
+
+To try it without a controller, send it half an hour of a made-up player who tires:
+
+    stet build demo/main.stet -o tmp/demo
+    tmp/demo --port 7000
+
+Then connect with any program that sends lines, such as `nc 127.0.0.1 7001`, and type `limit 1000 1400` and `suggest`. The numbers vary, but the heart of the answer looks like this:
+
+                                  Current  Accurate  Balanced  Lightest
+    soft-sip (Pa/ms)              350/120   262/120    192/90    175/60
+    hard-sip (Pa/ms)              1100/40    750/40    650/40    600/40
+    soft-puff (Pa/ms)             450/120    270/60    225/90    247/60
+    hard-puff (Pa/ms)             1500/40    840/40    840/40    770/40
+    Average pressure needed (Pa)      848       527       475       446
+    Added delay (ms)                    0       -41       -48       -64
+    Misread                            21         1        11        21
+      late in a session                13         1         3         3
+      fired by accident                 0         0         6         6
+    Misreads fixed                      0        20        20        20
+    New misreads                        0         0        10        20
+
+All three take less pressure than the current settings. *Accurate* has the fewest misreads, *Lightest* takes the least pressure without misreading more than now, and *Balanced* is between them. One that repeats another is left out. The server never changes the controller's settings itself.
+
+## The player's commands
+
+| Type | To |
+|-|-|
+| `limit SIP PUFF` | State the most pressure that's comfortable, in pascals. `limit` shows it |
+| `sessions` | List the sessions, and whether each is complete |
+| `report [N]` | See what was misread in session N, or the latest, and whether its replay matches the controller |
+| `strength [N]` | See each command's median peak pressure through that session |
+| `suggest [N ...]` | Get lighter settings, from those sessions or the recent ones |
+| `try hard-puff=900/40 ...` | See the same tradeoffs for changes of your own |
+| `forget N` | Delete a session |
+
+Each answer ends with a line that holds only a dot. A line that isn't a command gets the list of commands, and closes the connection.
+
+## What the controller does
+
+**Its rule.** Pressure is in whole pascals, from -32768 to 32767, and a sip is negative. A *breath* is a run of samples that are all 50 or more, or all -50 or less. Each of the four commands has a threshold (50 to 30000) and a hold time (0 to 5000 ms), and a soft threshold is below its hard one. A sample is in the *hard band* if it reaches the hard threshold, and in the *soft band* if it reaches only the soft one. A command fires at the first sample at which the pressure has stayed in its band for its hold time, counting each sample as one period. A breath fires one command at most.
+
+**Its datagrams** are words of text, of up to 8,192 bytes:
+
+    start 7 10 soft-sip=300/30 hard-sip=900/20 soft-puff=400/30 hard-puff=1200/20
+    data 7 0 0 prompt:hard-puff 500 800 1100 fired:soft-puff
+    data 7 4 1500 600 0 undo
+    end 7 7
+
+- `start SESSION PERIOD SETTINGS` begins a session, with a sample every PERIOD ms (1 to 100). Each session needs a higher number than the last, such as the time in seconds. Start a new one whenever the settings change.
+- `data SESSION FIRST …` has consecutive samples, of which the first is number FIRST, counting from 0. A sample may be followed by up to three events: `prompt:COMMAND` when the player is asked to practice one, `fired:COMMAND` when that sample fires one, and `undo`.
+- `end SESSION COUNT` says how many samples there were. A session can have 5,000,000.
+
+The reply repeats the first words, as in `ok data 7 4`, and `ok` means that it's on disk. Send `start` until it's acknowledged. The rest may arrive in any order, and may be sent again, unchanged, until they are. A refusal, such as `no data 7 4 conflict`, ends in `malformed`, `unknown_session`, `conflict` (with what's saved), `full` (10,000 sessions) or `try_again`.
+
+## How a breath is labeled
+
+A breath is *deliberate* if it reaches half of the soft threshold. The first row that fits applies.
+
+| Evidence | The breath | It meant |
+|-|-|-|
+| prompted | is the first deliberate one in a prompt's direction, within 3 s | the prompted command |
+| kept | fired, and wasn't undone within 2 s of its end | what it fired |
+| corrected | was undone, and the next try, within 2 s of that, meant the other force | what that try meant |
+| undone | was undone otherwise | anything but what it fired |
+| retried | was deliberate but fired nothing, and the next try, within 1 s, meant a command | what that try meant |
+| stray | fired nothing otherwise | nothing |
+
+The next try is the next deliberate breath, if that's in the same direction and doesn't answer a prompt. A breath isn't labeled if lost samples could have changed its label, or if it fired nothing and its next try is labeled *undone*. A mistake that the player never undoes counts as what he meant.
+
+## What's proved, checked and tested
+
+**Proved,** for all samples and settings:
+- Cutting an unbroken run of samples into breaths and replaying them gives exactly the commands that the controller's rule gives, at the same samples.
+- A steady breath at just a command's threshold, for its hold time, gives that command.
+
+**Checked on every call.** Each suggestion is replayed before it's shown. It has to be within the stated limit, misread no more of the labeled breaths than the current settings, and need less pressure on average. It's proved that the code which picks suggestions returns none that fails this check. Each session's replay is also compared with the commands that the controller reported, and a session that differs isn't used.
+
+**Only tested:** reading datagrams and putting them back together, surviving crashes and lost datagrams, the labels and which outcomes each one counts as a misread, passing the right limit, settings and sessions to that check, that the search finds good settings, and the pages. No real controller or player has been tried, only the one in demo/.
