@@ -75,7 +75,7 @@ A breath is *deliberate* if it reaches half of the soft threshold. The first row
 | retried | was deliberate but fired nothing, and the next try, within 1 s, meant a command | what that try meant |
 | stray | fired nothing otherwise | nothing |
 
-The next try is the next deliberate breath, if that's in the same direction and doesn't answer a prompt. A breath isn't labeled if lost samples could have changed its label, or if it fired nothing and its next try is labeled *undone*. A mistake that the player never undoes counts as what he meant.
+The next try is the next deliberate breath, if that's in the same direction and doesn't answer a prompt. A breath isn't labeled if lost samples could have changed its label, or if it fired nothing and its next try is labeled *undone*. Outside practice, a wrong command that the player never undoes counts as what he meant.
 
 ## What's proved, checked and tested
 
