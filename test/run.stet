@@ -65,15 +65,18 @@ fn main() {
   advice = ask(port, "suggest")
   check_promises(advice)
 
-  // He lowers his limit while a suggestion is being worked out. He gets no stale answer.
-  (late, _) = tasks.all(
-    () => ask(port, "suggest"),
+  // He lowers his limit while a suggestion is being worked out. Once that's confirmed, he gets no
+  // answer for the old one.
+  ((late, answered_at), lowered_at) = tasks.all(
+    () => (ask(port, "suggest"), Clock.monotonic()),
     () => {
-      _ = tasks.sleep(100ms)
-      ask(port, "limit 690 890")
+      _ = tasks.sleep(20ms)
+      check_page(ask(port, "limit 690 890"), "690 Pa for sips")
+      Clock.monotonic()
     },
   )
-  check(late.contains("changed meanwhile") or late.contains("690 Pa for sips"), late)
+  is_fresh = late.contains("changed meanwhile") or late.contains("690 Pa for sips")
+  check(is_fresh or answered_at < lowered_at, late)
 
   // The advice also helps in a session that it wasn't worked out from.
   link.deliver(socket, player.session(2, 360_000, 2))
