@@ -75,7 +75,9 @@ A breath is *deliberate* if it reaches half of the soft threshold. The first row
 | retried | was deliberate but fired nothing, and the next try, within 1 s, meant a command | what that try meant |
 | stray | fired nothing otherwise | nothing |
 
-The next try is the next deliberate breath, if that's in the same direction and doesn't answer a prompt. A breath isn't labeled if lost samples could have changed its label, or if it fired nothing and its next try is labeled *undone*. Outside practice, a wrong command that the player never undoes counts as what he meant.
+A prompt is for the breaths that start at its sample or later, until the next prompt. An undo is about the last command that fired at an earlier sample. One that comes before that breath has ended counts as coming at its end.
+
+The next try is the next deliberate breath, if that's in the same direction and doesn't answer a prompt. A breath isn't labeled if lost samples could have changed its label. Nor is a deliberate one that fired nothing and answers no prompt, if its next try, within 1 s, is *undone* or isn't labeled. Outside practice, a wrong command that the player never undoes counts as what he meant.
 
 ## What's proved, checked and tested
 

@@ -54,8 +54,12 @@ data Clues {
   undone_at: Int? = none,
 }
 
+// A breath is `unclear` if all its evidence arrived and settles nothing, and `unknown` if a gap may
+// hide some.
+type Finding = labeled(Label) | unclear | unknown
+
 // The next deliberate breath, which may be another try at the same thing.
-data Next { index: Size, label: Label? }
+data Next { index: Size, finding: Finding }
 
 fn label_stretch(stretch: Stretch, setup: Setup) -> List<Labeled> {
   var clues = stretch.breaths.map(breath => first_clues(breath, setup.settings))
@@ -65,16 +69,16 @@ fn label_stretch(stretch: Stretch, setup: Setup) -> List<Labeled> {
   // This goes backward, because a failed try takes its meaning from the one that worked.
   var labeled = List<Labeled>(), next: Next? = none
   for index, breath in reverse stretch.breaths {
-    found = if is_clear_of_gaps(breath, stretch) {
+    finding: Finding = if is_clear_of_gaps(breath, stretch) {
       decide(clues[index], retry_of(breath, clues[index], next, stretch))
     } else {
-      none
+      :unknown
     }
 
     // A breath that a gap cut short may have gone on to be deliberate.
     is_cut_short = breath.end() == stretch.length and not stretch.ends_session
-    if clues[index].is_deliberate or is_cut_short { next = Next { index, label: found } }
-    if found is some(known) {
+    if clues[index].is_deliberate or is_cut_short { next = Next { index, finding } }
+    if finding is :labeled(known) {
       at_ms = (stretch.first + breath.start) * setup.period_ms
       labeled.push(Labeled { breath, at_ms, label: known })
     }
@@ -141,10 +145,9 @@ fn is_clear_of_gaps(breath: Breath, stretch: Stretch) -> Bool {
     and (stretch.ends_session or ms_after > undo_window_ms + redo_window_ms)
 }
 
-type Retry = not_retried | unknown | meant(Intent)
-
-fn retry_of(breath: Breath, clues: Clues, next: Next?, stretch: Stretch) -> Retry {
-  Next { index, label: next_label } = next else return :not_retried
+// What was found about the breath's next try, if it has one.
+fn retry_of(breath: Breath, clues: Clues, next: Next?, stretch: Stretch) -> Finding? {
+  Next { index, finding } = try next
   later = stretch.breaths[index]
   (since, window_ms) = match clues.undone_at {
     some(at) => (max(at, breath.end()), redo_window_ms)
@@ -152,34 +155,39 @@ fn retry_of(breath: Breath, clues: Clues, next: Next?, stretch: Stretch) -> Retr
   }
 
   is_in_time = (later.start - since) * breath.period_ms <= window_ms
-  if not is_in_time or later.direction != breath.direction { return :not_retried }
+  if not is_in_time or later.direction != breath.direction { return none }
 
   // The answer to a new prompt says nothing about what came before it.
-  known = next_label else return :unknown
-  if known.evidence is :prompted { :not_retried } else { :meant(known.intent) }
+  if finding is :labeled(Label { evidence: :prompted, .. }) { none } else { finding }
 }
 
-fn decide(clues: Clues, retry: Retry) -> Label? {
-  if clues.prompted is some(force) {
-    return Label { intent: :command(force), evidence: :prompted }
-  }
+fn decide(clues: Clues, retry: Finding?) -> Finding {
+  if clues.prompted is some(force) { return labeled_as(:command(force), :prompted) }
 
   if clues.fired is some(fired) {
-    if clues.undone_at is none { return Label { intent: :command(fired), evidence: :kept } }
+    if clues.undone_at is none { return labeled_as(:command(fired), :kept) }
     return match retry {
-      :meant(:command(force)) if force != fired => Label {
-        intent: :command(force),
-        evidence: :corrected,
+      some(:labeled(Label { intent: :command(force), .. })) if force != fired => {
+        labeled_as(:command(force), :corrected)
       }
-      :meant(_) | :not_retried => Label { intent: :anything_but(fired), evidence: :undone }
-      :unknown => none
+      some(:labeled(_) | :unclear) | none => labeled_as(:anything_but(fired), :undone)
+      some(:unknown) => :unknown
     }
   }
 
-  if not clues.is_deliberate { return Label { intent: :nothing, evidence: :stray } }
+  if not clues.is_deliberate { return labeled_as(:nothing, :stray) }
   match retry {
-    :meant(:command(force)) => Label { intent: :command(force), evidence: :retried }
-    :meant(:nothing) | :not_retried => Label { intent: :nothing, evidence: :stray }
-    :meant(:anything_but(_)) | :unknown => none
+    some(:labeled(next)) => match next.intent {
+      :command(force) => labeled_as(:command(force), :retried)
+      :anything_but(_) => :unclear
+      :nothing => labeled_as(:nothing, :stray)
+    }
+    some(:unclear) => :unclear
+    some(:unknown) => :unknown
+    none => labeled_as(:nothing, :stray)
   }
+}
+
+fn labeled_as(intent: Intent, evidence: Evidence) -> Finding {
+  :labeled(Label { intent, evidence })
 }

@@ -1,7 +1,9 @@
 import random
 import ./fixtures { usual }
+import ./games
 import ./packets { Chunk, Mark, Position }
 import ./recordings { Run }
+import ./tuning { PeriodMs }
 
 // At 100 ms, one sample is long enough for any command: 300 is a failed puff, 500 a soft one and
 // 1500 a hard one.
@@ -60,6 +62,33 @@ test "a deliberate breath that did nothing takes its meaning from a quick retry"
   expect labels("300 {rest(10)} 500") == "retried soft, kept soft"
   expect labels("300 {rest(11)} 500") == "stray, kept soft"
   expect labels("300 0 500 0 undo") == "undone not soft"
+}
+
+test "an undone breath keeps its label when its next try has none" {
+  expect labels("500 0 undo 300 0 500 0 undo") == "undone not soft, undone not soft"
+  expect labels("300 0 300 0 500 0 undo") == "undone not soft"
+}
+
+test "each label counts just the outcomes that he didn't mean as misread" {
+  outcomes: List<Force?> = [:soft, :hard, none]
+  for (intent, accepted) in [
+    (Intent.command(:soft), [true, false, false]),
+    (Intent.command(:hard), [false, true, false]),
+    (Intent.anything_but(:soft), [false, true, true]),
+    (Intent.anything_but(:hard), [true, false, true]),
+    (Intent.nothing, [false, false, true]),
+  ] {
+    expect outcomes.map(it => intent.accepts(it)) == accepted
+  }
+}
+
+test "the labels are those of README.md's table" (seed: u32, period_ms: PeriodMs) {
+  var rng = random.new(seed)
+  game = games.draw(edit rng, games.draw_setup(edit rng, period_ms), 120)
+  whole = Run { first: 0, chunk: Chunk { samples: game.samples, marks: game.marks } }
+  found = label(Recording(game.setup, Position(game.samples.size), [whole]))
+  expect found.map(it => (it.at_ms, it.label))
+    == game.labels().filter_map(((blow, meaning)) => (blow.start * period_ms, try meaning))
 }
 
 fn part(chunk: Chunk, from: Int, to: Int) -> Run {

@@ -1,0 +1,62 @@
+// Draws sessions for tests. Their pressures and pauses are often just at a limit of README.md's.
+import random
+import ./model { Game }
+import ./packets { Event, Mark, Setup }
+import ./tuning { Command, Direction, PeriodMs, Pressure, Settings, Trigger, Triggers }
+
+fn pick<T: Copy>(edit rng: random.Rng, choices: [T]) -> T { choices[rng.below(choices.size)] }
+
+fn draw_triggers(edit rng: random.Rng) -> Triggers {
+  soft = pick(edit rng, [50, 101, 300, 400, 555])
+  hard = soft + pick(edit rng, [1, 250, 600, 800])
+  holds = [0, 25, 60, 100, 250]
+  Triggers {
+    soft: Trigger { threshold: soft, hold_ms: pick(edit rng, holds) },
+    hard: Trigger { threshold: hard, hold_ms: pick(edit rng, holds) },
+  }
+}
+
+pub fn draw_setup(edit rng: random.Rng, period_ms: PeriodMs) -> Setup {
+  settings = Settings { sip: draw_triggers(edit rng), puff: draw_triggers(edit rng) }
+  Setup { period_ms, settings }
+}
+
+// Each move is a breath or an event, and perhaps a pause. The controller follows its rule.
+pub fn draw(edit rng: random.Rng, setup: Setup, moves: Size) -> Game {
+  var game = Game { setup, samples: [], marks: [] }, direction = Direction.puff
+  for _ in 0..moves {
+    if rng.chance(0.25) { direction = pick(edit rng, Direction.all) }
+    match rng.below(9) {
+      0 => signal(edit game, :prompt(pick(edit rng, tuning.commands)))
+      1 | 2 => signal(edit game, :undo)
+      else => breathe(edit game, edit rng, direction)
+    }
+
+    pause_ms = pick(edit rng, [0, 0, 0, 100, 100, 100, 300, 1000, 2000, 3000])
+    pause = max(0, pause_ms / setup.period_ms + rng.below(4) - 1)
+    game.samples.grow_by(pause, pick(edit rng, [i16(0), 49, -49]))
+  }
+
+  for blow in game.blows() {
+    (at, force) = blow.fires(setup.settings) else continue
+    game.marks.push(Mark { at, event: :fired(Command { force, direction: blow.direction }) })
+  }
+
+  game.marks.sort_by(mark => mark.at)
+  game
+}
+
+// A sample has room for three events, and one is left for a command.
+fn signal(edit game: Game, event: Event) {
+  at = game.samples.size - 1
+  if at >= 0 and game.marks.count(it => it.at == at) < 2 { game.marks.push(Mark { at, event }) }
+}
+
+fn breathe(edit game: Game, edit rng: random.Rng, direction: Direction) {
+  Triggers { soft, hard } = game.setup.settings.triggers(direction)
+  level = pick(edit rng, [soft.threshold.ceil_div(2), soft.threshold, hard.threshold])
+  strength = max(50, level + pick(edit rng, [-1, 0, 0, 40]))
+  hold_ms = if level == hard.threshold { hard.hold_ms } else { soft.hold_ms }
+  length = max(1, hold_ms.ceil_div(game.setup.period_ms) + pick(edit rng, [-1, 0, 0, 1, 3]))
+  game.samples.grow_by(length, Pressure(if direction is :sip { -strength } else { strength }))
+}
