@@ -21,7 +21,7 @@
 - The search tries thresholds from 50% to 120% of the current one, or of the limit if that's lower, and hold times two steps either way. A step is a quarter of the hold time, rounded up to 10 ms. So "nothing was found" doesn't mean that nothing exists.
 - A command with fewer than ten examples keeps its threshold and hold time, unless the threshold is over the limit.
 - If his limit or his current settings change while a suggestion is being worked out, he's told to ask again.
-- An incomplete session is used, apart from the breaths within 3 s after a gap or 4 s before one, and those that take their meaning from them. The end of a session that's still going counts as a gap.
+- An incomplete session is used, apart from the breaths within 3 s after a gap or 4 s before one, and those that take their meaning from them. A breath that's under way when a gap ends counts as part of the gap. The end of a session that's still going counts as a gap.
 - "Late in a session" is its last third, measured from the first command that he meant to the last. A change in strength needs three breaths in both the first third and the last.
 - A `forget` that's interrupted leaves the start of the session, and can be repeated. Forgotten samples can stay in the store's files until those are merged.
 - A datagram that's too long, or doesn't begin with `start`, `data` or `end` and its numbers, gets no reply.

@@ -1,7 +1,7 @@
 // Draws sessions for tests. Their pressures and pauses are often just at a limit of README.md's.
 import random
 import ./model { Game }
-import ./packets { Event, Mark, Setup }
+import ./packets { Chunk, Event, Mark, Position, Setup }
 import ./tuning { Command, Direction, PeriodMs, Pressure, Settings, Trigger, Triggers }
 
 fn pick<T: Copy>(edit rng: random.Rng, choices: [T]) -> T { choices[rng.below(choices.size)] }
@@ -59,4 +59,45 @@ fn breathe(edit game: Game, edit rng: random.Rng, direction: Direction) {
   hold_ms = if level == hard.threshold { hard.hold_ms } else { soft.hold_ms }
   length = max(1, hold_ms.ceil_div(game.setup.period_ms) + pick(edit rng, [-1, 0, 0, 1, 3]))
   game.samples.grow_by(length, Pressure(if direction is :sip { -strength } else { strength }))
+}
+
+// ## Losing samples
+
+// The samples from one position up to another, with their events.
+pub data Span { from: Position, to: Position }
+
+pub fn chunk(game: Game, span: Span) -> Chunk {
+  marks = game.marks.filter(mark => span.from <= mark.at < span.to)
+  Chunk {
+    samples: copy game.samples[span.from..span.to],
+    marks: marks.map(mark => Mark { ..mark, at: mark.at - span.from }),
+  }
+}
+
+// What's left after a few gaps, which begin or end near an edge of a breath or near an event. The
+// beginning and the end may be lost too.
+pub fn draw_arrivals(edit rng: random.Rng, game: Game) -> List<Span> {
+  size = game.samples.size
+  edges = game.blows().flat_map(it => [it.start, it.end]) + game.marks.map(it => Int(it.at)) + [0]
+  var is_lost = List.filled(size, false)
+  for _ in 0..rng.below(6) {
+    edge = pick(edit rng, edges) + rng.below(3) - 1
+    length = pick(edit rng, [1, 1, 2, 10, 1500 / game.setup.period_ms])
+    (from, to) = match rng.below(10) {
+      0 => (0, edge / 4)
+      1 => (edge, size)
+      2..=5 => (edge, edge + length)
+      else => (edge - length, edge)
+    }
+
+    for at in max(from, 0)..min(to, size) { is_lost[at] = true }
+  }
+
+  var spans = List<Span>(), from = 0
+  for run in is_lost.chunks_by(it => it) {
+    if not run[0] { spans.push(Span { from, to: from + run.size }) }
+    from += run.size
+  }
+
+  spans
 }

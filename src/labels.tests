@@ -1,6 +1,7 @@
 import random
 import ./fixtures { usual }
-import ./games
+import ./games { Span }
+import ./model { Blow, Game }
 import ./packets { Chunk, Mark, Position }
 import ./recordings { Run }
 import ./tuning { PeriodMs }
@@ -139,4 +140,62 @@ test "only the breaths near a gap go unlabeled" {
   runs = [part(chunk, 0, 95), part(chunk, 96, 200)]
   seconds = label(Recording(setup, 200, runs)).map(it => it.at_ms / 1000)
   expect seconds == [0, 1, 2, 3, 4, 5, 13, 14, 15, 16, 17, 18, 19]
+}
+
+// ## Any gaps, at any period
+
+data Damaged { game: Game, arrived: List<Span>, has_ended: Bool, labeled: List<Labeled> }
+
+// If the session hasn't ended, the game is what it will turn out to be.
+fn damaged(seed: u32, period_ms: PeriodMs, has_ended: Bool) -> Damaged {
+  var rng = random.new(seed)
+  game = games.draw(edit rng, games.draw_setup(edit rng, period_ms), 150)
+  arrived = games.draw_arrivals(edit rng, game)
+  runs = arrived.map(span => Run { first: span.from, chunk: games.chunk(game, span) })
+  length: Position? = if has_ended { Position(game.samples.size) } else { none }
+  Damaged { game, arrived, has_ended, labeled: label(Recording(game.setup, length, runs)) }
+}
+
+test "no loss makes up a breath or a label" (seed: u32, period_ms: PeriodMs, has_ended: Bool) {
+  Damaged { game, labeled, .. } = damaged(seed, period_ms, has_ended)
+  truth = Map.of(game.labels(), ((blow, meaning)) => (blow.start * period_ms, (blow, meaning)))
+  for it in labeled {
+    (blow, meaning) = truth.get(it.at_ms) else panic("no breath starts at {it.at_ms} ms")
+    expect it.label == meaning and it.breath.direction == blow.direction
+    expect it.breath.samples == game.samples[blow.start..blow.end]
+  }
+
+  expect every i in 1..labeled.size { labeled[i - 1].at_ms < labeled[i].at_ms }
+}
+
+// The rule in NOTES.md. A breath that's under way when a gap ends counts as part of the gap.
+fn Damaged.is_near_gap(self, blow: Blow, blows: [Blow]) -> Bool {
+  span = @arrived.first_where(it => it.from <= blow.start and blow.end <= it.to) else return true
+  gap_end = blows.first_where(it => it.start <= span.from < it.end)?.end else span.from
+  is_at_end = @has_ended and span.to == @game.samples.size
+  (span.from > 0 and (blow.start - gap_end) * blow.period_ms <= 3000)
+    or (not is_at_end and (span.to - blow.end) * blow.period_ms <= 4000)
+}
+
+test "a loss costs just the breaths near it, and those that may take their meaning from them" (
+  seed: u32,
+  period_ms: PeriodMs,
+  has_ended: Bool,
+) {
+  session = damaged(seed, period_ms, has_ended)
+  found = Set.of(session.labeled.map(it => it.at_ms))
+  blows = session.game.blows()
+  var doubt_from: Int? = none  // where the next breath starts that a gap may have touched
+  for _, (blow, meaning) in reverse session.game.labels() {
+    is_labeled = found.has(blow.start * period_ms)
+    needs_next_try = meaning?.evidence is not some(:prompted | :kept)
+    if session.is_near_gap(blow, blows) {
+      expect not is_labeled
+      doubt_from = blow.start
+    } else if needs_next_try and doubt_from is some(at) and (at - blow.end) * period_ms <= 4000 {
+      if not is_labeled { doubt_from = blow.start }
+    } else {
+      expect is_labeled == (meaning is not none)
+    }
+  }
 }
