@@ -101,3 +101,39 @@ pub fn draw_arrivals(edit rng: random.Rng, game: Game) -> List<Span> {
 
   spans
 }
+
+// ## Datagrams
+
+// Splits each span at random, into datagrams of up to `max_samples`.
+pub fn datagrams(
+  edit rng: random.Rng,
+  id: Int,
+  game: Game,
+  spans: [Span],
+  max_samples: Int,
+) -> List<Text> {
+  var all = List<Text>()
+  for span in spans {
+    var from = span.from
+    while from < span.to {
+      to = Position(min(span.to, from + 1 + rng.below(max_samples)))
+      all.push("data {id} {from} {words(chunk(game, Span { from, to }))}")
+      from = to
+    }
+  }
+
+  all
+}
+
+fn words(part: Chunk) -> Text {
+  var all = part.samples.map(it => "{it}")
+  for mark in part.marks {
+    all[mark.at].add(match mark.event {
+      :undo => " undo"
+      :prompt(it) => " prompt:{it.force.name}-{it.direction.name}"
+      :fired(it) => " fired:{it.force.name}-{it.direction.name}"
+    })
+  }
+
+  all.join(" ")
+}

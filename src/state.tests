@@ -1,5 +1,7 @@
 import ./fixtures
 
+pub fn empty() -> State { State {} }
+
 type Small = Int where 0 <= it <= 7
 
 type Step =
