@@ -1,17 +1,46 @@
 // Puts a session's chunks back together, cuts out its breaths, and checks that replaying them gives
 // the commands that the controller reported.
 import ./breaths { Breath, Firing }
-import ./packets { Chunk, Mark, Position, Setup }
+import ./packets { Chunk, Event, Mark, Position, Setup }
+import ./tuning { Command, Pressure }
 
 // Samples that arrived with no gap among them.
 pub data Run { first: Position, chunk: Chunk }
 
+// A chunk's samples and its events, each with its position in the session.
+pub spec fn placed_samples(first: Int, chunk: Chunk) -> [(Int, Pressure)] {
+  range_list(0, chunk.samples.size).map(i => (first + i, chunk.samples[i]))
+}
+
+pub spec fn placed_events(first: Int, chunk: Chunk) -> [(Int, Event)] {
+  chunk.marks.map(mark => (first + mark.at, mark.event))
+}
+
+pub spec fn samples_of(runs: [Run]) -> [(Int, Pressure)] {
+  runs.flat_map(run => placed_samples(run.first, run.chunk))
+}
+
+pub spec fn events_of(runs: [Run]) -> [(Int, Event)] {
+  runs.flat_map(run => placed_events(run.first, run.chunk))
+}
+
+// Whether no run carries on from the one before it.
+pub spec fn are_apart(runs: [Run]) -> Bool {
+  every i in 1..runs.size {
+    runs[i - 1].first + runs[i - 1].chunk.samples.size != runs[i].first
+  }
+}
+
 // Adds a chunk that comes after all the runs so far.
 pub fn add_chunk(edit runs: List<Run>, first: Position, take chunk: Chunk) {
+  claim samples_of(runs) == samples_of(old runs) + placed_samples(first, old chunk)
+  claim events_of(runs) == events_of(old runs) + placed_events(first, old chunk)
+  claim if are_apart(old runs) { are_apart(runs) }
+
   if runs.last() is some(last) and last.first + last.chunk.samples.size == first {
     edit whole = runs[runs.size - 1].chunk
     offset = whole.samples.size
-    for mark in chunk.marks { whole.marks.push(Mark { ..mark, at: offset + mark.at }) }
+    whole.marks.append(chunk.marks.map(mark => Mark { ..mark, at: offset + mark.at }))
     whole.samples.extend(chunk.samples)
   } else {
     runs.push(Run { first, chunk })
@@ -55,6 +84,8 @@ fn stretch_of(run: Run, setup: Setup, session_length: Position?) -> Stretch {
 
 // The commands that the controller says it gave.
 fn Stretch.reported(self) -> List<Firing> {
+  claim if @known_from == 0 { result.map(it => (it.at, it.command)) == reports_in(@marks) }
+
   @marks.filter_map(mark => {
     :fired(command) = mark.event else return none
     if mark.at >= @known_from { Firing { at: mark.at, command } } else { none }
@@ -63,8 +94,36 @@ fn Stretch.reported(self) -> List<Firing> {
 
 pub type Verdict = matches(commands: Size) | differs(at_ms: Int)
 
+// The commands that these events report.
+pub spec fn reports_in(marks: [Mark]) -> [(Int, Command)] {
+  last = marks.last() else return []
+  earlier = reports_in(marks[..marks.size - 1])
+  if last.event is :fired(command) { earlier + [(Int(last.at), command)] } else { earlier }
+}
+
+// **The verdict.** A recording with no gaps matches if, and only if, the commands that were
+// reported are those of the controller's rule, in the same order and at the same samples.
+pub proof fn verdict_is_right(setup: Setup, length: Position?, whole: Run) {
+  require whole.first == 0
+
+  spec samples = whole.chunk.samples
+  spec by_rule = breaths.device(samples, samples.size, setup.period_ms, setup.settings).fired
+  spec recording = Recording(setup, length, [whole])
+
+  claim if recording.check() returns verdict {
+    match verdict {
+      :matches(commands) => reports_in(whole.chunk.marks) == by_rule and commands == by_rule.size
+      :differs(_) => reports_in(whole.chunk.marks) != by_rule
+    }
+  }
+}
+
 // Replays the session under the settings that it was played with.
 pub fn Recording.check(self) -> Verdict {
+  claim (result is :matches(_))
+    == every it in @stretches { breaths.replay(it.breaths, @setup.settings) == it.reported() }
+  claim if result is :matches(commands) { commands == @stretches.sum(it => it.reported().size) }
+
   var commands = 0
   for stretch in @stretches {
     replayed = breaths.replay(stretch.breaths, @setup.settings)

@@ -15,6 +15,16 @@ pub data History {
 
 // If a session's replay isn't what the controller did, its other replays can't be trusted either.
 pub fn History.add(edit self, id: SessionId, recording: Recording) {
+  claim match recording.check() {
+    :differs(at_ms) => @mismatched == old @mismatched + [(id, at_ms)]
+      and @used == old @used
+      and @labeled == old @labeled
+      and @tired == old @tired
+    :matches(_) => @mismatched == old @mismatched
+      and @used == old @used + [id]
+      and @labeled == old @labeled + labels.label(recording)
+  }
+
   if recording.check() is :differs(at_ms) { return @mismatched.push((id, at_ms)) }
 
   labeled = labels.label(recording)
