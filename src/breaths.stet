@@ -91,14 +91,38 @@ pub fn direction_of(pressure: Pressure) -> Direction? {
   if pressure <= -tuning.rest_band { :sip } else { none }
 }
 
+pub spec fn side_at(samples: [Pressure], at: Int) -> Direction? {
+  if at < 0 or at >= samples.size { return none }
+  if samples[at] >= 50 { :puff } else if samples[at] <= -50 { :sip } else { none }
+}
+
+// Whether these samples hold just this breath at `start`, from its true beginning to its true end.
+pub spec fn is_whole_at(samples: [Pressure], start: Int, breath: Breath) -> Bool {
+  end = start + breath.samples.size
+  0 <= start < end <= samples.size
+    and breath.samples == samples[start..end]
+    and (every at in start..end { side_at(samples, at) == breath.direction })
+    and side_at(samples, start - 1) != breath.direction
+    and side_at(samples, end) != breath.direction
+}
+
 pub fn cut(samples: [Pressure], period_ms: PeriodMs) -> List<Breath> {
+  claim every it in result {
+    is_whole_at(samples, it.start, it) and it.period_ms == period_ms
+  }
+
   claim every settings: Settings {
     firings_of(result, settings) == device(samples, samples.size, period_ms, settings).fired
   }
 
   var breaths = List<Breath>(), start = 0
   while start < samples.size {
+    // Each turn begins between breaths.
     invariant 0 <= start <= samples.size and is_boundary(samples, start)
+    invariant every it in breaths {
+      is_whole_at(samples, it.start, it) and it.period_ms == period_ms
+    }
+
     invariant every settings: Settings {
       firings_of(breaths, settings) == device(samples, start, period_ms, settings).fired
     }

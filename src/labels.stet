@@ -1,8 +1,8 @@
 // Works out what the player most likely meant by each breath.
 import ./breaths { Breath }
-import ./packets { Setup }
-import ./recordings { Recording, Stretch }
-import ./tuning { Command, Force, Settings }
+import ./packets { Position, Setup }
+import ./recordings { Recording, Run, Stretch }
+import ./tuning { Command, Force, Pressure, Settings }
 
 const answer_window_ms = 3_000  // from a prompt to the start of its answer
 const undo_window_ms = 2_000    // from the end of a breath to its undo
@@ -42,7 +42,28 @@ pub fn Labeled.is_meant_as(self, command: Command) -> Bool {
 
 // Leaves out any breath whose label could depend on something that didn't arrive.
 pub fn label(recording: Recording) -> List<Labeled> {
+  claim every it in result {
+    any stretch in recording.stretches { is_inside(it, stretch, recording.setup.period_ms) }
+  }
+
   recording.stretches.flat_map(stretch => label_stretch(stretch, recording.setup))
+}
+
+// **No made-up breath.** Whichever parts of a session arrive, each labeled breath is one that the
+// player took, whole, at the time that's given.
+pub proof fn no_breath_is_made_up(taken: [Pressure], setup: Setup, length: Position?, runs: [Run]) {
+  require length is none or length == taken.size
+  require every run in runs {
+    run.first + run.chunk.samples.size <= taken.size
+      and run.chunk.samples == taken[run.first..run.first + run.chunk.samples.size]
+  }
+
+  claim if label(Recording(setup, length, runs)) returns labeled {
+    every it in labeled {
+      it.at_ms % setup.period_ms == 0
+        and breaths.is_whole_at(taken, it.at_ms / setup.period_ms, it.breath)
+    }
+  }
 }
 
 // What happened in and around one breath.
@@ -61,7 +82,17 @@ type Finding = labeled(Label) | unclear | unknown
 // The next deliberate breath, which may be another try at the same thing.
 data Next { index: Size, finding: Finding }
 
+// Whether this is one of the stretch's breaths, and no gap touches it.
+spec fn is_inside(it: Labeled, stretch: Stretch, period_ms: Int) -> Bool {
+  stretch.breaths.has(it.breath)
+    and it.at_ms == (stretch.first + it.breath.start) * period_ms
+    and (stretch.first == 0 or it.breath.start > stretch.known_from)
+    and (stretch.ends_session or it.breath.start + it.breath.samples.size < stretch.length)
+}
+
 fn label_stretch(stretch: Stretch, setup: Setup) -> List<Labeled> {
+  claim every it in result { is_inside(it, stretch, setup.period_ms) }
+
   var clues = stretch.breaths.map(breath => first_clues(breath, setup.settings))
   add_prompts(edit clues, stretch, setup.period_ms)
   add_undos(edit clues, stretch, setup.period_ms)

@@ -2,8 +2,7 @@ import random
 import ./fixtures { usual }
 import ./games { Span }
 import ./model { Blow, Game }
-import ./packets { Chunk, Mark, Position }
-import ./recordings { Run }
+import ./packets { Chunk, Mark }
 import ./tuning { PeriodMs }
 
 // At 100 ms, one sample is long enough for any command: 300 is a failed puff, 500 a soft one and

@@ -68,6 +68,9 @@ pub fn Recording.new(setup: Setup, length: Position?, runs: [Run]) -> Recording 
 }
 
 fn stretch_of(run: Run, setup: Setup, session_length: Position?) -> Stretch {
+  claim every it in result.breaths { breaths.is_whole_at(run.chunk.samples, it.start, it) }
+  claim result.known_from >= 0
+
   var found = breaths.cut(run.chunk.samples, setup.period_ms), known_from = 0
   if run.first > 0 and found.first()?.start == 0 { known_from = found.remove(0).end() }
 
