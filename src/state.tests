@@ -1,64 +1,151 @@
-import ./fixtures
+import ./fixtures { soft_puff, usual }
+import ./packets { Event, Mark }
+import ./tuning { PeriodMs, Pressure }
 
 pub fn empty() -> State { State {} }
 
+// ## The state against a plain model
+
+// There are few of everything, so that steps often meet.
+type Id = Int where 0 <= it <= 2
 type Small = Int where 0 <= it <= 7
+type Sample = rest | puff | puff_and_undo | puff_and_two_events
+type Samples = List<Sample> where 1 <= it.size <= 3
+type Batch = Int where 1 <= it <= 3
 
 type Step =
-  | start(id: Bool)
-  | data(id: Bool, first: Small, size: Small, value: Bool)
-  | end(id: Bool, length: Small)
-  | forget_two_chunks(id: Bool)
+  | start(Id, is_slow: Bool)
+  | data(Id, first: Small, Samples)
+  | end(Id, length: Small)
+  | repeat(Small)
+  | forget(Id, max_chunks: Batch)
 
-fn number(flag: Bool) -> Size {
-  if flag { 1 } else { 0 }
+fn Sample.contents(self) -> (Pressure, List<Event>) {
+  match self {
+    :rest => (0, [])
+    :puff => (500, [])
+    :puff_and_undo => (500, [:undo])
+    :puff_and_two_events => (500, [:fired(soft_puff), :prompt(soft_puff)])
+  }
 }
 
-// Each saved sample's value, by its session and position.
-fn contents(state: State) -> Map<(Int, Int), Int> {
-  var found = Map<(Int, Int), Int>()
-  for id in 0..2 {
-    for run in state.runs(id) {
-      for offset, sample in run.chunk.samples { found[(id, run.first + offset)] = sample }
+fn chunk_of(samples: [Sample]) -> Chunk {
+  var chunk = Chunk { samples: [], marks: [] }
+  for at, sample in samples {
+    (pressure, events) = sample.contents()
+    chunk.samples.push(pressure)
+    for event in events { chunk.marks.push(Mark { at, event }) }
+  }
+
+  chunk
+}
+
+fn setup_of(is_slow: Bool) -> Setup {
+  Setup { period_ms: PeriodMs(if is_slow { 20 } else { 10 }), settings: usual }
+}
+
+// A session is the datagrams that were accepted for it.
+data Kept { setup: Setup, started: Moment, length: Int? = none, parts: List<(Int, Chunk)> = [] }
+
+fn Kept.positions(self) -> List<Int> { @parts.flat_map(((first, chunk)) => covered(first, chunk)) }
+
+fn covered(first: Int, chunk: Chunk) -> List<Int> {
+  List.filled_by(chunk.samples.size, i => first + i)
+}
+
+type Model { sessions: Map<Int, Kept> = Map() }
+
+fn Model.record(edit self, packet: Packet, now: Moment) -> Rejection? {
+  match packet {
+    :start(id, setup) => {
+      if @sessions.get_or_insert(id, Kept { setup, started: now }).setup != setup {
+        return :conflict
+      }
+    }
+    :data(id, first, chunk) => {
+      edit kept = @sessions.get(id) else return :unknown_session
+      if kept.parts.has((first, chunk)) { return none }
+      for at in covered(first, chunk) {
+        if kept.positions().has(at) or (kept.length is some(end) and at >= end) { return :conflict }
+      }
+
+      kept.parts.push((first, chunk))
+      kept.parts.sort_by(part => part.0)
+    }
+    :end(id, length) => {
+      edit kept = @sessions.get(id) else return :unknown_session
+      if kept.length is some(said) and said != length { return :conflict }
+      if kept.positions().any(at => at >= length) { return :conflict }
+      kept.length = length
     }
   }
 
-  found
+  none
+}
+
+// An interrupted forget leaves the start of the session.
+fn Model.forget(edit self, id: Int, max_chunks: Int) -> Bool {
+  edit kept = @sessions.get(id) else return true
+  kept.parts.truncate(max(0, kept.parts.size - max_chunks))
+  if kept.parts.is_empty() { @sessions.swap_remove(id) }
+  not @sessions.has(id)
+}
+
+// Each sample's position, its pressure and its events.
+fn spread(parts: [(Int, Chunk)]) -> List<(Int, Pressure, List<Event>)> {
+  parts.flat_map(((first, chunk)) => List.filled_by(chunk.samples.size, i => {
+    (first + i, chunk.samples[i], chunk.marks.filter(it => it.at == i).map(it => it.event))
+  }))
+}
+
+fn expect_same(state: State, model: Model) {
+  expect state.latest()?.0 == model.sessions.keys().max()
+  expect state.sessions.size() == model.sessions.size
+  for id in 0..=2 {
+    held = spread(state.runs(id).map(run => (Int(run.first), run.chunk)))
+    expect held == spread(model.sessions.get(id)?.parts else [])
+  }
+
+  for id, kept in model.sessions {
+    session = state.sessions.get(id) else panic("session {id} is missing")
+    expect session.setup == kept.setup and session.started == kept.started
+    expect session.length == kept.length and session.received == kept.positions().size
+    has_all = kept.length is some(length) and every at in 0..length { kept.positions().has(at) }
+    expect session.is_complete() == has_all
+  }
 }
 
 test "a session holds just what was accepted, and is complete only if nothing is missing" (
   steps: List<Step>,
 ) {
-  setup = Setup { period_ms: 10, settings: fixtures.usual }
-  var state = State {}, accepted = Map<(Int, Int), Int>()
-  for step in steps {
+  var state = State {}, model = Model {}, sent = List<Packet>()
+  for i, step in steps {
     packet: Packet = match step {
-      :start(id) => :start(number(id), setup)
-      :end(id, length) => :end(number(id), length)
-      :data(id, first, size, value) => {
-        samples = List.filled(1 + size % 3, i16(number(value)))
-        :data(number(id), first, Chunk { samples, marks: [] })
-      }
-      :forget_two_chunks(id) => {
-        is_gone = state.forget_part(number(id), 2)
-        left = contents(state)
-        accepted.retain((key, _) => key.0 != number(id) or (not is_gone and left.has(key)))
+      :start(id, is_slow) => :start(id, setup_of(is_slow))
+      :data(id, first, samples) => :data(id, first, chunk_of(samples))
+      :end(id, length) => :end(id, length)
+      :repeat(back) => sent.get(sent.size - 1 - back) else continue
+      :forget(id, max_chunks) => {
+        expect state.forget_part(id, max_chunks) == model.forget(id, max_chunks)
+        expect_same(state, model)
         continue
       }
     }
 
-    state.record(packet, Moment.epoch()) catch _ { continue }
-    if packet is :data(id, first, chunk) {
-      for offset, sample in chunk.samples {
-        expect accepted.get_or_insert((id, first + offset), sample) == sample
-      }
-    }
+    now = Moment.from_seconds(i)
+    var refusal: Rejection? = none
+    state.record(packet, now) catch e { refusal = e }
+    expect refusal == model.record(packet, now)
+    expect_same(state, model)
+    sent.push(packet)
   }
+}
 
-  expect contents(state) == accepted
-  for (id, session) in state.sessions.all().to_list() {
-    expect session.received == accepted.count((key, _) => key.0 == id)
-    has_all = session.length is some(length) and every at in 0..length { accepted.has((id, at)) }
-    expect session.is_complete() == has_all
-  }
+test "a full store refuses a new session, and drops no old one to make room" {
+  var state = State {}
+  for id in 0..10_000 { state.record(:start(id, setup_of(false)), Moment.epoch()) }
+  expect state.record(:start(10_000, setup_of(false)), Moment.epoch()) fails :full
+  expect state.record(:start(0, setup_of(false)), Moment.epoch()) succeeds
+  expect state.sessions.size() == 10_000 and state.forget_part(5, 1)
+  expect state.record(:start(10_000, setup_of(false)), Moment.epoch()) succeeds
 }
