@@ -5,6 +5,7 @@ limits src/main.stet
   may listen on 127.0.0.1:$--port, $--controller
   may read $BACKUP_SENT
   may edit $--data, data
+  nobody may use saved_state.Tx.skip_proof
 
 limits demo/main.stet
   may connect to 127.0.0.1:$--port

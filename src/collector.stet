@@ -3,8 +3,9 @@ import error
 import net
 import tasks
 import server/rules
+import server/saved_state
 import ./packets
-import ./state { database, Rejection }
+import ./state { database, Rejection, State }
 
 data Datagram { sender: net.Peer, bytes: List<u8> }
 
@@ -32,6 +33,13 @@ fn next_datagram(socket: net.Socket) -> tasks.Next<Datagram> {
 
 // Anything without a header gets no reply, or two servers could answer each other forever.
 fn respond(bytes: [u8]) -> Text? {
+  // **`ok` means that it's on disk.** A change only returns once it has been synced.
+  claim if result is some(reply) and reply.starts_with("ok") {
+    saved_state.Database.change returned _
+      and bytes.utf8() is some(text)
+      and any State.record(_, packet, _) returned _ { packets.parse(text.words().list()) == packet }
+  }
+
   words = (try bytes.utf8()).words().list()
   header = (try packets.parse_header(words)).words()
   packet = packets.parse(words) else return "no {header} malformed\n"

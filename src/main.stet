@@ -10,8 +10,11 @@ import server/listener
 import server/saved_state
 import server/saved_state_disk
 import ./collector
-import ./state { database }
+import ./state { database, State }
 import ./talk
+
+// Nothing is removed unless the player asks for that. State.rules has the other half of this.
+claim never uses State.forget_part except [talk.forget]
 
 data Options is cli.Cli {
   controller: net.Address,  // where the controller sends its datagrams

@@ -120,6 +120,16 @@ test "a malformed datagram is refused, and one that isn't ours gets no reply" {
   })
 }
 
+test "a datagram that's too long is dropped whole, and the next is still collected" {
+  with_server(() => {
+    start_session(7)
+    longest = "data 7 0{" 1".repeat(4092)}"
+    expect longest.size == 8192
+    expect send("{longest}1") == ""
+    expect send(longest) == "ok data 7 0"
+  })
+}
+
 test "of overlapping datagrams that arrive at once, only one is saved" {
   with_server(() => {
     start_session(7)
@@ -147,6 +157,23 @@ test "whatever fails, acknowledged samples are kept, and sending the rest again 
     start([])
     expect ask("sessions").ends_with("complete")
     expect send("data 7 0 1 2 4") == "no data 7 0 conflict"
+  })
+}
+
+test "whatever fails, an acknowledged start, end or event is kept" {
+  with_server(() => {
+    datagrams: List<Text> = ["start 7 10 {usual_words}", "end 7 2", "data 7 0 1 undo 2"]
+    rivals: List<Text> = ["start 7 20 {usual_words}", "end 7 3", "data 7 0 1 2 undo"]
+    replies = simulate(() => datagrams.map(it => send(it)))
+
+    power_loss()
+    start([])
+    for i, rival in rivals {
+      if replies[i].starts_with("ok") { expect send(rival).ends_with("conflict") }
+      expect send(datagrams[i]).starts_with("ok")
+    }
+
+    expect ask("sessions").ends_with("complete")
   })
 }
 
@@ -369,5 +396,21 @@ test "samples that arrive while a session is forgotten aren't left behind" {
     (page, _) = simulate(only: [], () => tasks.all(() => ask("forget 7"), () => send("data 7 2 3")))
     expect page == "Forgot session 7."
     record(7, "4 5 6 7")
+  })
+}
+
+test "whatever fails, a forget can be repeated, and other sessions are untouched" {
+  with_server(() => {
+    for id in 6..=8 { record(id, "0 500 500 500 fired:soft-puff") }
+    neighbors = [ask("report 6"), ask("report 8")]
+    page = simulate(() => ask("forget 7"))
+
+    power_loss()
+    start([])
+    again = ask("forget 7", "later")
+    was_gone = again.starts_with("There's no such session.")
+    expect was_gone or (page != "Forgot session 7." and again == "Forgot session 7.")
+    expect [ask("report 6", "later"), ask("report 8", "later")] == neighbors
+    record(7, "1 2 3")
   })
 }

@@ -21,12 +21,43 @@ pub type State {
   pub limit: Limit? = none,
   pub readonly sessions: store.Table<SessionId, Session> = store.Table(max_rows: max_sessions),
   chunks: store.Table<(SessionId, Position), Chunk, store.OnDisk> = store.Table(),
+
+  // A change that forgets part of a session says so here, since no other may remove anything.
+  forgets: Int = 0,
+  last_forgotten: SessionId = 0,
 }
 
 pub State is store.Tables
 
 pub State is saved_state.Stored {
-  fn rules(_before: State, _after: State, edit _tx: saved_state.Tx) {}
+  fn rules(before: State, after: State, edit tx: saved_state.Tx) {
+    // A new field won't compile until it's listed here.
+    State { limit, sessions, chunks, forgets, last_forgotten } = after
+    forgotten: SessionId? = if forgets != before.forgets { last_forgotten } else { none }
+
+    samples_stay = chunks.all_changes(before.chunks, ((id, _), was, now) => {
+      was is none or (now is none and forgotten == id)
+    })
+
+    kept_samples = tx.keeps_rule("samples stay unchanged until they're forgotten", samples_stay)
+    proved require kept_samples
+
+    sessions_stay = sessions.all_changes(before.sessions, (id, was, now) => {
+      earlier = was else return true
+      later = now else return forgotten == id
+      later.setup == earlier.setup
+        and later.started == earlier.started
+        and (earlier.length is none or later.length == earlier.length)
+    })
+
+    kept_sessions =
+      tx.keeps_rule("a start or an end stays unchanged until it's forgotten", sessions_stay)
+    proved require kept_sessions
+
+    limit_stays = before.limit is none or limit is not none
+    kept_limit = tx.keeps_rule("a stated limit is never dropped", limit_stays)
+    proved require kept_limit
+  }
 }
 
 pub const database = saved_state.Database<State>.new()
@@ -94,6 +125,18 @@ pub type Rejection = unknown_session | conflict | full
 // Packets may come in any order after the start, and any number of times. One that disagrees with
 // what's already saved is rejected.
 pub fn State.record(edit self, packet: Packet, now: Moment) fails Rejection {
+  // **Accepted means saved,** just as it was sent.
+  claim if succeeds {
+    match packet {
+      :start(id, setup) => @sessions.row(id)?.setup == setup
+      :data(id, first, chunk) => @chunks.row((id, first)) == chunk
+      :end(id, length) => @sessions.row(id)?.length == length
+    }
+  }
+
+  claim if fails { identical(self, old self) }
+  claim @limit == old @limit and @forgets == old @forgets
+
   match packet {
     :start(id, setup) => @start_session(id, setup, now)
     :data(id, first, chunk) => @add_chunk(id, first, chunk)
@@ -132,7 +175,12 @@ fn State.end_session(edit self, id: SessionId, length: Position) fails Rejection
 // Removes up to `max_chunks` from the end of a session, and then the session itself if none is
 // left. Returns whether it's gone. Until then, it's like any session that lost datagrams.
 pub fn State.forget_part(edit self, id: SessionId, max_chunks: Size) -> Bool {
+  claim @limit == old @limit
+  claim @forgets == old @forgets or @last_forgotten == id
+
   session = @sessions.get(id) else return true
+  @forgets += 1
+  @last_forgotten = id
   var received = session.received
   for (key, chunk) in @chunks.all().under(id).reversed().limit(max_chunks).to_list() {
     @chunks.remove(key)

@@ -149,3 +149,65 @@ test "a full store refuses a new session, and drops no old one to make room" {
   expect state.sessions.size() == 10_000 and state.forget_part(5, 1)
   expect state.record(:start(10_000, setup_of(false)), Moment.epoch()) succeeds
 }
+
+// ## The rules
+//
+// The server never breaks one, so nothing else would notice if one were weakened.
+
+// Starts from a limit, and two sessions that have ended, each with one chunk.
+fn is_allowed(make_edit: fn(edit State)) -> Bool {
+  var before = State { limit: Limit { sip: 900, puff: 900 } }
+  for id in [0, 1] {
+    before.sessions.put(id, Session {
+      setup: setup_of(false),
+      started: Moment.epoch(),
+      received: 1,
+      length: 9,
+    })
+
+    before.chunks.put((id, 0), chunk_of([:puff]))
+  }
+
+  var after = copy before, tx = saved_state.fake_tx("", Moment.epoch())
+  make_edit(edit after)
+  saved_state.run_rules(before, after, edit tx)
+  tx.broken_rule is none
+}
+
+test "nothing that's saved can be changed" {
+  expect is_allowed(state => state.chunks.put((0, 1), chunk_of([:rest])))
+  expect not is_allowed(state => state.chunks.put((0, 0), chunk_of([:rest])))
+  expect not is_allowed(state => state.chunks.put((0, 0), chunk_of([:puff_and_undo])))
+  expect not is_allowed(state => {
+    _ = state.sessions.update(0, it => { it.setup = setup_of(true) })
+  })
+
+  expect not is_allowed(state => {
+    _ = state.sessions.update(0, it => { it.started += 1s })
+  })
+
+  expect not is_allowed(state => {
+    _ = state.sessions.update(0, it => { it.length = 8 })
+  })
+
+  expect not is_allowed(state => {
+    _ = state.sessions.update(0, it => { it.length = none })
+  })
+
+  expect not is_allowed(state => { state.limit = none })
+}
+
+test "only a forget removes anything, and only from its own session" {
+  expect is_allowed(state => { _ = state.forget_part(1, 1) })
+  expect not is_allowed(state => state.chunks.remove((0, 0)))
+  expect not is_allowed(state => state.sessions.remove(0))
+  expect not is_allowed(state => {
+    _ = state.forget_part(1, 1)
+    state.chunks.remove((0, 0))
+  })
+
+  expect not is_allowed(state => {
+    _ = state.forget_part(1, 1)
+    state.sessions.remove(0)
+  })
+}

@@ -216,6 +216,11 @@ fn try_changes(words: [Str]) -> Text {
 // ## Forgetting
 
 fn forget(words: [Str]) -> Text {
+  // It only touches the session that he named.
+  claim before State.forget_part(_, id, _) {
+    words.size == 1 and packets.parse_session_id(words[0]) == id
+  }
+
   [word] = words else fail Refusal { reason: "Give the number of one session: forget N" }
   (id, _) = find_session(database.state(), word)
   var is_gone = false
