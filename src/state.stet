@@ -57,8 +57,27 @@ pub State is saved_state.Stored {
     limit_stays = before.limit is none or limit is not none
     kept_limit = tx.keeps_rule("a stated limit is never dropped", limit_stays)
     proved require kept_limit
+
+    if not tx.skips_proof {
+      proved require if before.is_consistent() { after.is_consistent() }
+    }
   }
 }
+
+// **No sample is saved twice.** A session's chunks never overlap, and none runs past its end.
+spec fn State.is_consistent(self) -> Bool {
+  every id: SessionId, first: Position {
+    if @chunks.row((id, first)) is some(chunk) {
+      end = first + chunk.samples.size
+      first < end <= (@sessions.row(id)?.length else packets.max_session_samples)
+        and every later: Position {
+          if later > first and @chunks.row((id, later)) is not none { end <= later }
+        }
+    }
+  }
+}
+
+pub proof fn new_state_is_consistent() { claim State {}.is_consistent() }
 
 pub const database = saved_state.Database<State>.new()
 
@@ -155,6 +174,8 @@ fn State.start_session(edit self, id: SessionId, setup: Setup, now: Moment) fail
 }
 
 fn State.add_chunk(edit self, id: SessionId, first: Position, chunk: Chunk) fails Rejection {
+  require chunk.samples.size > 0
+
   session = @sessions.get(id) else fail :unknown_session
   if @chunks.get((id, first)) == chunk { return }
 
@@ -202,6 +223,14 @@ fn State.reach(
   id: SessionId,
   starting_before: Position = packets.max_session_samples,
 ) -> Int {
+  claim if @is_consistent() {
+    every first: Position {
+      if first < starting_before and @chunks.row((id, first)) is some(chunk) {
+        first + chunk.samples.size <= result
+      }
+    }
+  }
+
   var earlier = @chunks.all().under(id).before((id, starting_before)).reversed()
   row = earlier.next() else return 0
   row.key().1 + row.value().samples.size
