@@ -3,7 +3,7 @@ import server/saved_state
 import server/store
 import ./packets { Chunk, Packet, Position, SessionId, Setup }
 import ./recordings { Run }
-import ./tuning { Limit }
+import ./tuning { Limit, Settings }
 
 const max_sessions = 10_000
 
@@ -81,8 +81,17 @@ pub proof fn new_state_is_consistent() { claim State {}.is_consistent() }
 
 pub const database = saved_state.Database<State>.new()
 
-// The session with the highest number. Its settings are the player's current ones.
+// The player's current settings are those of the session with the highest number.
+pub spec fn State.has_current(self, settings: Settings) -> Bool {
+  any id: SessionId {
+    @sessions.row(id)?.setup.settings == settings
+      and every other: SessionId { other <= id or @sessions.row(other) is none }
+  }
+}
+
 pub fn State.latest(self) -> (SessionId, Session)? {
+  claim if result is some((_, session)) { @has_current(session.setup.settings) }
+
   var rows = @sessions.all().reversed()
   row = try rows.next()
   (row.key(), row.value())

@@ -5,6 +5,7 @@ import error
 import net
 import server/listener
 import server/rules
+import server/saved_state
 import server/store
 import ./labels
 import ./packets { SessionId }
@@ -68,7 +69,7 @@ fn respond(words: [Str]) -> Text {
     ["sessions", ..] => reports.sessions(database.state().sessions.all().to_list())
     ["report", ..] => report(words[1..])
     ["strength", ..] => show_strength(words[1..])
-    ["suggest", ..] => suggest(words[1..])
+    ["suggest", ..] => suggest(load_basis(words[1..]))
     ["try", ..] => try_changes(words[1..])
     ["forget", ..] => forget(words[1..])
     else => fail UnknownCommand {}
@@ -148,7 +149,11 @@ fn show_strength(words: [Str]) -> Text {
 
 // ## Other settings
 
-fn current_settings(state: State) -> Settings { latest(state).1.setup.settings }
+fn current_settings(state: State) -> Settings {
+  claim if succeeds { state.has_current(result) }
+
+  latest(state).1.setup.settings
+}
 
 // The latest sessions that have samples, up to as many samples as one session may have.
 fn recent_sessions(state: State) -> Map<SessionId, Session> {
@@ -184,11 +189,35 @@ fn history_of(sessions: [Loaded]) -> History {
   history
 }
 
-fn suggest(words: [Str]) -> Text {
-  (limit, current, sessions) = store.read_state(database.state(), state => {
-    (stated_limit(state), current_settings(state), load_several(state, words))
-  })
+// All that a suggestion is worked out from, as it was at one moment.
+data Basis { limit: Limit, current: Settings, sessions: List<Loaded> }
 
+fn load_basis(words: [Str]) -> Basis {
+  store.read_state(database.state(), state => Basis {
+    limit: stated_limit(state),
+    current: current_settings(state),
+    sessions: load_several(state, words),
+  })
+}
+
+fn suggest(basis: Basis) -> Text {
+  // **Never stale.** The page is for the limit and the settings that are saved once the work is
+  // done.
+  claim before reports.suggestions(_, current, limit) {
+    current == basis.current and limit == basis.limit
+  }
+
+  claim if succeeds {
+    after compute returned _ { saved_state.Database.state called }
+  }
+
+  claim if succeeds {
+    last saved_state.Database<State>.state(_) returned now
+      and now.limit == basis.limit
+      and now.has_current(basis.current)
+  }
+
+  Basis { limit, current, sessions } = basis
   page = compute(() => reports.suggestions(history_of(sessions), current, limit))
 
   // The work can take seconds, and the promises are about the limit and settings that he has now.

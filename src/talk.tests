@@ -1,0 +1,66 @@
+import system { FakeDisk }
+import server/saved_state_disk
+import ./fixtures { usual_words }
+
+with Fs, Disk, FileInfo, FileControl = FakeDisk.new()
+with saved_state.Store = saved_state_disk.open_in(database, "data")
+
+fn collect(datagram: Str) {
+  packet = packets.parse(datagram.words().list()) else panic("a bad datagram")
+  database.change(rules.no_caller(), (state, tx) => state.record(packet, tx.now))
+}
+
+fn ask(line: Str) { _ = respond(line.words().list()) }
+
+fn record_two_sessions() {
+  ask("limit 1200 1800")
+  collect("start 6 10 {usual_words.replace("400/30", "500/30")}")
+  collect("start 7 10 {usual_words}")
+  collect("data 7 0{" 0 500 500 500 fired:soft-puff".repeat(12)}")
+  collect("end 7 48")
+}
+
+// These tests make a change after a suggestion's basis is read, and before it's finished.
+
+const stale = Refusal { reason: "Your limit or your settings changed meanwhile. Ask again." }
+
+test "a suggestion is withheld if either limit changes meanwhile" {
+  record_two_sessions()
+  basis = load_basis([])
+  ask(each("limit 1199 1800", "limit 1200 1799", "limit 1200 1801"))
+  expect suggest(basis) fails stale
+  expect suggest(load_basis([])).contains("Accurate:")
+}
+
+test "a suggestion is withheld if any threshold or hold time changes meanwhile" {
+  record_two_sessions()
+  basis = load_basis([])
+  (was, now) =
+    each(("300/30", "301/30"), ("900/20", "900/21"), ("400/30", "400/29"), ("1200/", "1199/"))
+  collect("start 8 10 {usual_words.replace(was, now)}")
+  expect suggest(basis) fails stale
+  expect suggest(load_basis([])).contains("Accurate:")
+}
+
+test "a suggestion is withheld if a forget brings back other settings meanwhile" {
+  record_two_sessions()
+  basis = load_basis([])
+  ask("forget 7")
+  expect suggest(basis) fails stale
+
+  ask("forget 6")
+  expect suggest(basis) fails Refusal { reason: "Nothing has been recorded yet." }
+}
+
+test "a suggestion is still given if the changes leave his limit and settings as they were" {
+  record_two_sessions()
+  basis = load_basis([])
+  page = suggest(basis)
+  ask("limit 900 900")
+  ask("limit 1200 1800")
+  ask("forget 6")
+  collect("start 5 10 {usual_words.replace("400/30", "600/30")}")
+  collect("start 8 20 {usual_words}")
+  collect("data 8 0 1 2 3")
+  expect suggest(basis) == page and page.contains("Accurate:")
+}
