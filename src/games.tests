@@ -4,7 +4,7 @@ import ./model { Game }
 import ./packets { Chunk, Event, Mark, Position, Setup }
 import ./tuning { Command, Direction, PeriodMs, Pressure, Settings, Trigger, Triggers }
 
-fn pick<T: Copy>(edit rng: random.Rng, choices: [T]) -> T { choices[rng.below(choices.size)] }
+pub fn pick<T: Copy>(edit rng: random.Rng, choices: [T]) -> T { choices[rng.below(choices.size)] }
 
 fn draw_triggers(edit rng: random.Rng) -> Triggers {
   soft = pick(edit rng, [50, 101, 300, 400, 555])

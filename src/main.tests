@@ -1,9 +1,15 @@
 // These tests run the real main on a simulated network, disk and clock.
+import random
 import tasks
 import server/scenarios {
   checkpoint, power_loss, send_sigterm, set_disk_fault, start, udp_connect_to, write_bytes,
 }
 import ./fixtures { usual_words }
+import ./games { Span }
+import ./labels { Label }
+import ./model { Blow, Game }
+import ./packets { Mark }
+import ./tuning { Limit, PeriodMs, Settings, Threshold, Triggers }
 
 with scenarios
 
@@ -365,6 +371,125 @@ test "the player can try his own settings, and is warned if they're over his lim
     expect not ask("try hard-puff=1800/20").contains("more than your comfortable limit")
     expect ask("try hard-puff=1801/20").contains("more than your comfortable limit")
     expect ask("try hard-puff=400/20").starts_with("Write each change as in")
+  })
+}
+
+// ## The promises, read off the page
+
+const session_ids: List<Int> = [3, 20, 100, 101]
+
+data Played { id: Int, game: Game, is_faulty: Bool }
+
+// Sends a few sessions, in any order of their numbers and each under settings of its own. One may
+// be empty, or come from a controller that reports a command too many.
+fn play_sessions(edit rng: random.Rng) -> List<Played> {
+  var ids = copy session_ids
+  rng.shuffle(edit ids)
+  ids.first_items(2 + rng.below(3)).map(id => {
+    period_ms = PeriodMs(games.pick(edit rng, [25, 60, 100]))
+    moves = if rng.chance(0.15) { 0 } else { 90 }
+    var game = games.draw(edit rng, games.draw_setup(edit rng, period_ms), moves)
+    is_faulty = moves > 0 and rng.chance(0.15)
+    if is_faulty {
+      game.marks.push(Mark { at: game.samples.size, event: :fired(fixtures.soft_sip) })
+      game.samples.push(0)
+    }
+
+    size = game.samples.size
+    expect send("start {id} {period_ms} {game.setup.settings.words()}") == "ok start {id}"
+    for datagram in games.datagrams(edit rng, id, game, [Span { from: 0, to: size }], 800) {
+      expect send(datagram).starts_with("ok data")
+    }
+
+    expect send("end {id} {size}") == "ok end {id}"
+    Played { id, game, is_faulty }
+  })
+}
+
+fn row_of(page: Str, title: Str) -> List<Text> {
+  cells = page.lines().filter_map(line => line.strip_prefix("{title}  ")).first()
+  (cells else panic("no {title} in:\n{page}")).words().map(word => "{word}")
+}
+
+// Judges a page by the model alone, and returns how many suggestions it has.
+fn check_promises(page: Str, used: [Played], current: Settings, limit: Limit) -> Int {
+  for it in used {
+    expect page.contains("Session {it.id} can't be used") == it.is_faulty
+  }
+
+  labeled: List<(Blow, Label)> = used
+    .filter(it => not it.is_faulty)
+    .flat_map(it => it.game.labels().filter_map(((blow, label)) => (blow, try label)))
+  expect labeled.size < 2 or page.contains("Replayed {labeled.size} labeled breaths")
+
+  suggested = page.lines().filter_map(line => {
+    words = line.words().list()
+    if words.first() is not some("Accurate:" | "Balanced:" | "Lightest:") { return none }
+    tuning.parse_settings(words[1..]) else panic("bad settings in:\n{page}")
+  })
+
+  expect page.ends_with("within your limit and as accurate.") == suggested.is_empty()
+  if suggested.is_empty() { return 0 }
+
+  now = model.score(labeled, current)
+  for it in suggested {
+    expect max(it.sip.soft.threshold, it.sip.hard.threshold) <= limit.sip
+    expect max(it.puff.soft.threshold, it.puff.hard.threshold) <= limit.puff
+    expect model.score(labeled, it).misreads <= now.misreads
+    expect model.score(labeled, it).effort < now.effort
+  }
+
+  // The table is true too, and is about the same settings.
+  columns = [current] + suggested
+  scores = columns.map(it => model.score(labeled, it))
+  expect row_of(page, "Misread") == scores.map(it => "{it.misreads}")
+  expect row_of(page, "Average pressure needed (Pa)")
+    == scores.map(it => "{it.effort.mul_div(1, it.commands, :half_even) else 0}")
+  for (name, triggers) in [
+    ("soft-sip", columns.map(it => it.sip.soft)),
+    ("hard-sip", columns.map(it => it.sip.hard)),
+    ("soft-puff", columns.map(it => it.puff.soft)),
+    ("hard-puff", columns.map(it => it.puff.hard)),
+  ] {
+    expect row_of(page, "{name} (Pa/ms)") == triggers.map(it => "{it.threshold}/{it.hold_ms}")
+  }
+
+  suggested.size
+}
+
+fn draw_limit(edit rng: random.Rng, current: Triggers) -> Threshold {
+  max(50, current.hard.threshold + games.pick(edit rng, [-200, -1, 0, 30, 2000]))
+}
+
+// Asks about the recent sessions and about some named ones, and counts the suggestions.
+fn ask_about_drawn_sessions(seed: u32) -> Int {
+  var rng = random.new(seed)
+  played = play_sessions(edit rng)
+  current = (played.max_by(it => it.id) else panic("no sessions")).game.setup.settings
+  limit = Limit { sip: draw_limit(edit rng, current.sip), puff: draw_limit(edit rng, current.puff) }
+  expect ask("limit {limit.sip} {limit.puff}").starts_with("Your comfortable limit is")
+
+  named = played[1..]
+  check_promises(ask("suggest"), played, current, limit)
+    + check_promises(ask("suggest {named.map(it => "{it.id}").join(" ")}"), named, current, limit)
+}
+
+test "each suggestion on the page keeps the promises, over sessions with different settings" (
+  seed: u32,
+) {
+  with_server(() => { _ = ask_about_drawn_sessions(seed) })
+}
+
+// A server that never suggested anything would pass the test above.
+test "most such sessions do get suggestions" {
+  with_server(() => {
+    var helped = 0
+    for seed in 0..20 {
+      if ask_about_drawn_sessions(u32(seed)) > 0 { helped += 1 }
+      for id in session_ids { _ = ask("forget {id}") }
+    }
+
+    expect helped > 10
   })
 }
 
