@@ -37,9 +37,13 @@ pub fn suggest(labeled: [Labeled], current: Settings, limit: Limit) -> List<Sugg
   // **Effort.** It's less than now.
   claim every it in result { effort(labeled, it.settings) < effort(labeled, current) }
 
+  // **No crash.** The search can't trip the check below, or any other.
+  claim never panics
+
   proposed = propose(labeled, current, limit)
 
-  // The search counts in its own faster way, so its answers are replayed in the plain one.
+  // The search counts in its own faster way, and that's proved right. Replaying its few answers in
+  // the plain way costs little, and also protects a build that hasn't been proved.
   if not proposed.all(it => keeps_promises(it.settings, labeled, current, limit)) {
     panic("the search proposed settings that break a promise")
   }
@@ -55,21 +59,57 @@ fn keeps_promises(settings: Settings, labeled: [Labeled], current: Settings, lim
 
 data Pairing { settings: Settings, misreads: Int, effort: Int }
 
-// Pairs each sip candidate with each puff candidate, and keeps those that improve on `current`.
+// Pairs each sip candidate with each puff candidate.
+fn pairings_of(labeled: [Labeled], current: Settings, limit: Limit) -> List<Pairing> {
+  claim every it in result {
+    is_comfortable(it.settings, limit)
+      and it.misreads == misreads(labeled, it.settings)
+      and it.effort == effort(labeled, it.settings)
+  }
+
+  puffs = search.frontier(labeled, :puff, current.puff, limit.puff)
+  var pairings = List<Pairing>()
+  for sip in search.frontier(labeled, :sip, current.sip, limit.sip) {
+    for puff in puffs {
+      settings = Settings { sip: sip.triggers, puff: puff.triggers }
+      proof directions_add_up(labeled, settings)
+      pairings.push(Pairing {
+        settings,
+        misreads: sip.misreads + puff.misreads,
+        effort: sip.effort + puff.effort,
+      })
+    }
+  }
+
+  pairings
+}
+
+proof fn directions_add_up(labeled: [Labeled], settings: Settings) {
+  claim misreads(labeled, settings)
+    == search.misreads_of(labeled, :sip, settings.sip)
+      + search.misreads_of(labeled, :puff, settings.puff)
+  claim effort(labeled, settings)
+    == search.effort_of(labeled, :sip, settings.sip)
+      + search.effort_of(labeled, :puff, settings.puff)
+
+  claim 0 <= effort(labeled, settings) <= tuning.max_threshold * labeled.size
+
+  if labeled.size > 0 { directions_add_up(labeled[..labeled.size - 1], settings) }
+}
+
 fn improvements(labeled: [Labeled], current: Settings, limit: Limit) -> List<Pairing> {
+  claim every it in result { keeps_promises(it.settings, labeled, current, limit) }
+  claim every it in result { 0 <= it.misreads <= labeled.size }
+
   misreads_now = misreads(labeled, current)
   effort_now = effort(labeled, current)
-  puffs = search.frontier(labeled, :puff, current.puff, limit.puff)
-  search.frontier(labeled, :sip, current.sip, limit.sip)
-    .flat_map(sip => puffs.map(puff => Pairing {
-      settings: Settings { sip: sip.triggers, puff: puff.triggers },
-      misreads: sip.misreads + puff.misreads,
-      effort: sip.effort + puff.effort,
-    }))
+  pairings_of(labeled, current, limit)
     .filter(it => it.misreads <= misreads_now and it.effort < effort_now)
 }
 
 fn propose(labeled: [Labeled], current: Settings, limit: Limit) -> List<Suggestion> {
+  claim every it in result { keeps_promises(it.settings, labeled, current, limit) }
+
   pairings = improvements(labeled, current, limit)
   accurate = pairings.min_by(it => (it.misreads, it.effort)) else return []
   lightest = lightest_within(pairings, Int.max_value())

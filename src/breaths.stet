@@ -1,7 +1,7 @@
 // Cuts samples into breaths, and replays a breath under any settings. A position counts samples.
 part proofs/breaths
 
-import ./tuning { Command, Direction, Force, PeriodMs, Pressure, Settings, Triggers }
+import ./tuning { Command, Direction, Force, PeriodMs, Pressure, Settings, Threshold, Triggers }
 
 // A run of samples that are all outside the rest band, on the same side of it.
 pub data Breath { start: Size, direction: Direction, period_ms: PeriodMs, samples: List<Pressure> }
@@ -167,6 +167,7 @@ pub fn band_of(pressure: Pressure, soft_threshold: Int, hard_threshold: Int) -> 
 pub fn Breath.read(self, triggers: Triggers) -> Reading? {
   spec whole = progress(self, @samples.size, triggers)
 
+  claim never panics
   claim result?.force == whole.force
   claim if result is some(reading) { reading.offset == whole.offset }
 
@@ -199,4 +200,55 @@ pub fn replay(breaths: [Breath], settings: Settings) -> List<Firing> {
   }
 
   firings
+}
+
+// ## The same rule, a band at a time
+//
+// The search times each band by itself, so that one pass serves every pair of hold times.
+
+pub spec data Bands { low: Threshold, high: Threshold }
+
+// The band that a breath is in after `count` samples, and how long it has stayed there.
+pub spec fn stay(breath: Breath, count: Int, bands: Bands) -> (Force?, Int) {
+  if count <= 0 or count > breath.samples.size { return (none, 0) }
+
+  (band_before, held_ms) = stay(breath, count - 1, bands)
+  band = band_of(breath.samples[count - 1], bands.low, bands.high)
+  (band, breath.period_ms + if band == band_before { held_ms } else { 0 })
+}
+
+// The first of those samples at which a band has been held for `hold_ms`.
+pub spec fn first_met(
+  breath: Breath,
+  count: Int,
+  bands: Bands,
+  force: Force,
+  hold_ms: Int,
+) -> Int? {
+  claim if result is some(offset) { 0 <= offset < count }
+
+  if count <= 0 or count > breath.samples.size { return none }
+  if first_met(breath, count - 1, bands, force, hold_ms) is some(offset) { return offset }
+
+  (band, held_ms) = stay(breath, count, bands)
+  if band == force and held_ms >= hold_ms { count - 1 } else { none }
+}
+
+// The band that's first to meet its hold time.
+pub spec fn winner(breath: Breath, count: Int, bands: Bands, soft_ms: Int, hard_ms: Int) -> Force? {
+  hard_at = first_met(breath, count, bands, :hard, hard_ms)
+  if first_met(breath, count, bands, :soft, soft_ms) is some(soft_at) {
+    if hard_at is some(at) and at <= soft_at { :hard } else { :soft }
+  } else {
+    if hard_at is none { none } else { :hard }
+  }
+}
+
+pub proof fn winner_fires(breath: Breath, triggers: Triggers) {
+  spec bands = Bands { low: triggers.soft.threshold, high: triggers.hard.threshold }
+
+  claim breath.read(triggers)?.force
+    == winner(breath, breath.samples.size, bands, triggers.soft.hold_ms, triggers.hard.hold_ms)
+
+  winner_so_far(breath, breath.samples.size, triggers)
 }

@@ -1,6 +1,8 @@
 // Tries a grid of thresholds and hold times for one direction. A sip's triggers can't affect a
-// puff, so each direction is searched by itself. advice.stet checks what this proposes.
-import ./breaths { Breath }
+// puff, so each direction is searched by itself. advice.stet pairs them up.
+part proofs/search
+
+import ./breaths { Bands, Breath }
 import ./labels { Labeled }
 import ./tuning { Command, Direction, Force, HoldMs, Threshold, Trigger, Triggers }
 
@@ -8,6 +10,29 @@ import ./tuning { Command, Direction, Force, HoldMs, Threshold, Trigger, Trigger
 pub const min_examples = 10
 
 pub data Candidate { triggers: Triggers, misreads: Int, effort: Int }
+
+pub spec fn misreads_of(labeled: [Labeled], direction: Direction, triggers: Triggers) -> Int {
+  labeled.count(it => {
+    it.breath.direction == direction
+      and not it.label.intent.accepts(it.breath.read(triggers)?.force)
+  })
+}
+
+pub spec fn uses_of(labeled: [Labeled], force: Force, direction: Direction) -> Int {
+  labeled.count(it => it.is_meant_as(Command { force, direction }))
+}
+
+pub spec fn effort_of(labeled: [Labeled], direction: Direction, triggers: Triggers) -> Int {
+  uses_of(labeled, :soft, direction) * triggers.soft.threshold
+    + uses_of(labeled, :hard, direction) * triggers.hard.threshold
+}
+
+// Whether a candidate is within the limit, and its numbers are those of a plain replay.
+pub spec fn Candidate.is_true(self, labeled: [Labeled], direction: Direction, limit: Int) -> Bool {
+  @triggers.hard.threshold <= limit
+    and @misreads == misreads_of(labeled, direction, @triggers)
+    and @effort == effort_of(labeled, direction, @triggers)
+}
 
 // Returns the candidates that no other beats in both effort and misreads, lightest first. Of those
 // that tie, it keeps the one that's nearest to the current triggers.
@@ -17,6 +42,8 @@ pub fn frontier(
   current: Triggers,
   limit: Threshold,
 ) -> List<Candidate> {
+  claim every it in result { it.is_true(labeled, direction, limit) }
+
   var all = candidates(labeled, direction, current, limit), best = List<Candidate>()
   all.sort_by(it => (it.effort, it.misreads, distance(it.triggers, current)))
   for candidate in all {
@@ -40,6 +67,10 @@ data Choices { thresholds: List<Threshold>, holds: List<HoldMs>, uses: Size }
 // He breathes to suit the settings that he has, so a replay says little about very different ones.
 // Thresholds go from half to 120% of the current one, and hold times from about half to 150%.
 fn choices(labeled: [Labeled], command: Command, current: Trigger, limit: Threshold) -> Choices {
+  claim every it in result.thresholds { it <= limit }
+  claim are_holds(result.holds)
+  claim result.uses == labeled.count(it => it.is_meant_as(command))
+
   uses = labeled.count(it => it.is_meant_as(command))
   if uses < min_examples and current.threshold <= limit {
     return Choices { thresholds: [current.threshold], holds: [current.hold_ms], uses }
@@ -65,17 +96,15 @@ fn candidates(
   current: Triggers,
   limit: Threshold,
 ) -> List<Candidate> {
+  claim every it in result { it.is_true(labeled, direction, limit) }
+
   soft = choices(labeled, Command { force: :soft, direction }, current.soft, limit)
   hard = choices(labeled, Command { force: :hard, direction }, current.hard, limit)
   var found = List<Candidate>()
   for low in soft.thresholds {
     for high in hard.thresholds {
       if low >= high { continue }
-      var tally = Tally(low, high, soft.holds, hard.holds)
-      for it in labeled {
-        if it.breath.direction == direction { tally.add(it) }
-      }
-
+      tally = tally_of(labeled, direction, low, high, soft.holds, hard.holds)
       for i, soft_hold in soft.holds {
         for j, hard_hold in hard.holds {
           triggers = Triggers {
@@ -83,6 +112,7 @@ fn candidates(
             hard: Trigger { threshold: high, hold_ms: hard_hold },
           }
 
+          proof wrong_is_misread(labeled, direction, triggers)
           effort = soft.uses * low + hard.uses * high
           found.push(Candidate { triggers, misreads: tally.misreads(i, j), effort })
         }
@@ -91,6 +121,36 @@ fn candidates(
   }
 
   found
+}
+
+fn tally_of(
+  labeled: [Labeled],
+  direction: Direction,
+  low: Threshold,
+  high: Threshold,
+  soft: List<HoldMs>,
+  hard: List<HoldMs>,
+) -> Tally {
+  proved require are_holds(soft) and are_holds(hard)
+
+  claim result.is_ready() and result.soft.holds == soft and result.hard.holds == hard
+  claim every i in 0..soft.size, j in 0..hard.size {
+    result.total(i, j) == wrong_count(labeled, direction, Bands { low, high }, soft[i], hard[j])
+  }
+
+  var tally = Tally(low, high, soft, hard)
+  for done, it in labeled {
+    invariant tally.is_ready() and tally.bands() == Bands { low, high }
+    invariant tally.soft.holds == soft and tally.hard.holds == hard
+    invariant every i in 0..soft.size, j in 0..hard.size {
+      tally.total(i, j)
+        == wrong_count(labeled[..done], direction, Bands { low, high }, soft[i], hard[j])
+    }
+
+    if it.breath.direction == direction { tally.add(it) }
+  }
+
+  tally
 }
 
 // Counts the misreads of every pair of hold times at once, for one pair of thresholds. A single
@@ -109,6 +169,13 @@ type Tally {
 type Timer { holds: List<HoldMs>, met_at: List<Int> = [] }
 
 fn Timer.advance(edit self, held_ms: Int, offset: Int) {
+  proved require is_rising(@holds) and @met_at.size <= @holds.size
+
+  claim @holds == old @holds and @met_at.size <= @holds.size
+  claim every i in 0..@holds.size {
+    @met_at.get(i) == ((old @met_at).get(i) else if held_ms >= @holds[i] { offset } else { none })
+  }
+
   while @holds.get(@met_at.size) is some(hold_ms) and held_ms >= hold_ms { @met_at.push(offset) }
 }
 
@@ -118,14 +185,51 @@ fn Tally.new(low: Threshold, high: Threshold, soft: List<HoldMs>, hard: List<Hol
 }
 
 fn Tally.add(edit self, labeled: Labeled) {
+  proved require @is_ready()
+  proved require every i in 0..@soft.holds.size, j in 0..@hard.holds.size {
+    @total(i, j) < Int.max_value()
+  }
+
+  claim @is_ready() and @has_grid_of(old self)
+  claim every i in 0..@soft.holds.size, j in 0..@hard.holds.size {
+    @total(i, j)
+      == (old self).total(i, j)
+        + if is_wrong(labeled, @bands(), @soft.holds[i], @hard.holds[j]) { 1 } else { 0 }
+  }
+
   @time(labeled.breath)
   if @soft.met_at.is_empty() and @hard.met_at.is_empty() {
     if not labeled.label.intent.accepts(none) { @under_all += 1 }
     return
   }
 
+  spec before = @by_pair
+  spec width = @hard.holds.size
   for i in 0..@soft.holds.size {
+    invariant @by_pair.size == before.size
+    invariant every a in 0..@soft.holds.size, b in 0..width {
+      @by_pair[a * width + b]
+        == before[a * width + b]
+          + if a < i and is_wrong(labeled, @bands(), @soft.holds[a], @hard.holds[b]) {
+            1
+          } else {
+            0
+          }
+    }
+
     for j in 0..@hard.holds.size {
+      invariant @by_pair.size == before.size
+      invariant every a in 0..@soft.holds.size, b in 0..width {
+        @by_pair[a * width + b]
+          == before[a * width + b]
+            + if (a < i or (a == i and b < j))
+                and is_wrong(labeled, @bands(), @soft.holds[a], @hard.holds[b]) {
+                  1
+                } else {
+                  0
+                }
+      }
+
       outcome = earlier(@soft.met_at.get(i), @hard.met_at.get(j))
       if not labeled.label.intent.accepts(outcome) { @by_pair[i * @hard.holds.size + j] += 1 }
     }
@@ -133,10 +237,21 @@ fn Tally.add(edit self, labeled: Labeled) {
 }
 
 fn Tally.time(edit self, breath: Breath) {
+  proved require @is_ready()
+
+  claim @has_grid_of(old self) and @by_pair == old @by_pair and @under_all == old @under_all
+  claim @soft.has_timed(breath, breath.samples.size, @bands(), :soft)
+  claim @hard.has_timed(breath, breath.samples.size, @bands(), :hard)
+
   @soft.met_at.clear()
   @hard.met_at.clear()
   var band: Force? = none, held_ms = 0
   for offset, sample in breath.samples {
+    invariant @has_grid_of(old self)
+    invariant (band, held_ms) == breaths.stay(breath, offset, @bands())
+    invariant @soft.has_timed(breath, offset, @bands(), :soft)
+    invariant @hard.has_timed(breath, offset, @bands(), :hard)
+
     next_band = breaths.band_of(sample, @low, @high)
     held_ms = if next_band == band { held_ms + breath.period_ms } else { breath.period_ms }
     band = next_band

@@ -88,3 +88,15 @@ proof fn steady_progress(breath: Breath, count: Int, triggers: Triggers, force: 
 
   if count > 1 { steady_progress(breath, count - 1, triggers, force) }
 }
+
+proof fn winner_so_far(breath: Breath, count: Int, triggers: Triggers) {
+  require 0 <= count <= breath.samples.size
+
+  spec bands = Bands { low: triggers.soft.threshold, high: triggers.hard.threshold }
+  spec so_far = progress(breath, count, triggers)
+
+  claim (so_far.band, so_far.held_ms) == stay(breath, count, bands)
+  claim so_far.force == winner(breath, count, bands, triggers.soft.hold_ms, triggers.hard.hold_ms)
+
+  if count > 0 { winner_so_far(breath, count - 1, triggers) }
+}
