@@ -119,10 +119,6 @@ pub fn cut(samples: [Pressure], period_ms: PeriodMs) -> List<Breath> {
   while start < samples.size {
     // Each turn begins between breaths.
     invariant 0 <= start <= samples.size and is_boundary(samples, start)
-    invariant every it in breaths {
-      is_whole_at(samples, it.start, it) and it.period_ms == period_ms
-    }
-
     invariant every settings: Settings {
       firings_of(breaths, settings) == device(samples, start, period_ms, settings).fired
     }

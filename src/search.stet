@@ -140,8 +140,6 @@ fn tally_of(
 
   var tally = Tally(low, high, soft, hard)
   for done, it in labeled {
-    invariant tally.is_ready() and tally.bands() == Bands { low, high }
-    invariant tally.soft.holds == soft and tally.hard.holds == hard
     invariant every i in 0..soft.size, j in 0..hard.size {
       tally.total(i, j)
         == wrong_count(labeled[..done], direction, Bands { low, high }, soft[i], hard[j])
@@ -206,7 +204,6 @@ fn Tally.add(edit self, labeled: Labeled) {
   spec before = @by_pair
   spec width = @hard.holds.size
   for i in 0..@soft.holds.size {
-    invariant @by_pair.size == before.size
     invariant every a in 0..@soft.holds.size, b in 0..width {
       @by_pair[a * width + b]
         == before[a * width + b]
@@ -218,7 +215,6 @@ fn Tally.add(edit self, labeled: Labeled) {
     }
 
     for j in 0..@hard.holds.size {
-      invariant @by_pair.size == before.size
       invariant every a in 0..@soft.holds.size, b in 0..width {
         @by_pair[a * width + b]
           == before[a * width + b]
@@ -247,7 +243,6 @@ fn Tally.time(edit self, breath: Breath) {
   @hard.met_at.clear()
   var band: Force? = none, held_ms = 0
   for offset, sample in breath.samples {
-    invariant @has_grid_of(old self)
     invariant (band, held_ms) == breaths.stay(breath, offset, @bands())
     invariant @soft.has_timed(breath, offset, @bands(), :soft)
     invariant @hard.has_timed(breath, offset, @bands(), :hard)

@@ -107,19 +107,15 @@ pub fn State.runs(self, id: SessionId) -> List<Run> {
     == saved.flat_map(row => recordings.placed_events(row.0.1, row.1))
   claim recordings.are_apart(result)
 
-  var runs = List<Run>()
-  spec var done = 0
+  // The walk gives the rows of `saved` in order, since both go by position.
   prove every i in 0..saved.size {
     every j in 0..i { saved[j].0.1 < saved[i].0.1 }
   }
 
   prove every row in saved { row.0.0 == id and @chunks.row(row.0) == row.1 }
-  prove every first: Position {
-    if @chunks.row((id, first)) is not none {
-      any row in saved { row.0 == (id, first) }
-    }
-  }
 
+  var runs = List<Run>()
+  spec var done = 0
   for row in @chunks.all().under(id) {
     invariant 0 <= done <= saved.size
     invariant every i in 0..saved.size { _rest.rows_left().has(saved[i].0) == (i >= done) }
@@ -128,22 +124,13 @@ pub fn State.runs(self, id: SessionId) -> List<Run> {
     invariant recordings.events_of(runs)
       == saved[..done].flat_map(it => recordings.placed_events(it.0.1, it.1))
 
-    prove row.key().0 == id and @chunks.row(row.key()) is not none
     prove any it in saved { it.0 == row.key() }
-    prove every i in 0..saved.size {
-      if saved[i].0 == row.key() { i >= done }
-    }
-
-    prove done < saved.size
-    prove saved[done].0.1 <= row.key().1
-    prove saved[done].0.1 >= row.key().1
-    prove done < saved.size and saved[done].0 == row.key()
-    prove saved[done].1 == row.value()
+    prove done < saved.size and saved[done].0.1 <= row.key().1
+    prove saved[done] == (row.key(), row.value())
     recordings.add_chunk(edit runs, row.key().1, row.value())
     spec done += 1
   }
 
-  prove done == saved.size
   runs
 }
 
