@@ -57,6 +57,11 @@ test "the next try after an undo shows what was meant" {
   expect labels("500 0 undo prompt:hard-puff 1500") == "undone not soft, prompted hard"
 }
 
+test "an undo in the middle of a breath counts as coming at its end" {
+  expect labels("500 500 undo 500 500 {rest(20)} 1500") == "corrected hard, kept hard"
+  expect labels("500 500 undo 500 500 {rest(21)} 1500") == "undone not soft, kept hard"
+}
+
 test "a deliberate breath that did nothing takes its meaning from a quick retry" {
   expect labels("300 0 300 0 60 0 500") == "retried soft, retried soft, stray, kept soft"
   expect labels("300 {rest(10)} 500") == "retried soft, kept soft"
@@ -139,6 +144,13 @@ test "only the breaths near a gap go unlabeled" {
   runs = [part(chunk, 0, 95), part(chunk, 96, 200)]
   seconds = label(Recording(setup, 200, runs)).map(it => it.at_ms / 1000)
   expect seconds == [0, 1, 2, 3, 4, 5, 13, 14, 15, 16, 17, 18, 19]
+}
+
+test "a faint breath that a gap cuts short may have been the next try" {
+  text = "500 {rest(21)} undo {rest(19)} 100 1500"
+  expect labels(text) == "corrected hard, kept hard"
+  expect label(Recording(setup, each(none, some(Position(43))), [part(chunk_of(text), 0, 42)]))
+    .is_empty()
 }
 
 // ## Any gaps, at any period
