@@ -7,6 +7,7 @@ import server/listener
 import server/rules
 import server/saved_state
 import server/store
+import ./advice
 import ./labels
 import ./packets { SessionId }
 import ./recordings { Recording, Run }
@@ -203,7 +204,7 @@ fn load_basis(words: [Str]) -> Basis {
 fn suggest(basis: Basis) -> Text {
   // **Never stale.** The page is for the limit and the settings that are saved once the work is
   // done.
-  claim before reports.suggestions(_, current, limit) {
+  claim before advice.suggest(_, current, limit) {
     current == basis.current and limit == basis.limit
   }
 
