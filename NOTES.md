@@ -16,7 +16,7 @@
 
 ## Other rules
 - His current settings are those of the session with the highest number, even if it has no samples yet. Forgetting that session makes the one before it count.
-- Effort is the threshold of each command that he meant, averaged over his breaths. Hold times don't count toward it, and their cost is shown as added delay. One threshold may rise if the average falls.
+- Effort is the threshold of each command that he meant, averaged over his breaths. Hold times don't count toward it, and their cost is shown as added delay. One threshold may rise if the average falls. The page rounds it to whole pascals, so a very small gain can look like none.
 - The recent sessions are the latest ten that have samples, or as many of those as fit in 5,000,000 samples. Sessions that he names have to fit in that too.
 - The search tries thresholds from 50% to 120% of the current one, or of the limit if that's lower, and hold times two steps either way. A step is a quarter of the hold time, rounded up to 10 ms. So "nothing was found" doesn't mean that nothing exists.
 - A command with fewer than ten examples keeps its threshold and hold time, unless the threshold is over the limit.
@@ -24,4 +24,5 @@
 - An incomplete session is used, apart from the breaths within 3 s after a gap or 4 s before one, and those that take their meaning from them. A breath that's under way when a gap ends counts as part of the gap. The end of a session that's still going counts as a gap.
 - "Late in a session" is its last third, measured from the first command that he meant to the last. A change in strength needs three breaths in both the first third and the last.
 - A `forget` that's interrupted leaves the start of the session, and can be repeated. Forgotten samples can stay in the store's files until those are merged.
+- A forgotten session's number can be used again, so a `start` that's repeated after the `forget` begins that session anew.
 - A datagram that's too long, or doesn't begin with `start`, `data` or `end` and its numbers, gets no reply.

@@ -81,10 +81,24 @@ The next try is the next deliberate breath, if that's in the same direction and 
 
 ## What's proved, checked and tested
 
-**Proved,** for all samples and settings:
-- Cutting an unbroken run of samples into breaths and replaying them gives exactly the commands that the controller's rule gives, at the same samples.
-- A steady breath at just a command's threshold, for its hold time, gives that command.
+**Proved,** for all samples, settings and limits. Each line says where its proof stops.
 
-**Checked on every call.** Each suggestion is replayed before it's shown. It has to be within the stated limit, misread no more of the labeled breaths than the current settings, and need less pressure on average. It's proved that the code which picks suggestions returns none that fails this check. Each session's replay is also compared with the commands that the controller reported, and a session that differs isn't used.
+- **Suggestions.** Given the labeled breaths, the current settings and the limit, each suggestion is within that limit, misreads no more of those breaths, and needs less pressure on average. The search can't trip the check below, or crash in any way but by running out of memory. That it finds anything is only tested. So is what counts as a misread or as effort, which the proof takes from the code.
+- **No stale advice.** A suggestion is given only if the limit and settings that it was worked out for are still the saved ones once the work is done. Writing it on the page is only tested.
+- **Replay.** Cutting an unbroken run of samples into breaths and replaying them gives exactly the commands that the controller's rule gives, at the same samples. A steady breath at just a command's threshold, for its hold time, gives that command.
+- **Joining.** Reading a session back gives every saved sample and event at its own position, and nothing else. Consecutive datagrams are joined into one run. Turning a datagram's words into samples and events is only tested.
+- **The verdict.** A recording with no gaps is said to match if, and only if, the controller reported exactly the commands of its rule. A session that doesn't match adds no breaths to those that advice is worked out from. The verdict on a recording with gaps, and the time that's given for a difference, are only tested.
+- **Lost datagrams.** Whatever is lost, each labeled breath is a whole one that the player took, at the time that's given. That it gets the label which it would have had with nothing lost is only tested.
+- **Saving.** The reply is `ok` only once the datagram has been recorded, just as it was read, and the store has confirmed the change. No change alters saved samples, events, starts or ends, or leaves him without a limit once he has stated one. Only `forget` removes anything, and only from the session that he named. Starting from an empty store, a session's samples never overlap or run past its end. That valid datagrams are accepted, that "complete" means nothing is missing, and what a `forget` leaves are only tested.
 
-**Only tested:** reading datagrams and putting them back together, surviving crashes and lost datagrams, the labels and which outcomes each one counts as a misread, passing the right limit, settings and sessions to that check, that the search finds good settings, and the pages. No real controller or player has been tried, only the one in demo/.
+The proofs about saved data assume that Stet's store does what it says, such as having a change on disk before it confirms it.
+
+**Checked as it runs.** Each session's replay is compared with the commands that the controller reported, since no proof can cover a real device. Two proved rules are checked again anyway: each suggestion is replayed before it's shown, and the store refuses a change that would alter saved data or remove it without a `forget`.
+
+**Only tested:**
+- Against a plain model of this page (src/model.tests), on drawn sessions: the labels, with and without gaps, and the three promises as the `suggest` page shows them, over several sessions with different settings. That covers which sessions, limit and settings a suggestion is worked out from.
+- Against a plain model of the store: which datagrams are accepted, and what a `forget` leaves.
+- In simulation: crashes, power failures, disk faults and races.
+- By examples: that the search finds good settings, the other tradeoffs, strength, and the other pages.
+
+No real controller or player has been tried, only made-up ones.
