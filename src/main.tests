@@ -170,12 +170,14 @@ test "whatever fails, an acknowledged start, end or event is kept" {
   with_server(() => {
     datagrams: List<Text> = ["start 7 10 {usual_words}", "end 7 2", "data 7 0 1 undo 2"]
     rivals: List<Text> = ["start 7 20 {usual_words}", "end 7 3", "data 7 0 1 2 undo"]
-    replies = simulate(() => datagrams.map(it => send(it)))
+
+    // The network may repeat a datagram, so each has a socket on which no other reply can come.
+    replies = simulate(() => List.filled_by(3, i => send(datagrams[i], "first-{i}")))
 
     power_loss()
     start([])
     for i, rival in rivals {
-      if replies[i].starts_with("ok") { expect send(rival).ends_with("conflict") }
+      if replies[i].starts_with("ok") { expect send(rival, "rival-{i}").ends_with("conflict") }
       expect send(datagrams[i]).starts_with("ok")
     }
 
