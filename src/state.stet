@@ -114,6 +114,13 @@ pub fn State.runs(self, id: SessionId) -> List<Run> {
 
   prove every row in saved { row.0.0 == id and @chunks.row(row.0) == row.1 }
 
+  // No row is missing from `saved`. Without this step, the proof takes a long search.
+  prove every first: Position {
+    if @chunks.row((id, first)) is not none {
+      any row in saved { row.0 == (id, first) }
+    }
+  }
+
   var runs = List<Run>()
   spec var done = 0
   for row in @chunks.all().under(id) {
@@ -124,6 +131,8 @@ pub fn State.runs(self, id: SessionId) -> List<Run> {
     invariant recordings.events_of(runs)
       == saved[..done].flat_map(it => recordings.placed_events(it.0.1, it.1))
 
+    // The next row is the first of those that are left.
+    prove row.key().0 == id and @chunks.row(row.key()) is not none
     prove any it in saved { it.0 == row.key() }
     prove done < saved.size and saved[done].0.1 <= row.key().1
     prove saved[done] == (row.key(), row.value())
