@@ -320,6 +320,20 @@ test "a suggestion needs a limit and a recording, and shows its tradeoffs" {
   })
 }
 
+// If it did, he could lower his limit meanwhile, and then get advice for the old one.
+test "a finished suggestion doesn't wait for a slow command that was sent after it" {
+  with_server(() => {
+    expect ask("limit 1200 1800") == usual_limit
+    record(6, "0")
+    record(7, tiring_puffs())
+    page = ask("suggest")
+
+    set_disk_fault(:slow(2s))
+    expect write_bytes("player", "suggest\nforget 6\n", 1s).bytes().utf8_lossy() == "{page}\n.\n"
+    expect write_bytes("player", "", 30s).bytes() == "Forgot session 6.\n.\n"
+  })
+}
+
 test "a suggestion is measured against the latest settings, even on an older session" {
   with_server(() => {
     expect ask("limit 1200 1800") == usual_limit
