@@ -40,6 +40,11 @@ type Refusal { reason: Text }
 type UnknownCommand {}
 
 pub fn handle_connection(edit connection: listener.Connection) {
+  // **No page waits for a later command,** since it could go stale meanwhile.
+  claim before respond(_) {
+    after listener.Connection.send returned _ { listener.Connection.flush returned _ }
+  }
+
   loop {
     connection.mark_idle()
     line = connection.read_line(max_line_size).utf8_lossy().lower_ascii()
