@@ -61,6 +61,7 @@ pub fn handle_connection(edit connection: listener.Connection) {
     }
 
     connection.send("{page}\n.\n")
+    connection.flush()  // `send` holds it back if his next line has already arrived.
   }
 }
 
