@@ -40,6 +40,12 @@ test "when the limit would cost accuracy, nothing is suggested" {
   expect puff_thresholds(labeled, Limit { ..roomy, puff: 1000 }).is_empty()
 }
 
+test "a sip limit that's just his soft threshold doesn't cost him the advice on puffs" {
+  labeled = puffs(20, :command(:soft), 500)
+  limit = Limit { ..roomy, sip: each(299, 300, 301) }
+  expect puff_thresholds(labeled, limit) == [(:accurate, 200, 1200)]
+}
+
 test "nothing is suggested from too few breaths, or if nothing lighter is as accurate" {
   expect suggest(puffs(each(0, 9), :command(:soft), 500), usual, roomy).is_empty()
   expect suggest(puffs(20, :command(:soft), 400) + puffs(1, :nothing, 399), usual, roomy).is_empty()
