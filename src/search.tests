@@ -47,6 +47,20 @@ test "nothing is changed for no gain" {
   ]
 }
 
+// A direction with no candidate would cost him the advice for the other direction too.
+test "any limit with room for two thresholds leaves something to try" (drawn: Triggers) {
+  lowest = Triggers { ..drawn, soft: Trigger { ..drawn.soft, threshold: 50 } }
+  examples = List.filled(each(0, 10), example(:puff, :command(:soft), [500]))
+    + List.filled(each(0, 10), example(:puff, :command(:hard), [1500]))
+  for current in [drawn, lowest] {
+    for near in [Int(current.soft.threshold), current.hard.threshold, 52] {
+      for limit in max(near - 1, 51)..=min(near + 1, 30_000) {
+        expect not frontier(examples, :puff, current, limit).is_empty()
+      }
+    }
+  }
+}
+
 test "the lowest limit leaves no room for two thresholds" {
   expect frontier(soft_puffs(10), :puff, usual.puff, 50).is_empty()
 }
