@@ -18,8 +18,8 @@
 - His current settings are those of the session with the highest number, even if it has no samples yet. Forgetting that session makes the one before it count.
 - Effort is the threshold of each command that he meant, averaged over his breaths. Hold times don't count toward it, and their cost is shown as added delay. One threshold may rise if the average falls. The page rounds it to whole pascals, so a very small gain can look like none.
 - The recent sessions are the latest ten that have samples, or as many of those as fit in 5,000,000 samples. Sessions that he names have to fit in that too.
-- The search tries thresholds from 50% to 120% of the current one, or of the limit if that's lower, and hold times two steps either way. A step is a quarter of the hold time, rounded up to 10 ms. So "nothing was found" doesn't mean that nothing exists.
-- A command with fewer than ten examples keeps its threshold and hold time, unless the threshold is over the limit.
+- The search tries thresholds from 50% to 120% of the current one, or of the limit if that's lower, kept between 50 Pa and the limit, and hold times two steps either way. A step is a quarter of the hold time, rounded up to 10 ms. So "nothing was found" doesn't mean that nothing exists.
+- A command with fewer than ten examples keeps its threshold and hold time, unless the threshold is over the limit. A soft one that's at the limit counts as over it, since the hard one has to be higher.
 - If his limit or his current settings change while a suggestion is being worked out, he's told to ask again.
 - An incomplete session is used, apart from the breaths within 3 s after a gap or 4 s before one, and those that take their meaning from them. A breath that's under way when a gap ends counts as part of the gap. The end of a session that's still going counts as a gap.
 - "Late in a session" is its last third, measured from the first command that he meant to the last. A change in strength needs three breaths in both the first third and the last.

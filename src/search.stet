@@ -72,14 +72,15 @@ fn choices(labeled: [Labeled], command: Command, current: Trigger, limit: Thresh
   claim result.uses == labeled.count(it => it.is_meant_as(command))
 
   uses = labeled.count(it => it.is_meant_as(command))
-  if uses < min_examples and current.threshold <= limit {
+  highest = if command.force is :soft { limit - 1 } else { Int(limit) }  // Hard has to be higher.
+  if uses < min_examples and current.threshold <= highest {
     return Choices { thresholds: [current.threshold], holds: [current.hold_ms], uses }
   }
 
   base = min(current.threshold, limit)
   var thresholds = List<Threshold>(), holds = List<HoldMs>()
   for percent in 50..=120 by 5 {
-    if Threshold.of(min(base * percent / 100, limit)) is some(it) { thresholds.push_unique(it) }
+    thresholds.push_unique((base * percent / 100).clamp(tuning.rest_band, limit))
   }
 
   step_ms = max(current.hold_ms / 4, 1).round_up(10)

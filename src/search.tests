@@ -1,4 +1,4 @@
-import ./fixtures { example, random_examples, soft_puff, usual }
+import ./fixtures { example, hard_puff, random_examples, soft_puff, usual }
 import ./tuning { Settings }
 
 test "each candidate's count is what a plain replay gives" {
@@ -28,10 +28,13 @@ fn soft_puffs(count: Size) -> List<Labeled> {
   List.filled(count, example(:puff, :command(:soft), [500; 8]))
 }
 
-test "a command with few examples keeps its trigger, unless that's over the limit" {
+test "a command with few examples keeps its trigger, unless the limit rules that out" {
   current = usual.puff.soft
-  expect choices(soft_puffs(9), soft_puff, current, 400).thresholds == [400]
+  expect choices(soft_puffs(9), soft_puff, current, 401).thresholds == [400]
+  expect choices(soft_puffs(9), soft_puff, current, 400).thresholds.last_items(2) == [380, 400]
   expect choices(soft_puffs(9), soft_puff, current, 399).thresholds.last() == 399
+  expect choices([], hard_puff, usual.puff.hard, 1200).thresholds == [1200]
+  expect choices([], hard_puff, usual.puff.hard, 1199).thresholds.last() == 1199
 
   wide = choices(soft_puffs(10), soft_puff, current, 2000)
   expect wide.thresholds == List.filled_by(15, i => Threshold(200 + 20 * i))
