@@ -126,6 +126,25 @@ test "a malformed datagram is refused, and one that isn't ours gets no reply" {
   })
 }
 
+test "a datagram that's past the longest session, or isn't text, is refused too" {
+  with_server(() => {
+    start_session(7)
+    (datagram, reply) = each(
+      (concat(["data 7 5000100 1"]), "no data 7 5000100 malformed\n"),
+      (concat(["data 7 0 1 ", [u8(0xff)]]), "no data 7 0 malformed\n"),
+    )
+    expect write_bytes("controller", datagram, 5s).bytes().utf8_lossy() == reply
+  })
+}
+
+test "a reply repeats padded numbers as they were sent" {
+  with_server(() => {
+    expect send("start 007 10 {usual_words}") == "ok start 007"
+    expect send("data 007 0000 1") == "ok data 007 0000"
+    expect send("data 7 0 2") == "no data 7 0 conflict"
+  })
+}
+
 test "a datagram that's too long is dropped whole, and the next is still collected" {
   with_server(() => {
     start_session(7)
