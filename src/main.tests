@@ -145,6 +145,33 @@ test "a reply repeats padded numbers as they were sent" {
   })
 }
 
+type Digit = Int where 0 <= it <= 9
+type Digits = List<Digit> where 1 <= it.size <= 25
+type Junk = List<u8> where it.size <= 100
+
+fn spell(digits: [Digit]) -> Text { digits.map(it => "{it}").join("") }
+
+// Without one, a controller would keep sending it.
+test "whatever its numbers and the rest are, a datagram gets a reply that repeats its header" (
+  id: Digits,
+  first: Digits,
+  junk: Junk,
+) {
+  with_server(() => {
+    udp_connect_to("controller", 8091)
+    for (header, usual_rest) in [
+      ("start {spell(id)}", "10 {usual_words}"),
+      ("data {spell(id)} {spell(first)}", "1 2 3"),
+      ("end {spell(id)}", "5000000"),
+    ] {
+      for datagram in [concat([header, " ", usual_rest]), concat([header, " ", junk])] {
+        reply = write_bytes("controller", datagram, 5s).bytes().utf8_lossy()
+        expect reply == "ok {header}\n" or reply.starts_with("no {header} ")
+      }
+    }
+  })
+}
+
 test "a datagram that's too long is dropped whole, and the next is still collected" {
   with_server(() => {
     start_session(7)
