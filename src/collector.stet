@@ -40,9 +40,9 @@ fn respond(bytes: [u8]) -> Text? {
       and any State.record(_, packet, _) returned _ { packets.parse(text.words().list()) == packet }
   }
 
-  words = (try bytes.utf8()).words().list()
-  header = (try packets.parse_header(words)).words()
-  packet = packets.parse(words) else return "no {header} malformed\n"
+  header = try packets.header_of(bytes)
+  text = bytes.utf8() else return "no {header} malformed\n"
+  packet = packets.parse(text.words().list()) else return "no {header} malformed\n"
   database.change(rules.no_caller(), (state, tx) => state.record(packet, tx.now)) catch e {
     match e {
       Rejection(reason) => return "no {header} {reason.name}\n"

@@ -122,7 +122,11 @@ test "a datagram that disagrees with what's saved is rejected" {
 test "a malformed datagram is refused, and one that isn't ours gets no reply" {
   with_server(() => {
     expect send("data 7 0 1 x") == "no data 7 0 malformed"
-    for datagram in ["ok start 7", "data", "hello"] { expect send(datagram) == "" }
+    for datagram in [
+      "ok start 7", "data", "hello", "start x", "data 7 x 1", "data x 0 1", "end 7x",
+    ] {
+      expect send(datagram) == ""
+    }
   })
 }
 

@@ -24,47 +24,40 @@ pub data Mark { at: Position, event: Event }
 // with its sample, which leaves a gap that can be seen.
 pub data Chunk { samples: List<Pressure>, marks: List<Mark> }
 
-// The first words of a datagram, which the reply repeats.
-pub type Header = start(SessionId) | data(SessionId, first: Position) | end(SessionId)
-
 pub type Packet =
   | start(SessionId, Setup)
   | data(SessionId, first: Position, Chunk)
   | end(SessionId, length: Position)
 
-pub fn Header.words(self) -> Text {
-  match self {
-    :start(id) => "start {id}"
-    :data(id, first) => "data {id} {first}"
-    :end(id) => "end {id}"
+// The first words of a datagram, which the reply repeats just as they came, even if the numbers are
+// out of range or the rest can't be read.
+pub fn header_of(datagram: [u8]) -> Text? {
+  text = datagram.utf8_lossy()
+  match text.words().list() {
+    ["start", id, ..] if is_number(id) => "start {id}"
+    ["data", id, first, ..] if is_number(id) and is_number(first) => "data {id} {first}"
+    ["end", id, ..] if is_number(id) => "end {id}"
+    else => none
   }
 }
+
+fn is_number(word: Str) -> Bool { word.bytes.all(byte => byte.is_digit()) }
 
 pub fn parse_session_id(word: Str) -> SessionId? { SessionId.of(try word.parse_digits(10)) }
 
 fn parse_position(word: Str) -> Position? { Position.of(try word.parse_digits(10)) }
 
-pub fn parse_header(words: [Str]) -> Header? {
-  match words {
-    ["start", id, ..] => :start(try parse_session_id(id))
-    ["data", id, first, ..] => :data(try parse_session_id(id), try parse_position(first))
-    ["end", id, ..] => :end(try parse_session_id(id))
-    else => none
-  }
-}
-
 pub fn parse(words: [Str]) -> Packet? {
-  match try parse_header(words) {
-    :start(id) => :start(id, try parse_setup(words[2..]))
-    :data(id, first) => {
+  match words {
+    ["start", id, ..] => :start(try parse_session_id(id), try parse_setup(words[2..]))
+    ["data", id, position, ..] => {
+      first = try parse_position(position)
       chunk = try parse_chunk(words[3..])
       if first + chunk.samples.size > max_session_samples { return none }
-      :data(id, first, chunk)
+      :data(try parse_session_id(id), first, chunk)
     }
-    :end(id) => {
-      [_, _, length] = words else return none
-      :end(id, try parse_position(length))
-    }
+    ["end", id, length] => :end(try parse_session_id(id), try parse_position(length))
+    else => none
   }
 }
 
