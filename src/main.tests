@@ -413,6 +413,16 @@ test "the ten latest sessions are used, apart from any whose replay differs" {
   })
 }
 
+test "he can name a hundred sessions that are numbered by the time" {
+  with_server(() => {
+    expect ask("limit 1200 1800") == usual_limit
+    ids = List.filled_by(100, i => 1_800_000_000 + i)
+    for id in ids { start_session(id) }
+    names = ids.map(id => "{id}")
+    expect ask("suggest {names.join(" ")}").lines()[0].ends_with("sessions {names.join(", ")}.")
+  })
+}
+
 test "the player can try his own settings, and is warned if they're over his limit" {
   with_server(() => {
     record(7, tiring_puffs())
