@@ -65,6 +65,24 @@ test "a line that isn't a command closes the connection, and the lines after it 
   })
 }
 
+type Magnitude = Int where 0 <= it <= 19
+
+test "a line of any length is answered, and one that could name every session is run" (
+  magnitude: Magnitude,
+  extra: u8,
+) {
+  longest_needed = "suggest".size + 10_000 * " {Int.max_value()}".size
+  with_server(() => {
+    for size in [(1 << magnitude) + 5 + extra, longest_needed] {
+      page = ask("limit".pad_end(size), "player-{size}")
+      expect page.starts_with("State your comfortable limit first")
+        or (size > longest_needed and page.starts_with("That isn't a command."))
+    }
+
+    expect ask("x".repeat(1 << magnitude)).starts_with("That isn't a command.")
+  })
+}
+
 test "a shutdown doesn't wait for an idle client" {
   with_server(() => {
     expect ask("help").contains("limit SIP PUFF")
