@@ -26,3 +26,4 @@
 - A `forget` that's interrupted leaves the start of the session, and can be repeated. Forgotten samples can stay in the store's files until those are merged.
 - A forgotten session's number can be used again, so a `start` that's repeated after the `forget` begins that session anew.
 - A datagram that's too long, or doesn't begin with `start`, `data` or `end` and its numbers, gets no reply.
+- A line of more than 262,144 bytes isn't a command.

@@ -73,7 +73,7 @@ test "a line of any length is answered, and one that could name every session is
 ) {
   longest_needed = "suggest".size + 10_000 * " {Int.max_value()}".size
   with_server(() => {
-    for size in [(1 << magnitude) + 5 + extra, longest_needed] {
+    for size in [(1 << magnitude) + 5 + Int(extra), longest_needed] {
       page = ask("limit".pad_end(size), "player-{size}")
       expect page.starts_with("State your comfortable limit first")
         or (size > longest_needed and page.starts_with("That isn't a command."))

@@ -16,7 +16,7 @@ import ./state { database, Session, State }
 import ./tradeoffs { History }
 import ./tuning { Limit, Settings }
 
-const max_line_size = 1_024
+const max_line_size = 262_144  // This has room to name every session.
 const max_recent_sessions = 10
 const chunks_forgotten_at_once = 1_000  // Datagrams wait for each batch.
 
@@ -35,6 +35,8 @@ const help = """
   help              show this list
   """
 
+const not_a_command = "That isn't a command. These are:\n{help}\n.\n"
+
 // A request that can't be met, and what to tell the player.
 type Refusal { reason: Text }
 type UnknownCommand {}
@@ -47,11 +49,14 @@ pub fn handle_connection(edit connection: listener.Connection) {
 
   loop {
     connection.mark_idle()
-    line = connection.read_line(max_line_size).utf8_lossy().lower_ascii()
-    page = respond(line.words().list()) catch e {
+    line = connection.read_line(max_line_size) catch :too_long {
+      return connection.send(not_a_command)
+    }
+
+    page = respond(line.utf8_lossy().lower_ascii().words().list()) catch e {
       match e {
         // The client may be speaking another protocol, so its later lines mustn't run as commands.
-        UnknownCommand(_) => return connection.send("That isn't a command. These are:\n{help}\n.\n")
+        UnknownCommand(_) => return connection.send(not_a_command)
         Refusal(refusal) => refusal.reason
         error.Error(failure) => {
           Log.line("the store failed: {failure}")
