@@ -1,9 +1,15 @@
 # Notes
 
 ## Open questions
-- **The spec names no controller.** So README.md defines the datagrams, and the rule by which a controller turns pressure into commands. A real device needs firmware or a bridge that follows both. The controller also reports the commands that it fired, so one that follows another rule is noticed, and gets no suggestions.
+- **The spec names no controller.** So README.md defines the datagrams, and the rule by which a controller turns pressure into commands. A real device needs firmware or a bridge that follows both. The controller also reports the commands that it fired, so a session in which it follows another rule is noticed and left out. Sessions that do match are still used for advice.
 - **What if no settings are both within his limit and as accurate as his current ones?** That can happen when his current settings are over the limit. Neither promise gives way: he's told that nothing was found.
 - **Which labeled breaths does the promise of accuracy cover?** Those of the sessions that the suggestion names, taken together. A suggestion may misread a breath that his current settings get right, if it fixes at least as many.
+- **Should a command that he undid count as fixed if it becomes the other command?** It does now, since *undone* accepts anything but what was fired. Eight coughs that fired soft-puff and were undone showed as 8 fixed, 0 misread and 0 fired by accident, under a suggestion that makes each of them fire hard-puff. Such "fixes" can also pay for new misreads. The alternative is that only silence fixes one.
+- **Should a suggestion keep a soft command usable when he has seldom used it?** Nothing keeps its band wide. With soft-puff=400, hard-puff=810 and only hard puffs recorded, it suggests hard-puff=405, which leaves 5 Pa for a soft puff. And a threshold that's just over the limit may be nearly halved on one example, while the page says that tuning it takes ten. The alternatives are a least width for the band, and lowering such a threshold only as far as the limit requires.
+- **Should a session with a lower number than the last be refused?** It's accepted, since its `start` may just be late, but its settings don't count as current. So after a controller's clock goes back, advice is measured against old settings, and can misread more than the ones that he really has (12 breaths against none, in a trial). The same goes for a `start` that's repeated after a `forget`. He has to forget the higher-numbered sessions. Refusing would lose the recording instead.
+- **Can a session change in the middle of a breath?** It's assumed not. If one does, a half breath is judged as a whole one, and can show as a misread. The next session can't be used at all unless the controller starts its rule afresh. The alternative is to treat both ends of a session as gaps.
+- **Are misreads that he doesn't correct quickly worth counting?** Outside practice, a wrong command that he never undoes counts as meant, and a failed try counts as meaning nothing if he takes over 1 s to try again. A tired player may do both. Then his report can say "None was misread", and settings that would have caught those tries are marked down. The alternative is longer windows, or leaving such breaths unlabeled.
+- **Should he be told when a session outgrows 5,000,000 samples?** That's 83 minutes at 1 ms. The controller is told `malformed`, and has to start a new session. If it doesn't, the rest of his play is lost, and he only sees "not ended".
 - **Is there one player?** It's assumed so, with one controller, on a network that he trusts. There's no sign-in.
 
 ## Rules that must always hold

@@ -84,11 +84,11 @@ The next try is the next deliberate breath, if that's in the same direction and 
 **Proved,** for all samples, settings and limits. Each line says where its proof stops.
 
 - **Suggestions.** Given the labeled breaths, the current settings and the limit, each suggestion is within that limit, misreads no more of those breaths, and needs less pressure on average. The search can't trip the check below, or crash in any way but by running out of memory. That it finds anything is only tested. So is what counts as a misread or as effort, which the proof takes from the code.
-- **No stale advice.** A suggestion is given only if the limit and settings that it was worked out for are still the saved ones once the work is done. Writing it on the page is only tested.
+- **No stale advice.** A suggestion is given only if the limit and settings that it was worked out for are still the saved ones once the work is done. An answer is sent before his next command begins. Writing a suggestion on the page is only tested.
 - **Replay.** Cutting an unbroken run of samples into breaths and replaying them gives exactly the commands that the controller's rule gives, at the same samples. A steady breath at just a command's threshold, for its hold time, gives that command.
 - **Joining.** Reading a session back gives every saved sample and event at its own position, and nothing else. Consecutive datagrams are joined into one run. Turning a datagram's words into samples and events is only tested.
 - **The verdict.** A recording with no gaps is said to match if, and only if, the controller reported exactly the commands of its rule. A session that doesn't match adds no breaths to those that advice is worked out from. The verdict on a recording with gaps, and the time that's given for a difference, are only tested.
-- **Lost datagrams.** Whatever is lost, each labeled breath is a whole one that the player took, at the time that's given. That it gets the label which it would have had with nothing lost is only tested.
+- **Lost datagrams.** Whatever is lost, each labeled breath is a whole one that the player took, at the time that's given. A session's own start and end count as the edges of a breath. That it gets the label which it would have had with nothing lost is only tested.
 - **Saving.** The reply is `ok` only once the datagram has been recorded, just as it was read, and the store has confirmed the change. No change alters saved samples, events, starts or ends, or leaves him without a limit once he has stated one. Only `forget` removes anything, and only from the session that he named. Starting from an empty store, a session's samples never overlap or run past its end. That valid datagrams are accepted, that "complete" means nothing is missing, and what a `forget` leaves are only tested.
 
 The proofs about saved data assume that Stet's store does what it says, such as having a change on disk before it confirms it.
@@ -97,6 +97,7 @@ The proofs about saved data assume that Stet's store does what it says, such as 
 
 **Only tested:**
 - Against a plain model of this page (src/model.tests), on drawn sessions: the labels, with and without gaps, and the three promises as the `suggest` page shows them, over several sessions with different settings. That covers which sessions, limit and settings a suggestion is worked out from.
+- On drawn input: that datagrams and lines get their answers, and that the search has settings to try under any limit over 50 Pa.
 - Against a plain model of the store: which datagrams are accepted, and what a `forget` leaves.
 - In simulation: crashes, power failures, disk faults and races.
 - By examples: that the search finds good settings, the other tradeoffs, strength, and the other pages.
