@@ -37,8 +37,12 @@ pub fn draw(edit rng: random.Rng, setup: Setup, moves: Size) -> Game {
     game.samples.grow_by(pause, pick(edit rng, [i16(0), 49, -49]))
   }
 
+  with_commands(game)
+}
+
+fn with_commands(take game: Game) -> Game {
   for blow in game.blows() {
-    (at, force) = blow.fires(setup.settings) else continue
+    (at, force) = blow.fires(game.setup.settings) else continue
     game.marks.push(Mark { at, event: :fired(Command { force, direction: blow.direction }) })
   }
 
@@ -59,6 +63,28 @@ fn breathe(edit game: Game, edit rng: random.Rng, direction: Direction) {
   hold_ms = if level == hard.threshold { hard.hold_ms } else { soft.hold_ms }
   length = max(1, hold_ms.ceil_div(game.setup.period_ms) + pick(edit rng, [-1, 0, 0, 1, 3]))
   game.samples.grow_by(length, Pressure(if direction is :sip { -strength } else { strength }))
+}
+
+// ## Steady breaths
+
+pub data Steady { count: Size, pressure: Pressure, is_undone: Bool = false }
+
+// Each breath lasts 80 ms, with 5 s of rest around it. An undo comes 200 ms after it ends.
+pub fn steady(settings: Settings, breaths: [Steady]) -> Game {
+  setup = Setup { period_ms: 10, settings }
+  var game = Game { setup, samples: List.filled(500, 0), marks: [] }
+  for it in breaths {
+    for _ in 0..it.count {
+      game.samples.grow_by(8, it.pressure)
+      if it.is_undone {
+        game.marks.push(Mark { at: game.samples.size + 20, event: :undo })
+      }
+
+      game.samples.grow_by(500, 0)
+    }
+  }
+
+  with_commands(game)
 }
 
 // ## Losing samples

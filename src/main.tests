@@ -4,8 +4,8 @@ import tasks
 import server/scenarios {
   checkpoint, power_loss, send_sigterm, set_disk_fault, start, udp_connect_to, write_bytes,
 }
-import ./fixtures { usual_words }
-import ./games { Span }
+import ./fixtures { usual, usual_words }
+import ./games { Span, Steady }
 import ./labels { Label }
 import ./model { Blow, Game }
 import ./packets { Mark }
@@ -474,6 +474,16 @@ const session_ids: List<Int> = [3, 20, 100, 101]
 
 data Played { id: Int, game: Game, is_faulty: Bool }
 
+fn send_game(edit rng: random.Rng, id: Int, game: Game) {
+  size = game.samples.size
+  expect send("start {id} {game.setup.period_ms} {game.setup.settings.words()}") == "ok start {id}"
+  for datagram in games.datagrams(edit rng, id, game, [Span { from: 0, to: size }], 800) {
+    expect send(datagram).starts_with("ok data")
+  }
+
+  expect send("end {id} {size}") == "ok end {id}"
+}
+
 // Sends a few sessions, in any order of their numbers and each under settings of its own. One may
 // be empty, or come from a controller that reports a command too many.
 fn play_sessions(edit rng: random.Rng) -> List<Played> {
@@ -489,13 +499,7 @@ fn play_sessions(edit rng: random.Rng) -> List<Played> {
       game.samples.push(0)
     }
 
-    size = game.samples.size
-    expect send("start {id} {period_ms} {game.setup.settings.words()}") == "ok start {id}"
-    for datagram in games.datagrams(edit rng, id, game, [Span { from: 0, to: size }], 800) {
-      expect send(datagram).starts_with("ok data")
-    }
-
-    expect send("end {id} {size}") == "ok end {id}"
+    send_game(edit rng, id, game)
     Played { id, game, is_faulty }
   })
 }
@@ -584,6 +588,43 @@ test "most such sessions do get suggestions" {
     }
 
     expect helped > 10
+  })
+}
+
+// ## Advice that would look safe, and not be
+
+fn play_steady(id: Int, settings: Settings, breaths: [Steady]) {
+  var rng = random.new(0)
+  send_game(edit rng, id, games.steady(settings, breaths))
+}
+
+fn state_limit(sip: Int, puff: Int) {
+  expect ask("limit {sip} {puff}").starts_with("Your comfortable limit is")
+}
+
+test "a cough that he undid is only fixed by settings under which it fires nothing" {
+  with_server(() => {
+    state_limit(2000, 2000)
+    play_steady(1, usual, [
+      Steady { count: 12, pressure: 500 },
+      Steady { count: 12, pressure: 1300 },
+      Steady { count: 8, pressure: 800, is_undone: true },
+    ])
+
+    as_hard = ask("try hard-puff=600/20")
+    expect row_of(as_hard, "Misread") == ["8", "8"]
+    expect row_of(as_hard, "  fired by accident") == ["0", "0"]
+    expect row_of(as_hard, "Misreads fixed") == ["0", "0"]
+    expect row_of(as_hard, "New misreads") == ["0", "0"]
+
+    page = ask("suggest")
+    expect row_of(page, "Misread") == ["8", "8"]
+    expect row_of(page, "Misreads fixed") == ["0", "0"]
+
+    silenced = ask("try soft-puff=850/30")
+    expect row_of(silenced, "Misread") == ["8", "12"]
+    expect row_of(silenced, "Misreads fixed") == ["0", "8"]
+    expect row_of(silenced, "New misreads") == ["0", "12"]
   })
 }
 
