@@ -33,6 +33,12 @@ pub fn Labeled.outcome(self, settings: Settings) -> Force? {
 }
 
 pub fn Labeled.is_misread(self, settings: Settings) -> Bool {
+  // **Only what he meant is right.** A breath that wasn't meant as a command has to fire nothing.
+  claim result == match @outcome(settings) {
+    some(force) => @label.intent != :command(force)
+    none => @label.intent is :command(_)
+  }
+
   not @label.intent.accepts(@outcome(settings))
 }
 

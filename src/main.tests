@@ -509,15 +509,31 @@ fn row_of(page: Str, title: Str) -> List<Text> {
   (cells else panic("no {title} in:\n{page}")).words().map(word => "{word}")
 }
 
+fn labeled_in(used: [Played]) -> List<(Blow, Label)> {
+  used
+    .filter(it => not it.is_faulty)
+    .flat_map(it => it.game.labels().filter_map(((blow, label)) => (blow, try label)))
+}
+
+// The first column is the current settings.
+fn check_counts(page: Str, labeled: [(Blow, Label)], columns: [Settings]) {
+  wrong = columns.map(it => labeled.filter(((blow, label)) => not model.is_right(blow, label, it)))
+  expect row_of(page, "Misread") == wrong.map(it => "{it.size}")
+  expect row_of(page, "  fired by accident")
+    == wrong.map(it => "{it.count(((_, label)) => label.evidence is :stray)}")
+  expect row_of(page, "Misreads fixed")
+    == columns.map(it => "{wrong[0].count(((blow, label)) => model.is_right(blow, label, it))}")
+  expect row_of(page, "New misreads")
+    == wrong.map(it => "{it.count(((blow, label)) => model.is_right(blow, label, columns[0]))}")
+}
+
 // Judges a page by the model alone, and returns how many suggestions it has.
 fn check_promises(page: Str, used: [Played], current: Settings, limit: Limit) -> Int {
   for it in used {
     expect page.contains("Session {it.id} can't be used") == it.is_faulty
   }
 
-  labeled: List<(Blow, Label)> = used
-    .filter(it => not it.is_faulty)
-    .flat_map(it => it.game.labels().filter_map(((blow, label)) => (blow, try label)))
+  labeled = labeled_in(used)
   expect labeled.size < 2 or page.contains("Replayed {labeled.size} labeled breaths")
 
   suggested = page.lines().filter_map(line => {
@@ -540,7 +556,7 @@ fn check_promises(page: Str, used: [Played], current: Settings, limit: Limit) ->
   // The table is true too, and is about the same settings.
   columns = [current] + suggested
   scores = columns.map(it => model.score(labeled, it))
-  expect row_of(page, "Misread") == scores.map(it => "{it.misreads}")
+  check_counts(page, labeled, columns)
   expect row_of(page, "Average pressure needed (Pa)")
     == scores.map(it => "{it.effort.mul_div(1, it.commands, :half_even) else 0}")
   for (name, triggers) in [
@@ -566,6 +582,9 @@ fn ask_about_drawn_sessions(seed: u32) -> Int {
   current = (played.max_by(it => it.id) else panic("no sessions")).game.setup.settings
   limit = Limit { sip: draw_limit(edit rng, current.sip), puff: draw_limit(edit rng, current.puff) }
   expect ask("limit {limit.sip} {limit.puff}").starts_with("Your comfortable limit is")
+
+  tried = games.draw_setup(edit rng, 10).settings
+  check_counts(ask("try {tried.words()}"), labeled_in(played), [current, tried])
 
   named = played[1..]
   check_promises(ask("suggest"), played, current, limit)

@@ -124,19 +124,20 @@ fn Facts.label(self, i: Int) -> Label? {
 
 // ## What settings would do to labeled breaths
 
+pub fn is_right(blow: Blow, label: Label, settings: Settings) -> Bool {
+  fired = blow.fires(settings)?.1
+  match label.evidence {
+    :undone | :stray => fired is none
+    else => fired is some(force) and label.intent == :command(force)
+  }
+}
+
 pub data Score { misreads: Int = 0, effort: Int = 0, commands: Int = 0 }
 
 pub fn score(labeled: [(Blow, Label)], settings: Settings) -> Score {
   var total = Score {}
   for (blow, label) in labeled {
-    fired = blow.fires(settings)?.1
-    is_right = match label.intent {
-      :command(force) => fired == force
-      :anything_but(force) => fired != force
-      :nothing => fired is none
-    }
-
-    if not is_right { total.misreads += 1 }
+    if not is_right(blow, label, settings) { total.misreads += 1 }
     if label.intent is :command(force) {
       triggers = if blow.direction is :sip { settings.sip } else { settings.puff }
       total.effort += if force is :soft { triggers.soft.threshold } else { triggers.hard.threshold }
