@@ -4,7 +4,6 @@
 - **The spec names no controller.** So README.md defines the datagrams, and the rule by which a controller turns pressure into commands. A real device needs firmware or a bridge that follows both. The controller also reports the commands that it fired, so a session in which it follows another rule is noticed and left out. Sessions that do match are still used for advice.
 - **What if no settings are both within his limit and as accurate as his current ones?** That can happen when his current settings are over the limit. Neither promise gives way: he's told that nothing was found.
 - **Which labeled breaths does the promise of accuracy cover?** Those of the sessions that the suggestion names, taken together. A suggestion may misread a breath that his current settings get right, if it fixes at least as many.
-- **Should a command that he undid count as fixed if it becomes the other command?** It does now, since *undone* accepts anything but what was fired. Eight coughs that fired soft-puff and were undone showed as 8 fixed, 0 misread and 0 fired by accident, under a suggestion that makes each of them fire hard-puff. Such "fixes" can also pay for new misreads. The alternative is that only silence fixes one.
 - **Should a suggestion keep a soft command usable when he has seldom used it?** Nothing keeps its band wide. With soft-puff=400, hard-puff=810 and only hard puffs recorded, it suggests hard-puff=405, which leaves 5 Pa for a soft puff. And a threshold that's just over the limit may be nearly halved on one example, while the page says that tuning it takes ten. The alternatives are a least width for the band, and lowering such a threshold only as far as the limit requires.
 - **Should a session with a lower number than the last be refused?** It's accepted, since its `start` may just be late, but its settings don't count as current. So after a controller's clock goes back, advice is measured against old settings, and can misread more than the ones that he really has (12 breaths against none, in a trial). The same goes for a `start` that's repeated after a `forget`. He has to forget the higher-numbered sessions. Refusing would lose the recording instead.
 - **Can a session change in the middle of a breath?** It's assumed not. If one does, a half breath is judged as a whole one, and can show as a misread. The next session can't be used at all unless the controller starts its rule afresh. The alternative is to treat both ends of a session as gaps.
@@ -19,6 +18,7 @@
 4. Replaying a complete recording, under the settings that I played it with, gives exactly the commands that my controller gave. If it doesn't, I'm told, and that session isn't used for advice.
 5. A lost, late or repeated datagram never makes up a breath or a mistake.
 6. What the server has acknowledged is kept, unchanged, until I tell it to forget it.
+7. A command that I undid never counts as fixed by firing something else, unless a prompt or my next try shows that I meant that one.
 
 ## Other rules
 - His current settings are those of the session with the highest number, even if it has no samples yet. Forgetting that session makes the one before it count.

@@ -71,11 +71,13 @@ A breath is *deliberate* if it reaches half of the soft threshold. The first row
 | prompted | is the first deliberate one in a prompt's direction, within 3 s | the prompted command |
 | kept | fired, and wasn't undone within 2 s of its end | what it fired |
 | corrected | was undone, and the next try, within 2 s of that, meant the other force | what that try meant |
-| undone | was undone otherwise | anything but what it fired |
+| undone | was undone otherwise | nothing |
 | retried | was deliberate but fired nothing, and the next try, within 1 s, meant a command | what that try meant |
 | stray | fired nothing otherwise | nothing |
 
 A prompt is for the breaths that start at its sample or later, until the next prompt. An undo is about the last command that fired at an earlier sample. One that comes before that breath has ended counts as coming at its end.
+
+A breath is *misread* unless it fires just what it meant. So an *undone* one is only fixed by settings under which it fires nothing. "Fired by accident" counts just the *stray* ones.
 
 The next try is the next deliberate breath, if that's in the same direction and doesn't answer a prompt. A breath isn't labeled if lost samples could have changed its label. Nor is a deliberate one that fired nothing and answers no prompt, if its next try, within 1 s, is *undone* or isn't labeled. Outside practice, a wrong command that the player never undoes counts as what he meant.
 
@@ -83,7 +85,8 @@ The next try is the next deliberate breath, if that's in the same direction and 
 
 **Proved,** for all samples, settings and limits. Each line says where its proof stops.
 
-- **Suggestions.** Given the labeled breaths, the current settings and the limit, each suggestion is within that limit, misreads no more of those breaths, and needs less pressure on average. The search can't trip the check below, or crash in any way but by running out of memory. That it finds anything is only tested. So is what counts as a misread or as effort, which the proof takes from the code.
+- **Suggestions.** Given the labeled breaths, the current settings and the limit, each suggestion is within that limit, misreads no more of those breaths, and needs less pressure on average. The search can't trip the check below, or crash in any way but by running out of memory. That it finds anything is only tested. So is what counts as effort, which the proof takes from the code.
+- **Misreads.** A labeled breath counts as read correctly if, and only if, it fires the command that it meant, or fires nothing when it meant none. Which label it gets, and adding up the counts on a page, are only tested.
 - **No stale advice.** A suggestion is given only if the limit and settings that it was worked out for are still the saved ones once the work is done. An answer is sent before his next command begins. Writing a suggestion on the page is only tested.
 - **Replay.** Cutting an unbroken run of samples into breaths and replaying them gives exactly the commands that the controller's rule gives, at the same samples. A steady breath at just a command's threshold, for its hold time, gives that command.
 - **Joining.** Reading a session back gives every saved sample and event at its own position, and nothing else. Consecutive datagrams are joined into one run. Turning a datagram's words into samples and events is only tested.

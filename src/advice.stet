@@ -15,7 +15,7 @@ pub fn misreads(labeled: [Labeled], settings: Settings) -> Size {
 pub fn effort(labeled: [Labeled], settings: Settings) -> Int {
   labeled.sum(it => match it.label.intent {
     :command(force) => Int(settings.triggers(it.breath.direction).trigger(force).threshold)
-    :anything_but(_) | :nothing => 0
+    :unwanted(_) | :nothing => 0
   })
 }
 

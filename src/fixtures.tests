@@ -37,7 +37,7 @@ pub fn random_examples(seed: Int, count: Size) -> List<Labeled> {
   intents: List<(Intent, Int)> = [
     (:command(:soft), 300),
     (:command(:hard), 900),
-    (:anything_but(:soft), 300),
+    (:unwanted(:soft), 300),
     (:nothing, 50),
   ]
   var rng = random.new(u64.wrap(seed))

@@ -9,8 +9,9 @@ const undo_window_ms = 2_000    // from the end of a breath to its undo
 const redo_window_ms = 2_000    // from an undo to the start of the next try
 const retry_window_ms = 1_000   // from the end of a breath that did nothing to the next try
 
-// A command is always in the breath's own direction.
-pub type Intent = command(Force) | anything_but(Force) | nothing
+// A command is always in the breath's own direction. `unwanted` has the one that he undid, with no
+// sign that he wanted the other.
+pub type Intent = command(Force) | unwanted(Force) | nothing
 
 // Why a breath has its label.
 pub type Evidence = prompted | corrected | undone | retried | kept | stray
@@ -22,8 +23,7 @@ pub data Labeled { breath: Breath, at_ms: Int, label: Label }
 pub fn Intent.accepts(self, outcome: Force?) -> Bool {
   match self {
     :command(force) => outcome == force
-    :anything_but(force) => outcome != force
-    :nothing => outcome is none
+    :unwanted(_) | :nothing => outcome is none
   }
 }
 
@@ -207,7 +207,7 @@ fn decide(clues: Clues, retry: Finding?) -> Finding {
       some(:labeled(Label { intent: :command(force), .. })) if force != fired => {
         labeled_as(:command(force), :corrected)
       }
-      some(:labeled(_) | :unclear) | none => labeled_as(:anything_but(fired), :undone)
+      some(:labeled(_) | :unclear) | none => labeled_as(:unwanted(fired), :undone)
       some(:unknown) => :unknown
     }
   }
@@ -216,7 +216,7 @@ fn decide(clues: Clues, retry: Finding?) -> Finding {
   match retry {
     some(:labeled(next)) => match next.intent {
       :command(force) => labeled_as(:command(force), :retried)
-      :anything_but(_) => :unclear
+      :unwanted(_) => :unclear
       :nothing => labeled_as(:nothing, :stray)
     }
     some(:unclear) => :unclear

@@ -23,7 +23,7 @@ fn labels(text: Str) -> Text {
   label_whole(chunk_of(text))
     .map(it => match it.label.intent {
       :command(force) => "{it.label.evidence.name} {force.name}"
-      :anything_but(force) => "{it.label.evidence.name} not {force.name}"
+      :unwanted(force) => "{it.label.evidence.name} not {force.name}"
       :nothing => "{it.label.evidence.name}"
     })
     .join(", ")
@@ -79,8 +79,8 @@ test "each label counts just the outcomes that he didn't mean as misread" {
   for (intent, accepted) in [
     (Intent.command(:soft), [true, false, false]),
     (Intent.command(:hard), [false, true, false]),
-    (Intent.anything_but(:soft), [false, true, true]),
-    (Intent.anything_but(:hard), [true, false, true]),
+    (Intent.unwanted(:soft), [false, false, true]),
+    (Intent.unwanted(:hard), [false, false, true]),
     (Intent.nothing, [false, false, true]),
   ] {
     expect outcomes.map(it => intent.accepts(it)) == accepted

@@ -110,7 +110,7 @@ fn Facts.label(self, i: Int) -> Label? {
       return Label { intent: other, evidence: :corrected }
     }
 
-    return Label { intent: :anything_but(fired), evidence: :undone }
+    return Label { intent: :unwanted(fired), evidence: :undone }
   }
 
   if @is_deliberate(blow) and @next_try(i, 1000, blow.end) is some(j) {

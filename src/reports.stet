@@ -109,7 +109,7 @@ fn meant(labeled: Labeled) -> Text {
   direction = labeled.breath.direction
   match labeled.label.intent {
     :command(force) => name_of(force, direction)
-    :anything_but(force) => "not {name_of(force, direction)}"
+    :unwanted(force) => "not {name_of(force, direction)}"
     :nothing => "nothing"
   }
 }
