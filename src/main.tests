@@ -612,6 +612,10 @@ test "most such sessions do get suggestions" {
 
 // ## Advice that would look safe, and not be
 
+fn usual_with(changes: Str) -> Settings {
+  tuning.parse_settings(changes.words().list(), usual) else panic("bad settings")
+}
+
 fn play_steady(id: Int, settings: Settings, breaths: [Steady]) {
   var rng = random.new(0)
   send_game(edit rng, id, games.steady(settings, breaths))
@@ -644,6 +648,35 @@ test "a cough that he undid is only fixed by settings under which it fires nothi
     expect row_of(silenced, "Misread") == ["8", "12"]
     expect row_of(silenced, "Misreads fixed") == ["0", "8"]
     expect row_of(silenced, "New misreads") == ["0", "12"]
+  })
+}
+
+fn listed_sessions(connection: Str = "player") -> List<Int> {
+  ask("sessions", connection).lines().filter_map(line => (try line.words().first()).to_int())
+}
+
+// The lines after the table.
+fn offers(page: Str) -> Text { page.split_text("\n\n").last() else "" }
+
+test "after his controller's clock is reset, the session that began last is still the latest" {
+  with_server(() => {
+    state_limit(2000, 2000)
+    play_steady(1000, usual, [Steady { count: 12, pressure: 500 }])
+    play_steady(5, usual_with("soft-puff=120/30"), [Steady { count: 12, pressure: 150 }])
+
+    page = ask("suggest")
+    expect row_of(page, "soft-puff (Pa/ms)") == ["120/30", "60/30"]
+    expect row_of(page, "Misread") == ["0", "0"]
+    expect offers(page) == "Accurate: {usual_with("soft-puff=60/30").words()}"
+    expect listed_sessions() == [1000, 5]
+    expect ask("report").starts_with("Session 5:") and ask("strength").starts_with("Session 5:")
+
+    start_session(1000)
+    send_sigterm()
+    start([])
+    expect ask("suggest", "later") == page
+    expect ask("forget 5", "later").ends_with("session 1000 now count as your current ones.")
+    expect row_of(ask("suggest", "later"), "soft-puff (Pa/ms)")[0] == "400/30"
   })
 }
 
