@@ -2,7 +2,8 @@
 import random
 import tasks
 import server/scenarios {
-  checkpoint, power_loss, send_sigterm, set_disk_fault, start, udp_connect_to, write_bytes,
+  checkpoint, move_clock, power_loss, send_sigterm, set_disk_fault, start, udp_connect_to,
+  write_bytes,
 }
 import ./fixtures { usual, usual_words }
 import ./games { Span, Steady }
@@ -579,7 +580,7 @@ fn draw_limit(edit rng: random.Rng, current: Triggers) -> Threshold {
 fn ask_about_drawn_sessions(seed: u32) -> Int {
   var rng = random.new(seed)
   played = play_sessions(edit rng)
-  current = (played.max_by(it => it.id) else panic("no sessions")).game.setup.settings
+  current = (played.last() else panic("no sessions")).game.setup.settings
   limit = Limit { sip: draw_limit(edit rng, current.sip), puff: draw_limit(edit rng, current.puff) }
   expect ask("limit {limit.sip} {limit.puff}").starts_with("Your comfortable limit is")
 
@@ -677,6 +678,63 @@ test "after his controller's clock is reset, the session that began last is stil
     expect ask("suggest", "later") == page
     expect ask("forget 5", "later").ends_with("session 1000 now count as your current ones.")
     expect row_of(ask("suggest", "later"), "soft-puff (Pa/ms)")[0] == "400/30"
+  })
+}
+
+type FewId = Int where 0 <= it <= 3
+type Happening = start(FewId) | data(FewId) | forget(FewId) | restart | clock_goes_back
+type Happenings = List<Happening> where it.size <= 20
+
+// Each session has settings of its own.
+fn settings_of(id: Int) -> Settings { usual_with("soft-puff={400 + id}/30") }
+
+// `begun` is in the order that the sessions began, and `filled` is those with samples.
+fn check_order(begun: [Int], filled: Set<Int>, player: Str) {
+  expect listed_sessions(player) == begun
+  latest = begun.last() else return
+  expect ask("report", player).starts_with("Session {latest}:")
+  expect ask("strength", player).starts_with("Session {latest} ")
+
+  page = ask("try", player)
+  expect row_of(page, "soft-puff (Pa/ms)")[0] == "{settings_of(latest).puff.soft.threshold}/30"
+  used = page.lines()[0].cut_text(" from ").1 else ""
+  expect used.words().filter_map(word => word.trim_chars(ascii_set(",.")).to_int())
+    == begun.reversed().filter(id => filled.has(id))
+}
+
+test "whatever happens, every page has the sessions in the order that they began" (
+  happenings: Happenings,
+) {
+  with_server(() => {
+    var begun = List<Int>(), filled = Set<Int>(), player = "player"
+    for i, happening in happenings {
+      match happening {
+        :start(id) => {
+          expect send("start {id} 10 {settings_of(id).words()}") == "ok start {id}"
+          begun.push_unique(id)
+        }
+        :data(id) => if send("data {id} 0 0") == "ok data {id} 0" { filled.add(id) }
+        :forget(id) => {
+          page = ask("forget {id}", player)
+          was_latest = begun.last() == id
+          begun.retain(it => it != id)
+          filled.swap_remove(id)
+          if was_latest and begun.last() is some(earlier) {
+            expect page.ends_with("session {earlier} now count as your current ones.")
+          } else {
+            expect not page.contains("current")
+          }
+        }
+        :restart => {
+          power_loss()
+          start([])
+          player = "player-{i}"
+        }
+        :clock_goes_back => move_clock(-1h)
+      }
+
+      check_order(begun, filled, player)
+    }
   })
 }
 

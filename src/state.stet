@@ -158,6 +158,14 @@ pub fn State.record(edit self, packet: Packet, now: Moment) fails Rejection {
     }
   }
 
+  // **The last start counts.** A new session's settings become the current ones, whatever its
+  // number, and no other packet changes which are.
+  claim if succeeds and packet is :start(id, setup) and (old self).sessions.row(id) is none {
+    @has_current(setup.settings)
+  } else {
+    every settings: Settings { @has_current(settings) == (old self).has_current(settings) }
+  }
+
   claim if fails { identical(self, old self) }
   claim @limit == old @limit and @forgets == old @forgets
 

@@ -53,6 +53,7 @@ fn covered(first: Int, chunk: Chunk) -> List<Int> {
   List.filled_by(chunk.samples.size, i => first + i)
 }
 
+// The sessions are in the order that they began.
 type Model { sessions: Map<Int, Kept> = Map() }
 
 fn Model.record(edit self, packet: Packet, now: Moment) -> Rejection? {
@@ -87,7 +88,7 @@ fn Model.record(edit self, packet: Packet, now: Moment) -> Rejection? {
 fn Model.forget(edit self, id: Int, max_chunks: Int) -> Bool {
   edit kept = @sessions.get(id) else return true
   kept.parts.truncate(max(0, kept.parts.size - max_chunks))
-  if kept.parts.is_empty() { @sessions.swap_remove(id) }
+  if kept.parts.is_empty() { @sessions.retain((other, _) => other != id) }
   not @sessions.has(id)
 }
 
@@ -99,7 +100,7 @@ fn spread(parts: [(Int, Chunk)]) -> List<(Int, Pressure, List<Event>)> {
 }
 
 fn expect_same(state: State, model: Model) {
-  expect state.latest()?.0 == model.sessions.keys().max()
+  expect state.latest()?.0 == model.sessions.keys().last()
   expect state.sessions.size() == model.sessions.size
   for id in 0..=2 {
     held = spread(state.runs(id).map(run => (Int(run.first), run.chunk)))
