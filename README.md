@@ -36,12 +36,14 @@ All three take less pressure than the current settings. *Accurate* has the fewes
 | Type | To |
 |-|-|
 | `limit SIP PUFF` | State the most pressure that's comfortable, in pascals. `limit` shows it |
-| `sessions` | List the sessions, and whether each is complete |
+| `sessions` | List the sessions, oldest first, and whether each is complete |
 | `report [N]` | See what was misread in session N, or the latest, and whether its replay matches the controller |
 | `strength [N]` | See each command's median peak pressure through that session |
 | `suggest [N ...]` | Get lighter settings, from those sessions or the recent ones |
 | `try hard-puff=900/40 ...` | See the same tradeoffs for changes of your own |
 | `forget N` | Delete a session |
+
+Sessions are in the order that the server first saved their `start`, whatever their numbers. The last is the *latest*, and its settings are the *current* ones. Forgetting it makes the one before it count. Sessions saved by a version that kept no such order come first, by number.
 
 Each answer ends with a line that holds only a dot. A line that isn't a command gets the list of commands, and closes the connection.
 
@@ -56,11 +58,13 @@ Each answer ends with a line that holds only a dot. A line that isn't a command 
     data 7 4 1500 600 0 undo
     end 7 7
 
-- `start SESSION PERIOD SETTINGS` begins a session, with a sample every PERIOD ms (1 to 100). Each session needs a higher number than the last, such as the time in seconds. Start a new one whenever the settings change.
+- `start SESSION PERIOD SETTINGS` begins a session, with a sample every PERIOD ms (1 to 100). Each session needs a number that no saved one has, such as the time in seconds. It may be lower than the last. Start a new one whenever the settings change.
 - `data SESSION FIRST …` has consecutive samples, of which the first is number FIRST, counting from 0. A sample may be followed by up to three events: `prompt:COMMAND` when the player is asked to practice one, `fired:COMMAND` when that sample fires one, and `undo`.
 - `end SESSION COUNT` says how many samples there were. A session can have 5,000,000.
 
 The reply repeats the first words, as in `ok data 7 4`, and `ok` means that it's on disk. Send `start` until it's acknowledged. The rest may arrive in any order, and may be sent again, unchanged, until they are. A refusal, such as `no data 7 4 conflict`, ends in `malformed`, `unknown_session`, `conflict` (with what's saved), `full` (10,000 sessions) or `try_again`.
+
+The controller has each `start` acknowledged before it sends the next, since the order in which they're saved decides which settings are current. A repeated `start` doesn't change that order, but one that arrives after its session was forgotten begins a new latest session.
 
 ## How a breath is labeled
 
@@ -87,6 +91,7 @@ The next try is the next deliberate breath, if that's in the same direction and 
 
 - **Suggestions.** Given the labeled breaths, the current settings and the limit, each suggestion is within that limit, misreads no more of those breaths, and needs less pressure on average. The search can't trip the check below, or crash in any way but by running out of memory. That it finds anything is only tested. So is what counts as effort, which the proof takes from the code.
 - **Misreads.** A labeled breath counts as read correctly if, and only if, it fires the command that it meant, or fires nothing when it meant none. Which label it gets, and adding up the counts on a page, are only tested.
+- **Current settings.** Saving the `start` of a new session makes its settings the current ones, whatever its number. No other datagram changes which are, and no change moves a saved session in the order. The list in `sessions`, and which sessions are recent, are only tested.
 - **No stale advice.** A suggestion is given only if the limit and settings that it was worked out for are still the saved ones once the work is done. An answer is sent before his next command begins. Writing a suggestion on the page is only tested.
 - **Replay.** Cutting an unbroken run of samples into breaths and replaying them gives exactly the commands that the controller's rule gives, at the same samples. A steady breath at just a command's threshold, for its hold time, gives that command.
 - **Joining.** Reading a session back gives every saved sample and event at its own position, and nothing else. Consecutive datagrams are joined into one run. Turning a datagram's words into samples and events is only tested.
@@ -102,6 +107,7 @@ The proofs about saved data assume that Stet's store does what it says, such as 
 - Against a plain model of this page (src/model.tests), on drawn sessions: the labels, with and without gaps, and the three promises as the `suggest` page shows them, over several sessions with different settings. That covers which sessions, limit and settings a suggestion is worked out from.
 - On drawn input: that datagrams and lines get their answers, and that the search has settings to try under any limit over 50 Pa.
 - Against a plain model of the store: which datagrams are accepted, and what a `forget` leaves.
+- On drawn runs of starts, forgets, power failures and changes of the server's clock: the order of the sessions on each page.
 - In simulation: crashes, power failures, disk faults and races.
 - By examples: that the search finds good settings, the other tradeoffs, strength, and the other pages.
 

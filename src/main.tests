@@ -219,6 +219,22 @@ test "of overlapping datagrams that arrive at once, only one is saved" {
   })
 }
 
+test "sessions that start at once get one order, which a power failure doesn't change" {
+  with_server(() => {
+    start_session(9)
+    _ = simulate(only: [], () => {
+      tasks.map_index(3, i => send("start {i} 10 {usual_words}", "socket-{i}"))
+    })
+
+    order = listed_sessions()
+    expect order[0] == 9 and order[1..].sorted() == [0, 1, 2]
+    power_loss()
+    start([])
+    expect listed_sessions("later") == order
+    expect ask("report", "later").starts_with("Session {order[3]}:")
+  })
+}
+
 test "whatever fails, acknowledged samples are kept, and sending the rest again completes them" {
   with_server(() => {
     start_session(7)
@@ -267,8 +283,8 @@ fn record(id: Int, words: Str) {
 test "a report says whether the replay matches the controller" {
   with_server(() => {
     expect ask("report") == "Nothing has been recorded yet."
-    record(8, "0 500 500 500 fired:soft-puff 0")
     record(7, "0 500 500 500 fired:hard-puff 0")
+    record(8, "0 500 500 500 fired:soft-puff 0")
 
     expect ask("report").lines()[..3].join("\n") == """
       Session 8: 0:00:00 recorded, complete.

@@ -6,7 +6,7 @@ pub const max_session_samples = 5_000_000
 pub const max_datagram_size = 8_192
 const max_events_per_sample = 3
 
-// The controller numbers its sessions, and a later one has a higher number.
+// The controller numbers its sessions, in any order.
 pub type SessionId = Int where it >= 0
 
 // A count of samples from the start of a session.

@@ -12,6 +12,16 @@ pub data Session {
   started: Moment,
   received: Size = 0,        // how many samples have arrived
   length: Position? = none,  // how many were sent, once the controller has said
+
+  // A session that began later has a higher one. Those saved before there were turns all have 0,
+  // and go by their numbers.
+  turn: Int = 0,
+}
+
+pub data SessionIndexes { order: store.Index<(Int, SessionId)> }
+
+pub SessionIndexes is store.Indexes<SessionId, Session> {
+  fn add_keys(edit self, id: SessionId, session: Session) { @order.add((session.turn, id)) }
 }
 
 // Chunks never overlap or run past the end, so if the counts agree then nothing is missing.
@@ -19,7 +29,8 @@ pub fn Session.is_complete(self) -> Bool { @length is some(length) and length ==
 
 pub type State {
   pub limit: Limit? = none,
-  pub readonly sessions: store.Table<SessionId, Session> = store.Table(max_rows: max_sessions),
+  pub readonly sessions: store.Table<SessionId, Session, store.InMemory, SessionIndexes> =
+    store.Table(max_rows: max_sessions),
   chunks: store.Table<(SessionId, Position), Chunk, store.OnDisk> = store.Table(),
 
   // A change that forgets part of a session says so here, since no other may remove anything.
@@ -47,6 +58,7 @@ pub State is saved_state.Stored {
       later = now else return forgotten == id
       later.setup == earlier.setup
         and later.started == earlier.started
+        and later.turn == earlier.turn
         and (earlier.length is none or later.length == earlier.length)
     })
 
@@ -81,20 +93,30 @@ pub proof fn new_state_is_consistent() { claim State {}.is_consistent() }
 
 pub const database = saved_state.Database<State>.new()
 
-// The player's current settings are those of the session with the highest number.
-pub spec fn State.has_current(self, settings: Settings) -> Bool {
-  any id: SessionId {
-    @sessions.row(id)?.setup.settings == settings
-      and every other: SessionId { other <= id or @sessions.row(other) is none }
+spec fn State.is_latest(self, id: SessionId) -> Bool {
+  @sessions.row(id) is some(session) and every other: SessionId {
+    if @sessions.row(other) is some(it) { (it.turn, other) <= (session.turn, id) }
   }
 }
 
-pub fn State.latest(self) -> (SessionId, Session)? {
-  claim if result is some((_, session)) { @has_current(session.setup.settings) }
+// The player's current settings are those of the session that began last.
+pub spec fn State.has_current(self, settings: Settings) -> Bool {
+  any id: SessionId {
+    @is_latest(id) and @sessions.row(id)?.setup.settings == settings
+  }
+}
 
-  var rows = @sessions.all().reversed()
-  row = try rows.next()
-  (row.key(), row.value())
+pub fn State.oldest_first(self) -> List<(SessionId, Session)> {
+  @sessions.all_by(it => it.order).to_list()
+}
+
+pub fn State.latest(self) -> (SessionId, Session)? {
+  claim match result {
+    some((id, session)) => @is_latest(id) and @sessions.row(id) == session
+    none => every id: SessionId { @sessions.row(id) is none }
+  }
+
+  @sessions.all_by(it => it.order).reversed().limit(1).to_list().first()
 }
 
 pub fn State.runs(self, id: SessionId) -> List<Run> {
@@ -183,7 +205,8 @@ fn State.start_session(edit self, id: SessionId, setup: Setup, now: Moment) fail
   }
 
   if @sessions.size() >= max_sessions { fail :full }
-  @sessions.insert(id, Session { setup, started: now })
+  turn = (@latest()?.1.turn else 0) + 1
+  @sessions.insert(id, Session { setup, started: now, turn })
 }
 
 fn State.add_chunk(edit self, id: SessionId, first: Position, chunk: Chunk) fails Rejection {

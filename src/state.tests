@@ -101,6 +101,7 @@ fn spread(parts: [(Int, Chunk)]) -> List<(Int, Pressure, List<Event>)> {
 
 fn expect_same(state: State, model: Model) {
   expect state.latest()?.0 == model.sessions.keys().last()
+  expect state.oldest_first().map(row => Int(row.0)) == model.sessions.keys()
   expect state.sessions.size() == model.sessions.size
   for id in 0..=2 {
     held = spread(state.runs(id).map(run => (Int(run.first), run.chunk)))
@@ -151,6 +152,19 @@ test "a full store refuses a new session, and drops no old one to make room" {
   expect state.record(:start(10_000, setup_of(false)), Moment.epoch()) succeeds
 }
 
+test "sessions that were saved with no turn go by their numbers, ahead of all new ones" {
+  var state = State {}
+  for id in [30, 10, 40, 20] {
+    state.sessions.put(id, Session { setup: setup_of(false), started: Moment.from_seconds(-id) })
+  }
+
+  expect state.latest()?.0 == 40
+  expect state.forget_part(40, 1) and state.latest()?.0 == 30
+
+  for id in [25, 5, 10] { state.record(:start(id, setup_of(false)), Moment.epoch()) }
+  expect state.oldest_first().map(row => Int(row.0)) == [10, 20, 30, 25, 5]
+}
+
 // ## The rules
 //
 // The server never breaks one, so nothing else would notice if one were weakened.
@@ -185,6 +199,10 @@ test "nothing that's saved can be changed" {
 
   expect not is_allowed(state => {
     _ = state.sessions.update(0, it => { it.started += 1s })
+  })
+
+  expect not is_allowed(state => {
+    _ = state.sessions.update(0, it => { it.turn += 1 })
   })
 
   expect not is_allowed(state => {

@@ -78,7 +78,7 @@ fn respond(words: [Str]) -> Text {
     [] | ["help", ..] => help
     ["limit"] => reports.limit(stated_limit(database.state()))
     ["limit", ..] => set_limit(words[1..])
-    ["sessions", ..] => reports.sessions(database.state().sessions.all().to_list())
+    ["sessions", ..] => reports.sessions(database.state().oldest_first())
     ["report", ..] => report(words[1..])
     ["strength", ..] => show_strength(words[1..])
     ["suggest", ..] => suggest(load_basis(words[1..]))
@@ -170,7 +170,7 @@ fn current_settings(state: State) -> Settings {
 // The latest sessions that have samples, up to as many samples as one session may have.
 fn recent_sessions(state: State) -> Map<SessionId, Session> {
   var chosen = Map<SessionId, Session>(), samples = 0
-  for row in state.sessions.all().reversed() {
+  for row in state.sessions.all_by(it => it.order).reversed() {
     session = row.value()
     samples += session.received
     if samples > packets.max_session_samples or chosen.size == max_recent_sessions { break }
@@ -263,7 +263,7 @@ fn forget(words: [Str]) -> Text {
   }
 
   [word] = words else fail Refusal { reason: "Give the number of one session: forget N" }
-  (id, _) = find_session(database.state(), word)
+  (id, forgotten) = find_session(database.state(), word)
   var is_gone = false
   while not is_gone {
     is_gone = database.change(rules.no_caller(), (state, tx) => {
@@ -272,7 +272,8 @@ fn forget(words: [Str]) -> Text {
     })
   }
 
-  if database.state().latest() is some((earlier, _)) and earlier < id {
+  if database.state().latest() is some((earlier, session))
+      and (session.turn, earlier) < (forgotten.turn, id) {
     return "Forgot session {id}. The settings of session {earlier} now count as your current ones."
   }
 
