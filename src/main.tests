@@ -754,6 +754,49 @@ test "whatever happens, every page has the sessions in the order that they began
   })
 }
 
+test "a soft command that he has seldom used is left its room, under any limit" {
+  with_server(() => {
+    state_limit(2000, 2000)
+    play_steady(1, usual_with("hard-puff=810/20"), [Steady { count: 12, pressure: 900 }])
+    expect offers(ask("suggest")) == "Accurate: {usual_with("hard-puff=607/20").words()}"
+
+    state_limit(300, 510)
+    expect offers(ask("suggest"))
+      == "Accurate: soft-sip=200/30 hard-sip=300/20 soft-puff=340/30 hard-puff=510/20"
+
+    state_limit(60, 510)
+    expect offers(ask("suggest"))
+      == "Accurate: soft-sip=50/30 hard-sip=60/20 soft-puff=340/30 hard-puff=510/20"
+
+    expect row_of(ask("try hard-puff=405/20"), "hard-puff (Pa/ms)") == ["810/20", "405/20"]
+  })
+}
+
+test "a hard command that he has seldom used only comes down to his limit" {
+  with_server(() => {
+    state_limit(2000, 1190)
+    play_steady(1, usual, [
+      Steady { count: 12, pressure: 500 },
+      Steady { count: 1, pressure: 1300 },
+    ])
+    expect offers(ask("suggest"))
+      == "Accurate: soft-sip=300/30 hard-sip=900/20 soft-puff=200/30 hard-puff=1190/20"
+  })
+}
+
+test "a seldom-used soft command that has little room already loses none of it" {
+  with_server(() => {
+    state_limit(2000, 2000)
+    play_steady(1, usual_with("hard-puff=500/20"), [
+      Steady { count: 12, pressure: 900 },
+      Steady { count: 12, pressure: -400 },
+    ])
+
+    expect offers(ask("suggest"))
+      == "Accurate: soft-sip=150/30 hard-sip=900/20 soft-puff=400/30 hard-puff=500/20"
+  })
+}
+
 // ## Forgetting
 
 test "a forgotten session stays gone, and its neighbors are kept" {
