@@ -37,6 +37,12 @@ pub fn suggest(labeled: [Labeled], current: Settings, limit: Limit) -> List<Sugg
   // **Effort.** It's less than now.
   claim every it in result { effort(labeled, it.settings) < effort(labeled, current) }
 
+  // **Seldom-used commands** change no more than the limit requires, and a soft one has its room.
+  claim every it in result {
+    search.spares_seldom_used(it.settings.sip, labeled, :sip, current.sip, limit.sip)
+      and search.spares_seldom_used(it.settings.puff, labeled, :puff, current.puff, limit.puff)
+  }
+
   // **No crash.** The search can't trip the check below, or any other.
   claim never panics
 

@@ -568,6 +568,8 @@ fn check_promises(page: Str, used: [Played], current: Settings, limit: Limit) ->
     expect max(it.puff.soft.threshold, it.puff.hard.threshold) <= limit.puff
     expect model.score(labeled, it).misreads <= now.misreads
     expect model.score(labeled, it).effort < now.effort
+    model.expect_spared(labeled, :sip, current.sip, limit.sip, it.sip)
+    model.expect_spared(labeled, :puff, current.puff, limit.puff, it.puff)
   }
 
   // The table is true too, and is about the same settings.

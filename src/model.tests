@@ -2,7 +2,7 @@
 // types with the server, and none of its functions or constants.
 import ./labels { Intent, Label }
 import ./packets { Mark, Setup }
-import ./tuning { Direction, Force, Pressure, Settings }
+import ./tuning { Direction, Force, Pressure, Settings, Triggers }
 
 // A whole session, as the controller saw it. Positions count from its first sample.
 pub data Game { setup: Setup, samples: List<Pressure>, marks: List<Mark> }
@@ -146,4 +146,33 @@ pub fn score(labeled: [(Blow, Label)], settings: Settings) -> Score {
   }
 
   total
+}
+
+// ## Commands that he has seldom used
+
+pub fn expect_spared(
+  labeled: [(Blow, Label)],
+  direction: Direction,
+  current: Triggers,
+  limit: Int,
+  suggested: Triggers,
+) {
+  meant = labeled.filter(((blow, _)) => blow.direction == direction).map(it => it.1.intent)
+  if meant.count(it => it == :command(:hard)) < 10 {
+    expect suggested.hard.hold_ms == current.hard.hold_ms
+    expect suggested.hard.threshold == min(current.hard.threshold, limit)
+  }
+
+  if meant.count(it => it == :command(:soft)) < 10 {
+    (over, under) = if 2 * current.hard.threshold < 3 * current.soft.threshold {
+      (Int(current.hard.threshold), Int(current.soft.threshold))
+    } else {
+      (3, 2)
+    }
+
+    var soft = Int(current.soft.threshold)
+    while soft > 50 and soft * over > limit * under { soft -= 1 }
+    expect suggested.soft.hold_ms == current.soft.hold_ms and suggested.soft.threshold == soft
+    expect suggested.hard.threshold >= min((soft * over).ceil_div(under), limit)
+  }
 }

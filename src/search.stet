@@ -27,6 +27,32 @@ pub spec fn effort_of(labeled: [Labeled], direction: Direction, triggers: Trigge
     + uses_of(labeled, :hard, direction) * triggers.hard.threshold
 }
 
+// Whether the hard threshold is 1.5 times the soft one, or as many times as it is now.
+pub spec fn has_room(soft: Int, hard: Int, current: Triggers) -> Bool {
+  2 * hard >= 3 * soft or hard * current.soft.threshold >= soft * current.hard.threshold
+}
+
+// README.md's rules for a command with fewer than ten examples.
+pub spec fn spares_seldom_used(
+  triggers: Triggers,
+  labeled: [Labeled],
+  direction: Direction,
+  current: Triggers,
+  limit: Int,
+) -> Bool {
+  soft = Int(triggers.soft.threshold)
+  hard = Int(triggers.hard.threshold)
+  spares_hard =
+    triggers.hard.hold_ms == current.hard.hold_ms and hard == min(current.hard.threshold, limit)
+  spares_soft = triggers.soft.hold_ms == current.soft.hold_ms
+    and soft <= current.soft.threshold
+    and (soft == current.soft.threshold or not has_room(soft + 1, limit, current))
+    and (has_room(soft, hard, current) or (soft == 50 and hard == limit))
+
+  (uses_of(labeled, :hard, direction) >= 10 or spares_hard)
+    and (uses_of(labeled, :soft, direction) >= 10 or spares_soft)
+}
+
 // Whether a candidate is within the limit, and its numbers are those of a plain replay.
 pub spec fn Candidate.is_true(self, labeled: [Labeled], direction: Direction, limit: Int) -> Bool {
   @triggers.hard.threshold <= limit
