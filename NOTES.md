@@ -4,7 +4,6 @@
 - **The spec names no controller.** So README.md defines the datagrams, and the rule by which a controller turns pressure into commands. A real device needs firmware or a bridge that follows both. The controller also reports the commands that it fired, so a session in which it follows another rule is noticed and left out. Sessions that do match are still used for advice.
 - **What if no settings are both within his limit and as accurate as his current ones?** That can happen when his current settings are over the limit. Neither promise gives way: he's told that nothing was found.
 - **Which labeled breaths does the promise of accuracy cover?** Those of the sessions that the suggestion names, taken together. A suggestion may misread a breath that his current settings get right, if it fixes at least as many.
-- **Should a suggestion keep a soft command usable when he has seldom used it?** Nothing keeps its band wide. With soft-puff=400, hard-puff=810 and only hard puffs recorded, it suggests hard-puff=405, which leaves 5 Pa for a soft puff. And a threshold that's just over the limit may be nearly halved on one example, while the page says that tuning it takes ten. The alternatives are a least width for the band, and lowering such a threshold only as far as the limit requires.
 - **What if a controller whose clock was reset repeats the number of a saved session?** With another period or other settings, its `start` is refused as a `conflict`. With the same ones, it can't be told from a repeated `start`, so it's acknowledged and that session doesn't become the latest. Either way, advice can be measured against other settings than he has until the controller starts a session with an unused number. README.md asks for one.
 - **Can a session change in the middle of a breath?** It's assumed not. If one does, a half breath is judged as a whole one, and can show as a misread. The next session can't be used at all unless the controller starts its rule afresh. The alternative is to treat both ends of a session as gaps.
 - **Are misreads that he doesn't correct quickly worth counting?** Outside practice, a wrong command that he never undoes counts as meant, and a failed try counts as meaning nothing if he takes over 1 s to try again. A tired player may do both. Then his report can say "None was misread", and settings that would have caught those tries are marked down. The alternative is longer windows, or leaving such breaths unlabeled.
@@ -20,13 +19,14 @@
 6. What the server has acknowledged is kept, unchanged, until I tell it to forget it.
 7. A command that I undid never counts as fixed by firing something else, unless a prompt or my next try shows that I meant that one.
 8. Advice is measured against the settings that my controller last started a session with, unless I've had that session forgotten.
+9. A suggestion changes a command that I've seldom used no more than my limit requires, and leaves a seldom-used soft one its room, as far as the floor of 50 Pa allows.
 
 ## Other rules
 - The latest session's settings are his current ones even if it has no samples yet.
 - Effort is the threshold of each command that he meant, averaged over his breaths. Hold times don't count toward it, and their cost is shown as added delay. One threshold may rise if the average falls. The page rounds it to whole pascals, so a very small gain can look like none.
 - The recent sessions are the latest ten that have samples, or as many of those as fit in 5,000,000 samples. Sessions that he names have to fit in that too.
-- The search tries thresholds from 50% to 120% of the current one, or of the limit if that's lower, kept between 50 Pa and the limit, and hold times two steps either way. A step is a quarter of the hold time, rounded up to 10 ms. So "nothing was found" doesn't mean that nothing exists.
-- A command with fewer than ten examples keeps its threshold and hold time, unless the threshold is over the limit. A soft one that's at the limit counts as over it, since the hard one has to be higher.
+- For a command with ten examples or more, the search tries thresholds from 50% to 120% of the current one, or of the limit if that's lower, kept between 50 Pa and the limit, and hold times two steps either way. A step is a quarter of the hold time, rounded up to 10 ms. So "nothing was found" doesn't mean that nothing exists.
+- The rules for a seldom-used command never give way to find a suggestion. If the threshold that the limit forces on one would cost accuracy that nothing else makes up, nothing is suggested.
 - If his limit or his current settings change while a suggestion is being worked out, he's told to ask again.
 - An incomplete session is used, apart from the breaths within 3 s after a gap or 4 s before one, and those that take their meaning from them. A breath that's under way when a gap ends counts as part of the gap. The end of a session that's still going counts as a gap.
 - "Late in a session" is its last third, measured from the first command that he meant to the last. A change in strength needs three breaths in both the first third and the last.

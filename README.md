@@ -31,6 +31,13 @@ Then connect with any program that sends lines, such as `nc 127.0.0.1 7001`, and
 
 All three take less pressure than the current settings. *Accurate* has the fewest misreads, *Lightest* takes the least pressure without misreading more than now, and *Balanced* is between them. One that repeats another is left out. The server never changes the controller's settings itself.
 
+A command with fewer than ten examples in the replayed sessions is *seldom used*, and a suggestion spares it:
+- It keeps its hold time. It keeps its threshold too, unless the limit forces that down. Then a hard threshold becomes the limit, and a soft one becomes the highest that has its room under the limit.
+- A soft one has its *room*: the hard threshold is at least 1.5 times the soft one, or as many times as it is now, if that's less.
+- No threshold goes under 50 Pa. Where only that stands in the way of the room, soft is 50 and hard is the limit.
+
+`try` shows any settings, whether or not they follow those rules.
+
 ## The player's commands
 
 | Type | To |
@@ -90,6 +97,7 @@ The next try is the next deliberate breath, if that's in the same direction and 
 **Proved,** for all samples, settings and limits. Each line says where its proof stops.
 
 - **Suggestions.** Given the labeled breaths, the current settings and the limit, each suggestion is within that limit, misreads no more of those breaths, and needs less pressure on average. The search can't trip the check below, or crash in any way but by running out of memory. That it finds anything is only tested. So is what counts as effort, which the proof takes from the code.
+- **Seldom-used commands.** Given the same, each suggestion follows the three rules above for a command that fewer than ten of those breaths meant.
 - **Misreads.** A labeled breath counts as read correctly if, and only if, it fires the command that it meant, or fires nothing when it meant none. Which label it gets, and adding up the counts on a page, are only tested.
 - **Current settings.** Saving the `start` of a new session makes its settings the current ones, whatever its number. No other datagram changes which are, and no change moves a saved session in the order. The list in `sessions`, and which sessions are recent, are only tested.
 - **No stale advice.** A suggestion is given only if the limit and settings that it was worked out for are still the saved ones once the work is done. An answer is sent before his next command begins. Writing a suggestion on the page is only tested.
@@ -104,7 +112,7 @@ The proofs about saved data assume that Stet's store does what it says, such as 
 **Checked as it runs.** Each session's replay is compared with the commands that the controller reported, since no proof can cover a real device. Two proved rules are checked again anyway: each suggestion is replayed before it's shown, and the store refuses a change that would alter saved data or remove it without a `forget`.
 
 **Only tested:**
-- Against a plain model of this page (src/model.tests), on drawn sessions: the labels, with and without gaps, and the three promises as the `suggest` page shows them, over several sessions with different settings. That covers which sessions, limit and settings a suggestion is worked out from.
+- Against a plain model of this page (src/model.tests), on drawn sessions: the labels, with and without gaps, the three promises and the rules for seldom-used commands as the `suggest` page shows them, and the counts of misreads on it and on the `try` page, over several sessions with different settings. That covers which sessions, limit and settings a suggestion is worked out from.
 - On drawn input: that datagrams and lines get their answers, and that the search has settings to try under any limit over 50 Pa.
 - Against a plain model of the store: which datagrams are accepted, and what a `forget` leaves.
 - On drawn runs of starts, forgets, power failures and changes of the server's clock: the order of the sessions on each page.

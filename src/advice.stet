@@ -23,6 +23,16 @@ pub fn is_comfortable(settings: Settings, limit: Limit) -> Bool {
   settings.sip.hard.threshold <= limit.sip and settings.puff.hard.threshold <= limit.puff
 }
 
+spec fn is_sparing(
+  settings: Settings,
+  labeled: [Labeled],
+  current: Settings,
+  limit: Limit,
+) -> Bool {
+  search.spares_seldom_used(settings.sip, labeled, :sip, current.sip, limit.sip)
+    and search.spares_seldom_used(settings.puff, labeled, :puff, current.puff, limit.puff)
+}
+
 // Returns up to three different suggestions, from the most accurate to the lightest.
 pub fn suggest(labeled: [Labeled], current: Settings, limit: Limit) -> List<Suggestion> {
   // **Comfort.** No threshold is over the limit for its direction.
@@ -38,10 +48,7 @@ pub fn suggest(labeled: [Labeled], current: Settings, limit: Limit) -> List<Sugg
   claim every it in result { effort(labeled, it.settings) < effort(labeled, current) }
 
   // **Seldom-used commands** change no more than the limit requires, and a soft one has its room.
-  claim every it in result {
-    search.spares_seldom_used(it.settings.sip, labeled, :sip, current.sip, limit.sip)
-      and search.spares_seldom_used(it.settings.puff, labeled, :puff, current.puff, limit.puff)
-  }
+  claim every it in result { is_sparing(it.settings, labeled, current, limit) }
 
   // **No crash.** The search can't trip the check below, or any other.
   claim never panics
@@ -69,6 +76,7 @@ data Pairing { settings: Settings, misreads: Int, effort: Int }
 fn pairings_of(labeled: [Labeled], current: Settings, limit: Limit) -> List<Pairing> {
   claim every it in result {
     is_comfortable(it.settings, limit)
+      and is_sparing(it.settings, labeled, current, limit)
       and it.misreads == misreads(labeled, it.settings)
       and it.effort == effort(labeled, it.settings)
   }
@@ -105,6 +113,7 @@ proof fn directions_add_up(labeled: [Labeled], settings: Settings) {
 
 fn improvements(labeled: [Labeled], current: Settings, limit: Limit) -> List<Pairing> {
   claim every it in result { keeps_promises(it.settings, labeled, current, limit) }
+  claim every it in result { is_sparing(it.settings, labeled, current, limit) }
   claim every it in result { 0 <= it.misreads <= labeled.size }
 
   misreads_now = misreads(labeled, current)
@@ -115,6 +124,7 @@ fn improvements(labeled: [Labeled], current: Settings, limit: Limit) -> List<Pai
 
 fn propose(labeled: [Labeled], current: Settings, limit: Limit) -> List<Suggestion> {
   claim every it in result { keeps_promises(it.settings, labeled, current, limit) }
+  claim every it in result { is_sparing(it.settings, labeled, current, limit) }
 
   pairings = improvements(labeled, current, limit)
   accurate = pairings.min_by(it => (it.misreads, it.effort)) else return []

@@ -6,7 +6,7 @@ import ./breaths { Bands, Breath }
 import ./labels { Labeled }
 import ./tuning { Command, Direction, Force, HoldMs, Threshold, Trigger, Triggers }
 
-// With fewer examples of a command than this, its trigger is left alone if the limit allows.
+// With fewer examples of a command than this, its trigger changes only as the limit requires.
 pub const min_examples = 10
 
 pub data Candidate { triggers: Triggers, misreads: Int, effort: Int }
@@ -69,6 +69,9 @@ pub fn frontier(
   limit: Threshold,
 ) -> List<Candidate> {
   claim every it in result { it.is_true(labeled, direction, limit) }
+  claim every it in result {
+    spares_seldom_used(it.triggers, labeled, direction, current, limit)
+  }
 
   var all = candidates(labeled, direction, current, limit), best = List<Candidate>()
   all.sort_by(it => (it.effort, it.misreads, distance(it.triggers, current)))
@@ -87,20 +90,41 @@ fn distance(a: Triggers, b: Triggers) -> (Int, Int) {
   )
 }
 
+// The highest soft threshold that has its room under a hard one.
+fn highest_soft(hard: Threshold, current: Triggers) -> Int {
+  claim every soft: Int { has_room(soft, hard, current) == (soft <= result) }
+  claim result < hard
+
+  max(hard * 2 / 3, hard * current.soft.threshold / current.hard.threshold)
+}
+
+// The threshold of a seldom-used command, which only the limit can force down.
+fn kept_threshold(force: Force, current: Triggers, limit: Threshold) -> Threshold {
+  match force {
+    :soft => highest_soft(limit, current).clamp(tuning.rest_band, current.soft.threshold)
+    :hard => min(current.hard.threshold, limit)
+  }
+}
+
 // The values to try for one command, in rising order, and how often the player meant it.
 data Choices { thresholds: List<Threshold>, holds: List<HoldMs>, uses: Size }
 
 // He breathes to suit the settings that he has, so a replay says little about very different ones.
 // Thresholds go from half to 120% of the current one, and hold times from about half to 150%.
-fn choices(labeled: [Labeled], command: Command, current: Trigger, limit: Threshold) -> Choices {
+fn choices(labeled: [Labeled], command: Command, triggers: Triggers, limit: Threshold) -> Choices {
   claim every it in result.thresholds { it <= limit }
   claim are_holds(result.holds)
   claim result.uses == labeled.count(it => it.is_meant_as(command))
+  claim if result.uses < min_examples {
+    (every it in result.holds { it == triggers.trigger(command.force).hold_ms })
+      and every it in result.thresholds { it == kept_threshold(command.force, triggers, limit) }
+  }
 
+  current = triggers.trigger(command.force)
   uses = labeled.count(it => it.is_meant_as(command))
-  highest = if command.force is :soft { limit - 1 } else { Int(limit) }  // Hard has to be higher.
-  if uses < min_examples and current.threshold <= highest {
-    return Choices { thresholds: [current.threshold], holds: [current.hold_ms], uses }
+  if uses < min_examples {
+    threshold = kept_threshold(command.force, triggers, limit)
+    return Choices { thresholds: [threshold], holds: [current.hold_ms], uses }
   }
 
   base = min(current.threshold, limit)
@@ -124,13 +148,22 @@ fn candidates(
   limit: Threshold,
 ) -> List<Candidate> {
   claim every it in result { it.is_true(labeled, direction, limit) }
+  claim every it in result {
+    spares_seldom_used(it.triggers, labeled, direction, current, limit)
+  }
 
-  soft = choices(labeled, Command { force: :soft, direction }, current.soft, limit)
-  hard = choices(labeled, Command { force: :hard, direction }, current.hard, limit)
+  soft = choices(labeled, Command { force: :soft, direction }, current, limit)
+  hard = choices(labeled, Command { force: :hard, direction }, current, limit)
   var found = List<Candidate>()
   for low in soft.thresholds {
     for high in hard.thresholds {
       if low >= high { continue }
+
+      // At the limit, a seldom-used soft command already has all the room that it can be given.
+      if soft.uses < min_examples and high < limit and low > highest_soft(high, current) {
+        continue
+      }
+
       tally = tally_of(labeled, direction, low, high, soft.holds, hard.holds)
       for i, soft_hold in soft.holds {
         for j, hard_hold in hard.holds {

@@ -28,17 +28,31 @@ fn soft_puffs(count: Size) -> List<Labeled> {
   List.filled(count, example(:puff, :command(:soft), [500; 8]))
 }
 
-test "a command with few examples keeps its trigger, unless the limit rules that out" {
-  current = usual.puff.soft
-  expect choices(soft_puffs(9), soft_puff, current, 401).thresholds == [400]
-  expect choices(soft_puffs(9), soft_puff, current, 400).thresholds.last_items(2) == [380, 400]
-  expect choices(soft_puffs(9), soft_puff, current, 399).thresholds.last() == 399
-  expect choices([], hard_puff, usual.puff.hard, 1200).thresholds == [1200]
-  expect choices([], hard_puff, usual.puff.hard, 1199).thresholds.last() == 1199
+test "a command with few examples keeps its trigger, as far as the limit allows" {
+  current = usual.puff
+  for (limit, soft) in [(600, 400), (599, 399), (400, 266), (77, 51), (76, 50), (74, 50)] {
+    expect choices(soft_puffs(9), soft_puff, current, limit)
+      == Choices { thresholds: [soft], holds: [30], uses: 9 }
+  }
+
+  narrow = Triggers { ..current, hard: Trigger { ..current.hard, threshold: 500 } }
+  expect choices([], soft_puff, narrow, 500).thresholds == [400]
+  expect choices([], soft_puff, narrow, 451).thresholds == [360]
+  expect choices([], hard_puff, current, 1201).thresholds == [1200]
+  expect choices([], hard_puff, current, 1199).thresholds == [1199]
 
   wide = choices(soft_puffs(10), soft_puff, current, 2000)
   expect wide.thresholds == List.filled_by(15, i => Threshold(200 + 20 * i))
   expect wide.holds == [10, 20, 30, 40, 50]
+}
+
+test "only a seldom-used soft command holds the hard threshold back" {
+  current = Triggers { ..usual.puff, hard: Trigger { threshold: 1000, hold_ms: 20 } }
+  (soft_count, lowest_hard) = each((9, 600), (10, 500))
+  labeled = soft_puffs(soft_count) + List.filled(10, example(:puff, :command(:hard), [1500; 8]))
+  over_soft =
+    candidates(labeled, :puff, current, 2000).filter(it => it.triggers.soft == current.soft)
+  expect over_soft.map(it => it.triggers.hard.threshold).min() == lowest_hard
 }
 
 test "nothing is changed for no gain" {
@@ -56,7 +70,7 @@ test "any limit with room for two thresholds leaves something to try" (drawn: Tr
   examples = List.filled(each(0, 10), example(:puff, :command(:soft), [500]))
     + List.filled(each(0, 10), example(:puff, :command(:hard), [1500]))
   for current in [drawn, lowest] {
-    for near in [Int(current.soft.threshold), current.hard.threshold, 52] {
+    for near in [Int(current.soft.threshold), current.hard.threshold, 52, 75] {
       for limit in max(near - 1, 51)..=min(near + 1, 30_000) {
         expect not frontier(examples, :puff, current, limit).is_empty()
       }
