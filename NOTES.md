@@ -1,19 +1,12 @@
 # Notes
 
 ## Open questions
-- **The spec names no controller.** So README.md defines the datagrams, and the rule by which a controller turns pressure into commands. A real device needs firmware or a bridge that follows both. The controller also reports the commands that it fired, so a session in which it follows another rule is noticed and left out. Sessions that do match are still used for advice.
-- **What if no settings are both within his limit and as accurate as his current ones?** That can happen when his current settings are over the limit. Neither promise gives way: he's told that nothing was found.
-- **Which labeled breaths does the promise of accuracy cover?** Those of the sessions that the suggestion names, taken together. A suggestion may misread a breath that his current settings get right, if it fixes at least as many.
 - **What if a controller whose clock was reset repeats the number of a saved session?** With another period or other settings, its `start` is refused as a `conflict`. With the same ones, it can't be told from a repeated `start`, so it's acknowledged and that session doesn't become the latest. Either way, advice can be measured against other settings than he has until the controller starts a session with an unused number. README.md asks for one.
-- **Can a session change in the middle of a breath?** It's assumed not. If one does, a half breath is judged as a whole one, and can show as a misread. The next session can't be used at all unless the controller starts its rule afresh. The alternative is to treat both ends of a session as gaps.
-- **Are misreads that he doesn't correct quickly worth counting?** Outside practice, a wrong command that he never undoes counts as meant, and a failed try counts as meaning nothing if he takes over 1 s to try again. A tired player may do both. Then his report can say "None was misread", and settings that would have caught those tries are marked down. The alternative is longer windows, or leaving such breaths unlabeled.
-- **Should he be told when a session outgrows 5,000,000 samples?** That's 83 minutes at 1 ms. The controller is told `malformed`, and has to start a new session. If it doesn't, the rest of his play is lost, and he only sees "not ended".
-- **Is there one player?** It's assumed so, with one controller, on a network that he trusts. There's no sign-in.
 
 ## Rules that must always hold
 1. A suggestion never asks for more pressure than the limit that I stated. Until I state one, nothing is suggested.
-2. A suggestion never misreads more of my labeled breaths than my current settings do.
-3. A suggestion takes less effort than my current settings.
+2. A suggestion never misreads more of my labeled breaths than my current settings do, over the sessions that it names taken together.
+3. A suggestion takes less effort than my current settings. If no settings keep these three promises, nothing is suggested.
 4. Replaying a complete recording, under the settings that I played it with, gives exactly the commands that my controller gave. If it doesn't, I'm told, and that session isn't used for advice.
 5. A lost, late or repeated datagram never makes up a breath or a mistake.
 6. What the server has acknowledged is kept, unchanged, until I tell it to forget it.
@@ -22,6 +15,7 @@
 9. A suggestion changes a command that I've seldom used no more than my limit requires, and leaves a seldom-used soft one its room, as far as the floor of 50 Pa allows.
 
 ## Other rules
+- The datagrams, the firing rule and the time windows for an undo and a next try are README.md's. The owner has accepted them.
 - The latest session's settings are his current ones even if it has no samples yet.
 - Effort is the threshold of each command that he meant, averaged over his breaths. Hold times don't count toward it, and their cost is shown as added delay. One threshold may rise if the average falls. The page rounds it to whole pascals, so a very small gain can look like none.
 - The recent sessions are the latest ten that have samples, or as many of those as fit in 5,000,000 samples. Sessions that he names have to fit in that too.

@@ -7,7 +7,7 @@ A server for a player who uses a sip-and-puff controller. It records the control
     stet build
     tmp/main --controller 127.0.0.1:7000 --port 7001 --data data
 
-The controller sends datagrams to the first address. The player connects to the second port by TCP, from the same machine. There's no sign-in, so only put `--controller` on a network that you trust.
+The controller sends datagrams to the first address. The player connects to the second port by TCP, from the same machine. There's one player, with one controller, and no sign-in, so only put `--controller` on a network that you trust.
 
 To try it without a controller, send it half an hour of a made-up player who tires:
 
@@ -29,7 +29,7 @@ Then connect with any program that sends lines, such as `nc 127.0.0.1 7001`, and
     Misreads fixed                      0        20        20        20
     New misreads                        0         0        10        20
 
-All three take less pressure than the current settings. *Accurate* has the fewest misreads, *Lightest* takes the least pressure without misreading more than now, and *Balanced* is between them. One that repeats another is left out. The server never changes the controller's settings itself.
+All three take less pressure than the current settings. *Accurate* has the fewest misreads, *Lightest* takes the least pressure without misreading more than now, and *Balanced* is between them. One that repeats another is left out. Misreads are counted over the replayed sessions together, so a suggestion may misread a breath that's right now, if it fixes at least as many. If no lighter settings are found that are within the limit and as accurate, nothing is suggested. The server never changes the controller's settings itself.
 
 A command with fewer than ten examples in the replayed sessions is *seldom used*, and a suggestion spares it:
 - It keeps its hold time. It keeps its threshold too, unless the limit forces that down. Then a hard threshold becomes the limit, and a soft one becomes the highest that has its room under the limit.
@@ -56,6 +56,8 @@ Each answer ends with a line that holds only a dot. A line that isn't a command 
 
 ## What the controller does
 
+A real device needs firmware or a bridge that follows this rule and sends these datagrams.
+
 **Its rule.** Pressure is in whole pascals, from -32768 to 32767, and a sip is negative. A *breath* is a run of samples that are all 50 or more, or all -50 or less. Each of the four commands has a threshold (50 to 30000) and a hold time (0 to 5000 ms), and a soft threshold is below its hard one. A sample is in the *hard band* if it reaches the hard threshold, and in the *soft band* if it reaches only the soft one. A command fires at the first sample at which the pressure has stayed in its band for its hold time, counting each sample as one period. A breath fires one command at most.
 
 **Its datagrams** are words of text, of up to 8,192 bytes:
@@ -67,7 +69,9 @@ Each answer ends with a line that holds only a dot. A line that isn't a command 
 
 - `start SESSION PERIOD SETTINGS` begins a session, with a sample every PERIOD ms (1 to 100). Each session needs a number that no saved one has, such as the time in seconds. It may be lower than the last. Start a new one whenever the settings change.
 - `data SESSION FIRST …` has consecutive samples, of which the first is number FIRST, counting from 0. A sample may be followed by up to three events: `prompt:COMMAND` when the player is asked to practice one, `fired:COMMAND` when that sample fires one, and `undo`.
-- `end SESSION COUNT` says how many samples there were. A session can have 5,000,000.
+- `end SESSION COUNT` says how many samples there were. A session can have 5,000,000, which is 83 minutes at 1 ms, and the controller has to start a new one by then. Later samples are refused as `malformed`, and the player isn't told.
+
+The controller starts and ends a session only between breaths. Half a breath would be judged as a whole one.
 
 The reply repeats the first words, as in `ok data 7 4`, and `ok` means that it's on disk. Send `start` until it's acknowledged. The rest may arrive in any order, and may be sent again, unchanged, until they are. A refusal, such as `no data 7 4 conflict`, ends in `malformed`, `unknown_session`, `conflict` (with what's saved), `full` (10,000 sessions) or `try_again`.
 
@@ -90,7 +94,7 @@ A prompt is for the breaths that start at its sample or later, until the next pr
 
 A breath is *misread* unless it fires just what it meant. So an *undone* one is only fixed by settings under which it fires nothing. "Fired by accident" counts just the *stray* ones.
 
-The next try is the next deliberate breath, if that's in the same direction and doesn't answer a prompt. A breath isn't labeled if lost samples could have changed its label. Nor is a deliberate one that fired nothing and answers no prompt, if its next try, within 1 s, is *undone* or isn't labeled. Outside practice, a wrong command that the player never undoes counts as what he meant.
+The next try is the next deliberate breath, if that's in the same direction and doesn't answer a prompt. A breath isn't labeled if lost samples could have changed its label. Nor is a deliberate one that fired nothing and answers no prompt, if its next try, within 1 s, is *undone* or isn't labeled. Outside practice, a wrong command that the player never undoes counts as what he meant, and a failed try that he takes over 1 s to repeat counts as meaning nothing.
 
 ## What's proved, checked and tested
 
