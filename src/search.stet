@@ -40,6 +40,8 @@ pub spec fn spares_seldom_used(
   current: Triggers,
   limit: Int,
 ) -> Bool {
+  opaque
+
   soft = Int(triggers.soft.threshold)
   hard = Int(triggers.hard.threshold)
   spares_hard =
@@ -173,6 +175,7 @@ fn candidates(
           }
 
           proof wrong_is_misread(labeled, direction, triggers)
+          prove spares_seldom_used(triggers, labeled, direction, current, limit)
           effort = soft.uses * low + hard.uses * high
           found.push(Candidate { triggers, misreads: tally.misreads(i, j), effort })
         }
