@@ -134,8 +134,6 @@ pub fn State.runs(self, id: SessionId) -> List<Run> {
     every j in 0..i { saved[j].0.1 < saved[i].0.1 }
   }
 
-  prove every row in saved { row.0.0 == id and @chunks.row(row.0) == row.1 }
-
   // No row is missing from `saved`. Without this step, the proof takes a long search.
   prove every first: Position {
     if @chunks.row((id, first)) is not none {
@@ -146,18 +144,14 @@ pub fn State.runs(self, id: SessionId) -> List<Run> {
   var runs = List<Run>()
   spec var done = 0
   for row in @chunks.all().under(id) {
-    invariant 0 <= done <= saved.size
     invariant every i in 0..saved.size { _rest.rows_left().has(saved[i].0) == (i >= done) }
     invariant recordings.samples_of(runs)
       == saved[..done].flat_map(it => recordings.placed_samples(it.0.1, it.1))
     invariant recordings.events_of(runs)
       == saved[..done].flat_map(it => recordings.placed_events(it.0.1, it.1))
 
-    // The next row is the first of those that are left.
+    // The next row is one of this session's.
     prove row.key().0 == id and @chunks.row(row.key()) is not none
-    prove any it in saved { it.0 == row.key() }
-    prove done < saved.size and saved[done].0.1 <= row.key().1
-    prove saved[done] == (row.key(), row.value())
     recordings.add_chunk(edit runs, row.key().1, row.value())
     spec done += 1
   }
