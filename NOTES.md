@@ -1,7 +1,8 @@
 # Notes
 
 ## Open questions
-- **What if a controller whose clock was reset repeats the number of a saved session?** With another period or other settings, its `start` is refused as a `conflict`. With the same ones, it can't be told from a repeated `start`, so it's acknowledged and that session doesn't become the latest. Either way, advice can be measured against other settings than he has until the controller starts a session with an unused number. README.md asks for one.
+- **May a forgotten session's `start` be refused while a change is under way?** A late copy of one begins a new latest session. That would end the change, or leave the controller in a session that isn't the latest, so he'd be stuck with settings that he never kept. Rule 10 comes first, so it's refused as a `conflict` then, and only then. To know it again, the server keeps each forgotten session's number, period and settings.
+- **Should a waiting change be offered when the server is full?** With 10,000 sessions, the `start` of its trial would be refused, so the trial would never run out. Rule 10 comes first, so `ask` gets `none` until he forgets a session, and he's told so. The old settings are offered even then.
 
 ## Rules that must always hold
 1. A suggestion never asks for more pressure than the limit that I stated. Until I state one, nothing is suggested.
@@ -13,9 +14,12 @@
 7. A command that I undid never counts as fixed by firing something else, unless a prompt or my next try shows that I meant that one.
 8. Advice is measured against the settings that my controller last started a session with, unless I've had that session forgotten.
 9. A suggestion changes a command that I've seldom used no more than my limit requires, and leaves a seldom-used soft one its room, as far as the floor of 50 Pa allows.
+10. Settings that I applied never outlast their trial unless I keep them: my controller is then offered exactly my old ones, whatever datagrams come late or twice.
+11. My controller is only ever offered my old settings, or exactly those that I applied while they're within my limit.
 
 ## Other rules
-- The datagrams, the firing rule and the time windows for an undo and a next try are README.md's. The owner has accepted them.
+- The datagrams, the firing rule, the time windows for an undo and a next try, and a change's states are README.md's. The owner has accepted them.
+- A session needs an unused number. A `start` that repeats a saved one's is refused as a `conflict`, or taken for a repeat if it's identical, so it doesn't become the latest.
 - The latest session's settings are his current ones even if it has no samples yet.
 - Effort is the threshold of each command that he meant, averaged over his breaths. Hold times don't count toward it, and their cost is shown as added delay. One threshold may rise if the average falls. The page rounds it to whole pascals, so a very small gain can look like none.
 - The recent sessions are the latest ten that have samples, or as many of those as fit in 5,000,000 samples. Sessions that he names have to fit in that too.
@@ -24,6 +28,11 @@
 - If his limit or his current settings change while a suggestion is being worked out, he's told to ask again.
 - An incomplete session is used, apart from the breaths within 3 s after a gap or 4 s before one, and those that take their meaning from them. A breath that's under way when a gap ends counts as part of the gap. The end of a session that's still going counts as a gap.
 - "Late in a session" is its last third, measured from the first command that he meant to the last. A change in strength needs three breaths in both the first third and the last.
-- A `forget` that's interrupted leaves the start of the session, and can be repeated. Forgotten samples can stay in the store's files until those are merged.
-- A datagram that's too long, or doesn't begin with `start`, `data` or `end` and its numbers, gets no reply.
+- A `suggest` that's refused, or finds nothing, leaves that connection no column to apply.
+- A trial's sessions are those that start with the new settings after the `apply`. An `end` adds no time to it. The time left is shown rounded up to a second.
+- `keep` followed by other words is refused, since "keep old" would do the opposite of what it says. Words after `revert` or `status` are ignored.
+- A `limit` leaves a change that's already on trial as it is, and he may still keep it.
+- Before and After divide the same recent sessions that `suggest` uses, whether they came before the `apply` or after it. So Before becomes dashes once ten later sessions have samples.
+- A `forget` that's interrupted, or overtaken by a change that needs the session, leaves the start of the session, and can be repeated. Forgotten samples can stay in the store's files until those are merged.
+- A datagram that's too long, or doesn't begin with `start`, `data`, `end` or `ask` and its numbers, gets no reply.
 - A line of more than 262,144 bytes isn't a command.
