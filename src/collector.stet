@@ -1,10 +1,11 @@
-// Receives the controller's datagrams, and acknowledges each one once it's safely on disk.
+// Receives the controller's datagrams. It answers an `ask`, and acknowledges each of the others
+// once it's safely on disk.
 import error
 import net
 import tasks
 import server/rules
 import server/saved_state
-import ./packets
+import ./packets { SessionId }
 import ./state { database, Rejection, State }
 
 data Datagram { sender: net.Peer, bytes: List<u8> }
@@ -34,7 +35,7 @@ fn next_datagram(socket: net.Socket) -> tasks.Next<Datagram> {
 // Anything without a header gets no reply, or two servers could answer each other forever.
 fn respond(bytes: [u8]) -> Text? {
   // **`ok` means that it's on disk.** A change only returns once it has been synced.
-  claim if result is some(reply) and reply.starts_with("ok") {
+  claim if result is some(reply) and reply.starts_with("ok") and not reply.starts_with("ok ask") {
     saved_state.Database.change returned _
       and bytes.utf8() is some(text)
       and any State.record(_, packet, _) returned _ { packets.parse(text.words().list()) == packet }
@@ -42,7 +43,10 @@ fn respond(bytes: [u8]) -> Text? {
 
   header = try packets.header_of(bytes)
   text = bytes.utf8() else return "no {header} malformed\n"
-  packet = packets.parse(text.words().list()) else return "no {header} malformed\n"
+  words = text.words().list()
+  if packets.parse_ask(words) is some(id) { return answer_ask(database.state(), header, id) }
+
+  packet = packets.parse(words) else return "no {header} malformed\n"
   database.change(rules.no_caller(), (state, tx) => state.record(packet, tx.now)) catch e {
     match e {
       Rejection(reason) => return "no {header} {reason.name}\n"
@@ -54,4 +58,9 @@ fn respond(bytes: [u8]) -> Text? {
   }
 
   "ok {header}\n"
+}
+
+fn answer_ask(state: State, header: Str, id: SessionId) -> Text {
+  if not state.sessions.has(id) { return "no {header} unknown_session\n" }
+  "ok {header} none\n"
 }

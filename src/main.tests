@@ -186,10 +186,12 @@ test "whatever its numbers and the rest are, a datagram gets a reply that repeat
       ("start {spell(id)}", "10 {usual_words}"),
       ("data {spell(id)} {spell(first)}", "1 2 3"),
       ("end {spell(id)}", "5000000"),
+      ("ask {spell(id)}", ""),
     ] {
       for datagram in [concat([header, " ", usual_rest]), concat([header, " ", junk])] {
         reply = write_bytes("controller", datagram, 5s).bytes().utf8_lossy()
-        expect reply == "ok {header}\n" or reply.starts_with("no {header} ")
+        accepted = if header.starts_with("ask") { "ok {header} none\n" } else { "ok {header}\n" }
+        expect reply == accepted or reply.starts_with("no {header} ")
       }
     }
   })
@@ -843,5 +845,20 @@ test "whatever fails, a forget can be repeated, and other sessions are untouched
     expect was_gone or (page != "Forgot session 7." and again == "Forgot session 7.")
     expect [ask("report 6", "later"), ask("report 8", "later")] == neighbors
     record(7, "1 2 3")
+  })
+}
+
+// ## Settings on trial
+
+test "an ask is refused as an end would be, and needs nothing saved" {
+  with_server(() => {
+    start_session(7)
+    set_disk_fault(:full)
+    expect send("ask 7") == "ok ask 7 none"
+    expect send("ask 007\n") == "ok ask 007 none"
+    expect send("ask 9") == "no ask 9 unknown_session"
+    expect send("ask 7 7") == "no ask 7 malformed"
+    expect send("ask 99999999999999999999") == "no ask 99999999999999999999 malformed"
+    for datagram in ["ask", "ask x", "ask -7", "ok ask 7 none"] { expect send(datagram) == "" }
   })
 }

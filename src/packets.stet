@@ -37,6 +37,7 @@ pub fn header_of(datagram: [u8]) -> Text? {
     ["start", id, ..] if is_number(id) => "start {id}"
     ["data", id, first, ..] if is_number(id) and is_number(first) => "data {id} {first}"
     ["end", id, ..] if is_number(id) => "end {id}"
+    ["ask", id, ..] if is_number(id) => "ask {id}"
     else => none
   }
 }
@@ -59,6 +60,12 @@ pub fn parse(words: [Str]) -> Packet? {
     ["end", id, length] => :end(try parse_session_id(id), try parse_position(length))
     else => none
   }
+}
+
+// An `ask` isn't a Packet, since it has nothing to save.
+pub fn parse_ask(words: [Str]) -> SessionId? {
+  ["ask", id] = words else return none
+  parse_session_id(id)
 }
 
 fn parse_setup(words: [Str]) -> Setup? {
