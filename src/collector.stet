@@ -62,5 +62,6 @@ fn respond(bytes: [u8]) -> Text? {
 
 fn answer_ask(state: State, header: Str, id: SessionId) -> Text {
   if not state.sessions.has(id) { return "no {header} unknown_session\n" }
-  "ok {header} none\n"
+  settings = state.offer(id) else return "ok {header} none\n"
+  "ok {header} {settings.words()}\n"
 }

@@ -862,3 +862,90 @@ test "an ask is refused as an end would be, and needs nothing saved" {
     for datagram in ["ask", "ask x", "ask -7", "ok ask 7 none"] { expect send(datagram) == "" }
   })
 }
+
+const lighter_words = "soft-sip=300/30 hard-sip=900/20 soft-puff=200/30 hard-puff=1200/20"
+
+fn start_with(id: Int, words: Str) { expect send("start {id} 10 {words}") == "ok start {id}" }
+
+fn offered(id: Int) -> Text {
+  reply = send("ask {id}")
+  reply.strip_prefix("ok ask {id} ") else reply
+}
+
+fn progress(connection: Str = "player") -> Text {
+  ask("status", connection).lines()[0].trim_prefix("The last change ")
+}
+
+fn play_first_session() {
+  state_limit(2000, 2000)
+  play_steady(1, usual, [Steady { count: 12, pressure: 500 }])
+}
+
+fn apply_lighter() {
+  play_first_session()
+  expect ask("apply soft-puff=200/30").starts_with("New: {lighter_words}\n")
+}
+
+test "his own changes wait for the controller, even through a power failure" {
+  with_server(() => {
+    apply_lighter()
+    expect offered(1) == lighter_words and offered(1) == lighter_words
+    expect ask("apply hard-puff=1000/20").starts_with("A change is already under way.")
+
+    power_loss()
+    start([])
+    expect offered(1) == lighter_words
+    expect ask("status", "later").lines()[..3] == [
+      "The last change is waiting for your controller.",
+      "Old: {usual_words}",
+      "New: {lighter_words}",
+    ]
+    expect row_of(ask("suggest", "later"), "soft-puff (Pa/ms)")[0] == "400/30"
+  })
+}
+
+test "an apply that's refused says why, and changes nothing" {
+  with_server(() => {
+    expect ask("apply hard-puff=1000/20") == "Nothing has been recorded yet."
+    start_session(1)
+    expect ask("apply hard-puff=1000/20").starts_with("State your comfortable limit first")
+
+    state_limit(900, 1000)
+    for line in ["apply soft-puff=300/30", "apply hard-puff=1000/20 hard-sip=901/20"] {
+      expect ask(line) == "Those settings would have a threshold over your comfortable limit."
+    }
+
+    state_limit(2000, 1900)
+    for line in ["apply hard-puff=1200/20", "apply"] {
+      expect ask(line) == "Those are your current settings, so nothing would change."
+    }
+
+    expect ask("apply soft-puff=1200/30").starts_with("Write each change as in")
+    expect ask("status") == "There has been no change yet." and offered(1) == "none"
+  })
+}
+
+test "only the latest session is given settings, and one with others drops the change" {
+  with_server(() => {
+    apply_lighter()
+    start_session(2)
+    expect offered(2) == lighter_words and offered(1) == "none"
+
+    start_with(3, usual_with("hard-puff=1000/20").words())
+    expect progress().starts_with("was dropped") and offered(3) == "none"
+    expect ask("forget 1") == "Forgot session 1."
+  })
+}
+
+test "a change goes on trial with its first session, and is reverted by one with the old settings" {
+  with_server(() => {
+    apply_lighter()
+    start_with(2, lighter_words)
+    expect progress().starts_with("is on trial") and offered(1) == "none" and offered(2) == "none"
+
+    start_session(3)
+    expect progress() == "was reverted." and offered(3) == "none"
+    start_with(4, lighter_words)
+    expect progress() == "was reverted."
+  })
+}

@@ -8,6 +8,7 @@ import ./state { Session }
 import ./search
 import ./strength
 import ./tradeoffs { History }
+import ./trials { Change, Stage }
 import ./tuning { Command, Direction, Force, Limit, Settings }
 
 const max_listed_misreads = 10
@@ -227,6 +228,34 @@ fn comparison(history: History, current: Settings, others: List<Column>) -> Text
     row("New misreads", results.map(it => "{it.broken}")),
   ])
   table_of(cells, [:left, :right, :right, :right, :right])
+}
+
+// ## Settings on trial
+
+pub fn applied(settings: Settings) -> Text {
+  """
+    New: {settings.words()}
+    Your controller gets them the next time that it asks.
+    """
+}
+
+pub fn status(change: Change) -> Text {
+  """
+    The last change {progress(change.stage)}.
+    Old: {change.old_settings.words()}
+    New: {change.new_settings.words()}
+    """
+}
+
+fn progress(stage: Stage) -> Text {
+  match stage {
+    :waiting => "is waiting for your controller"
+    :on_trial => "is on trial"
+    :going_back => "is going back"
+    :kept => "was kept"
+    :reverted => "was reverted"
+    :dropped => "was dropped, since your controller started a session with other settings"
+  }
 }
 
 // ## Formatting

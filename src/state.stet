@@ -1,8 +1,10 @@
 // The saved data, and the changes that can be made to it.
 import server/saved_state
 import server/store
+import ./advice
 import ./packets { Chunk, Packet, Position, SessionId, Setup }
 import ./recordings { Run }
+import ./trials { Change }
 import ./tuning { Limit, Settings }
 
 const max_sessions = 10_000
@@ -36,6 +38,8 @@ pub type State {
   // A change that forgets part of a session says so here, since no other may remove anything.
   forgets: Int = 0,
   last_forgotten: SessionId = 0,
+
+  pub readonly change: Change? = none,  // the last one that he applied
 }
 
 pub State is store.Tables
@@ -43,7 +47,7 @@ pub State is store.Tables
 pub State is saved_state.Stored {
   fn rules(before: State, after: State, edit tx: saved_state.Tx) {
     // A new field won't compile until it's listed here.
-    State { limit, sessions, chunks, forgets, last_forgotten } = after
+    State { limit, sessions, chunks, forgets, last_forgotten, change: _ } = after
     forgotten: SessionId? = if forgets != before.forgets { last_forgotten } else { none }
 
     samples_stay = chunks.all_changes(before.chunks, ((id, _), was, now) => {
@@ -201,6 +205,7 @@ fn State.start_session(edit self, id: SessionId, setup: Setup, now: Moment) fail
   if @sessions.size() >= max_sessions { fail :full }
   turn = (@latest()?.1.turn else 0) + 1
   @sessions.insert(id, Session { setup, started: now, turn })
+  if edit @change is some(change) { change.see_start(setup.settings) }
 }
 
 fn State.add_chunk(edit self, id: SessionId, first: Position, chunk: Chunk) fails Rejection {
@@ -264,4 +269,24 @@ fn State.reach(
   var earlier = @chunks.all().under(id).before((id, starting_before)).reversed()
   row = earlier.next() else return 0
   row.key().1 + row.value().samples.size
+}
+
+// ## Settings on trial
+
+// Why one of the player's commands was refused.
+pub type Obstacle = no_limit | no_session | under_way | over_limit | no_difference
+
+pub fn State.apply(edit self, settings: Settings) fails Obstacle {
+  limit = @limit else fail :no_limit
+  (_, latest) = @latest() else fail :no_session
+  if @change is some(change) and change.is_under_way() { fail :under_way }
+  if not advice.is_comfortable(settings, limit) { fail :over_limit }
+  if settings == latest.setup.settings { fail :no_difference }
+  @change = Change { old_settings: latest.setup.settings, new_settings: settings }
+}
+
+// The settings for a controller that's in this session, if it should change them.
+pub fn State.offer(self, id: SessionId) -> Settings? {
+  if @latest()?.0 != id { return none }
+  (try @change).offer()
 }

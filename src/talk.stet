@@ -12,7 +12,7 @@ import ./labels
 import ./packets { SessionId }
 import ./recordings { Recording, Run }
 import ./reports
-import ./state { database, Session, State }
+import ./state { database, Obstacle, Session, State }
 import ./tradeoffs { History }
 import ./tuning { Limit, Settings }
 
@@ -31,6 +31,8 @@ const help = """
   strength [N]      show how your strength changed during it
   suggest [N ...]   suggest lighter settings, from those sessions or the recent ones
   try CHANGE ...    replay the recent ones with your own changes, as in: try hard-puff=900/40
+  apply CHANGE ...  put your own changes on your controller, on trial
+  status            show how the last change is going
   forget N          delete session N
   help              show this list
   """
@@ -40,6 +42,14 @@ const not_a_command = "That isn't a command. These are:\n{help}\n.\n"
 // A request that can't be met, and what to tell the player.
 type Refusal { reason: Text }
 type UnknownCommand {}
+
+table explain(obstacle: Obstacle) -> Str {
+  :no_limit      => "State your comfortable limit first, as in: limit 1200 1800"
+  :no_session    => "Nothing has been recorded yet."
+  :under_way     => "A change is already under way. To see it, type: status"
+  :over_limit    => "Those settings would have a threshold over your comfortable limit."
+  :no_difference => "Those are your current settings, so nothing would change."
+}
 
 pub fn handle_connection(edit connection: listener.Connection) {
   // **No page waits for a later command,** since it could go stale meanwhile.
@@ -58,6 +68,7 @@ pub fn handle_connection(edit connection: listener.Connection) {
         // The client may be speaking another protocol, so its later lines mustn't run as commands.
         UnknownCommand(_) => return connection.send(not_a_command)
         Refusal(refusal) => refusal.reason
+        Obstacle(obstacle) => "{explain(obstacle)}"
         error.Error(failure) => {
           Log.line("the store failed: {failure}")
           "The server couldn't use its saved data. Check whether a change took effect."
@@ -83,6 +94,8 @@ fn respond(words: [Str]) -> Text {
     ["strength", ..] => show_strength(words[1..])
     ["suggest", ..] => suggest(load_basis(words[1..]))
     ["try", ..] => try_changes(words[1..])
+    ["apply", ..] => apply(words[1..])
+    ["status", ..] => status()
     ["forget", ..] => forget(words[1..])
     else => fail UnknownCommand {}
   }
@@ -91,8 +104,7 @@ fn respond(words: [Str]) -> Text {
 // ## The limit
 
 fn stated_limit(state: State) -> Limit {
-  state.limit
-    else fail Refusal { reason: "State your comfortable limit first, as in: limit 1200 1800" }
+  state.limit else fail Refusal { reason: explain(:no_limit) }
 }
 
 fn parse_limit(words: [Str]) -> Limit? {
@@ -116,7 +128,7 @@ data Loaded { id: SessionId, session: Session, runs: List<Run> }
 fn Loaded.recording(self) -> Recording { Recording(@session.setup, @session.length, @runs) }
 
 fn latest(state: State) -> (SessionId, Session) {
-  state.latest() else fail Refusal { reason: "Nothing has been recorded yet." }
+  state.latest() else fail Refusal { reason: explain(:no_session) }
 }
 
 fn find_session(state: State, word: Str) -> (SessionId, Session) {
@@ -241,17 +253,36 @@ fn suggest(basis: Basis) -> Text {
   page
 }
 
+fn with_changes(base: Settings, words: [Str]) -> Settings {
+  tuning.parse_settings(words, base) else fail Refusal {
+    reason: "Write each change as in hard-puff=900/40, and keep soft thresholds under hard ones.",
+  }
+}
+
 fn try_changes(words: [Str]) -> Text {
   (limit, current, tried, sessions) = store.read_state(database.state(), state => {
     base = current_settings(state)
-    changed = tuning.parse_settings(words, base) else fail Refusal {
-      reason: "Write each change as in hard-puff=900/40, and keep soft thresholds under hard ones.",
-    }
-
-    (state.limit, base, changed, load_several(state, []))
+    (state.limit, base, with_changes(base, words), load_several(state, []))
   })
 
   compute(() => reports.trial(history_of(sessions), current, tried, limit))
+}
+
+// ## Settings on trial
+
+fn apply(words: [Str]) -> Text {
+  applied = database.change(rules.no_caller(), (state, _) => {
+    settings = with_changes(current_settings(state), words)
+    state.apply(settings)
+    settings
+  })
+
+  reports.applied(applied)
+}
+
+fn status() -> Text {
+  change = database.state().change else return "There has been no change yet."
+  reports.status(change)
 }
 
 // ## Forgetting
