@@ -933,6 +933,7 @@ test "only the latest session is given settings, and one with others drops the c
 
     start_with(3, usual_with("hard-puff=1000/20").words())
     expect progress().starts_with("was dropped") and offered(3) == "none"
+    expect ask("revert") == nothing_to_revert
     expect ask("forget 1") == "Forgot session 1."
   })
 }
@@ -947,5 +948,69 @@ test "a change goes on trial with its first session, and is reverted by one with
     expect progress() == "was reverted." and offered(3) == "none"
     start_with(4, lighter_words)
     expect progress() == "was reverted."
+  })
+}
+
+const not_on_trial = "No change is on trial, so there's nothing to keep."
+const nothing_to_revert = "There's no change that can be reverted."
+const going_back = "Your controller is going back to {usual_words}"
+
+test "only a change that's on trial can be kept, and he can still revert it" {
+  with_server(() => {
+    expect ask("keep") == not_on_trial and ask("revert") == nothing_to_revert
+    apply_lighter()
+    expect ask("keep") == not_on_trial
+
+    start_with(2, lighter_words)
+    expect ask("keep old") == "To keep the new settings, type just: keep"
+    expect ask("keep").starts_with("The new settings are kept.") and progress() == "was kept."
+    expect ask("keep") == not_on_trial and offered(2) == "none"
+
+    expect ask("revert") == going_back and offered(2) == usual_words
+    start_session(3)
+    expect progress() == "was reverted." and offered(3) == "none"
+    expect ask("revert") == nothing_to_revert
+  })
+}
+
+test "a kept change can be reverted only while its settings are current" {
+  with_server(() => {
+    apply_lighter()
+    start_with(2, lighter_words)
+    expect ask("keep").starts_with("The new settings are kept.")
+    start_session(3)
+    expect ask("revert") == nothing_to_revert and progress() == "was kept."
+
+    start_with(4, lighter_words)
+    expect ask("revert") == going_back and offered(4) == usual_words
+  })
+}
+
+test "a change goes back even if the controller had already taken it" {
+  with_server(() => {
+    apply_lighter()
+    expect ask("revert") == going_back and offered(1) == usual_words
+    start_with(2, lighter_words)
+    expect offered(2) == usual_words
+
+    start_session(1)
+    expect progress() == "is going back."
+    start_session(3)
+    expect progress() == "was reverted."
+  })
+}
+
+test "a limit that a waiting change exceeds sends it back, to settings that may be over it too" {
+  with_server(() => {
+    play_first_session()
+    state_limit(2000, 1000)
+    expect ask("apply soft-puff=300/30").ends_with("over your comfortable limit.")
+    expect ask("apply hard-puff=1000/20").ends_with("type: keep")
+    expect ask("limit 900 1000").lines().size == 1
+    expect offered(1) == usual_with("hard-puff=1000/20").words()
+
+    expect ask(each("limit 2000 999", "limit 899 2000")).lines()[1..]
+      == ["The settings that you applied are over that, so this acts as a revert.", going_back]
+    expect progress() == "is going back." and offered(1) == usual_words
   })
 }

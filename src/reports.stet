@@ -235,7 +235,20 @@ fn comparison(history: History, current: Settings, others: List<Column>) -> Text
 pub fn applied(settings: Settings) -> Text {
   """
     New: {settings.words()}
-    Your controller gets them the next time that it asks.
+    Your controller gets them the next time that it asks. To keep them, then type: keep
+    """
+}
+
+pub fn going_back(restored: Settings) -> Text {
+  "Your controller is going back to {restored.words()}"
+}
+
+pub fn new_limit(stated: Limit, restored: Settings?) -> Text {
+  settings = restored else return limit(stated)
+  """
+    {limit(stated)}
+    The settings that you applied are over that, so this acts as a revert.
+    {going_back(settings)}
     """
 }
 

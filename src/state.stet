@@ -30,7 +30,7 @@ pub SessionIndexes is store.Indexes<SessionId, Session> {
 pub fn Session.is_complete(self) -> Bool { @length is some(length) and length == @received }
 
 pub type State {
-  pub limit: Limit? = none,
+  pub readonly limit: Limit? = none,
   pub readonly sessions: store.Table<SessionId, Session, store.InMemory, SessionIndexes> =
     store.Table(max_rows: max_sessions),
   chunks: store.Table<(SessionId, Position), Chunk, store.OnDisk> = store.Table(),
@@ -274,7 +274,14 @@ fn State.reach(
 // ## Settings on trial
 
 // Why one of the player's commands was refused.
-pub type Obstacle = no_limit | no_session | under_way | over_limit | no_difference
+pub type Obstacle =
+  | no_limit
+  | no_session
+  | under_way
+  | over_limit
+  | no_difference
+  | not_on_trial
+  | nothing_to_revert
 
 pub fn State.apply(edit self, settings: Settings) fails Obstacle {
   limit = @limit else fail :no_limit
@@ -283,6 +290,34 @@ pub fn State.apply(edit self, settings: Settings) fails Obstacle {
   if not advice.is_comfortable(settings, limit) { fail :over_limit }
   if settings == latest.setup.settings { fail :no_difference }
   @change = Change { old_settings: latest.setup.settings, new_settings: settings }
+}
+
+pub fn State.keep(edit self) fails Obstacle {
+  edit change = @change else fail :not_on_trial
+  if change.stage is not :on_trial { fail :not_on_trial }
+  change.stage = :kept
+}
+
+// Returns the settings that it's going back to.
+pub fn State.revert(edit self) -> Settings fails Obstacle {
+  current = @latest()?.1.setup.settings
+  edit change = @change else fail :nothing_to_revert
+  is_still_in_use = change.stage is :kept and current == change.new_settings
+  if not change.is_under_way() and not is_still_in_use { fail :nothing_to_revert }
+  change.stage = :going_back
+  change.old_settings
+}
+
+// If that reverts a waiting change, it returns the settings that it's going back to.
+pub fn State.set_limit(edit self, limit: Limit) -> Settings? {
+  @limit = limit
+  edit change = @change else return none
+  if change.stage is not :waiting or advice.is_comfortable(change.new_settings, limit) {
+    return none
+  }
+
+  change.stage = :going_back
+  change.old_settings
 }
 
 // The settings for a controller that's in this session, if it should change them.

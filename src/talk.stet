@@ -32,6 +32,8 @@ const help = """
   suggest [N ...]   suggest lighter settings, from those sessions or the recent ones
   try CHANGE ...    replay the recent ones with your own changes, as in: try hard-puff=900/40
   apply CHANGE ...  put your own changes on your controller, on trial
+  keep              keep the settings that are on trial
+  revert            go back to the settings that you had before
   status            show how the last change is going
   forget N          delete session N
   help              show this list
@@ -44,11 +46,13 @@ type Refusal { reason: Text }
 type UnknownCommand {}
 
 table explain(obstacle: Obstacle) -> Str {
-  :no_limit      => "State your comfortable limit first, as in: limit 1200 1800"
-  :no_session    => "Nothing has been recorded yet."
-  :under_way     => "A change is already under way. To see it, type: status"
-  :over_limit    => "Those settings would have a threshold over your comfortable limit."
-  :no_difference => "Those are your current settings, so nothing would change."
+  :no_limit          => "State your comfortable limit first, as in: limit 1200 1800"
+  :no_session        => "Nothing has been recorded yet."
+  :under_way         => "A change is already under way. To see it, type: status"
+  :over_limit        => "Those settings would have a threshold over your comfortable limit."
+  :no_difference     => "Those are your current settings, so nothing would change."
+  :not_on_trial      => "No change is on trial, so there's nothing to keep."
+  :nothing_to_revert => "There's no change that can be reverted."
 }
 
 pub fn handle_connection(edit connection: listener.Connection) {
@@ -95,6 +99,8 @@ fn respond(words: [Str]) -> Text {
     ["suggest", ..] => suggest(load_basis(words[1..]))
     ["try", ..] => try_changes(words[1..])
     ["apply", ..] => apply(words[1..])
+    ["keep", ..] => keep(words[1..])
+    ["revert", ..] => revert()
     ["status", ..] => status()
     ["forget", ..] => forget(words[1..])
     else => fail UnknownCommand {}
@@ -117,8 +123,8 @@ fn set_limit(words: [Str]) -> Text {
     reason: "Give two pressures from {tuning.rest_band} to {tuning.max_threshold}: limit SIP PUFF",
   }
 
-  database.change(rules.no_caller(), (state, _) => { state.limit = limit })
-  reports.limit(limit)
+  restored = database.change(rules.no_caller(), (state, _) => state.set_limit(limit))
+  reports.new_limit(limit, restored)
 }
 
 // ## Reading sessions
@@ -278,6 +284,25 @@ fn apply(words: [Str]) -> Text {
   })
 
   reports.applied(applied)
+}
+
+fn keep(words: [Str]) -> Text {
+  // Otherwise "keep old" would do the opposite of what it says.
+  if not words.is_empty() {
+    fail Refusal { reason: "To keep the new settings, type just: keep" }
+  }
+
+  database.change(rules.no_caller(), (state, _) => state.keep())
+  "The new settings are kept. To go back to your old ones, type: revert"
+}
+
+fn revert() -> Text {
+  restored = database.change(rules.no_caller(), (state, tx) => {
+    tx.allow_when_full()
+    state.revert()
+  })
+
+  reports.going_back(restored)
 }
 
 fn status() -> Text {
