@@ -1014,3 +1014,31 @@ test "a limit that a waiting change exceeds sends it back, to settings that may 
     expect progress() == "is going back." and offered(1) == usual_words
   })
 }
+
+const still_needed = "That session can't be forgotten while your change is under way."
+
+test "a change that's under way holds the session that it was applied in, and all later ones" {
+  with_server(() => {
+    start_session(9)
+    apply_lighter()
+    expect ask("forget 1") == still_needed
+    start_with(0, lighter_words)
+    expect ask("forget 1") == still_needed and ask("forget 0") == still_needed
+    expect ask("forget 9") == "Forgot session 9."
+    expect listed_sessions() == [1, 0] and ask("report 1").contains("complete")
+  })
+}
+
+test "a later session is held even if those before it were forgotten while the change was kept" {
+  with_server(() => {
+    for id in 7..=9 { start_session(id) }
+    apply_lighter()
+    start_with(2, lighter_words)
+    expect ask("keep").starts_with("The new settings are kept.")
+    for id in [1, 2, 8, 9] { expect ask("forget {id}").starts_with("Forgot") }
+
+    start_with(3, lighter_words)
+    expect ask("revert") == going_back
+    expect ask("forget 3") == still_needed and ask("forget 7") == "Forgot session 7."
+  })
+}

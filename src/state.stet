@@ -203,7 +203,9 @@ fn State.start_session(edit self, id: SessionId, setup: Setup, now: Moment) fail
   }
 
   if @sessions.size() >= max_sessions { fail :full }
-  turn = (@latest()?.1.turn else 0) + 1
+
+  // It comes after the last `apply` too, even if that one's session has been forgotten.
+  turn = max(@latest()?.1.turn else 0, @change?.applied_in.0 else 0) + 1
   @sessions.insert(id, Session { setup, started: now, turn })
   if edit @change is some(change) { change.see_start(setup.settings) }
 }
@@ -230,11 +232,13 @@ fn State.end_session(edit self, id: SessionId, length: Position) fails Rejection
 
 // Removes up to `max_chunks` from the end of a session, and then the session itself if none is
 // left. Returns whether it's gone. Until then, it's like any session that lost datagrams.
-pub fn State.forget_part(edit self, id: SessionId, max_chunks: Size) -> Bool {
+pub fn State.forget_part(edit self, id: SessionId, max_chunks: Size) -> Bool fails Obstacle {
   claim @limit == old @limit
   claim @forgets == old @forgets or @last_forgotten == id
 
   session = @sessions.get(id) else return true
+  if @change is some(change) and change.needs((session.turn, id)) { fail :needed_by_change }
+
   @forgets += 1
   @last_forgotten = id
   var received = session.received
@@ -282,14 +286,19 @@ pub type Obstacle =
   | no_difference
   | not_on_trial
   | nothing_to_revert
+  | needed_by_change
 
 pub fn State.apply(edit self, settings: Settings) fails Obstacle {
   limit = @limit else fail :no_limit
-  (_, latest) = @latest() else fail :no_session
+  (id, latest) = @latest() else fail :no_session
   if @change is some(change) and change.is_under_way() { fail :under_way }
   if not advice.is_comfortable(settings, limit) { fail :over_limit }
   if settings == latest.setup.settings { fail :no_difference }
-  @change = Change { old_settings: latest.setup.settings, new_settings: settings }
+  @change = Change {
+    old_settings: latest.setup.settings,
+    new_settings: settings,
+    applied_in: (latest.turn, id),
+  }
 }
 
 pub fn State.keep(edit self) fails Obstacle {

@@ -53,6 +53,7 @@ table explain(obstacle: Obstacle) -> Str {
   :no_difference     => "Those are your current settings, so nothing would change."
   :not_on_trial      => "No change is on trial, so there's nothing to keep."
   :nothing_to_revert => "There's no change that can be reverted."
+  :needed_by_change  => "That session can't be forgotten while your change is under way."
 }
 
 pub fn handle_connection(edit connection: listener.Connection) {

@@ -1,12 +1,24 @@
 // A change of settings that the player has applied, and the stages that it goes through. README.md
 // has their table.
+import ./packets { SessionId }
 import ./tuning { Settings }
 
 pub type Stage = waiting | on_trial | going_back | kept | reverted | dropped
 
-pub data Change { old_settings: Settings, new_settings: Settings, stage: Stage = :waiting }
+// A session's turn and its number, which together put the sessions in order.
+pub type Place = (Int, SessionId)
+
+pub data Change {
+  old_settings: Settings,
+  new_settings: Settings,
+  applied_in: Place,  // the session that was latest then
+  stage: Stage = :waiting,
+}
 
 pub fn Change.is_under_way(self) -> Bool { @stage is :waiting | :on_trial | :going_back }
+
+// Whether the session at this place mustn't be forgotten yet.
+pub fn Change.needs(self, place: Place) -> Bool { @is_under_way() and place >= @applied_in }
 
 // What the controller gets when it asks.
 pub fn Change.offer(self) -> Settings? {
