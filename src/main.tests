@@ -876,6 +876,13 @@ fn progress(connection: Str = "player") -> Text {
   ask("status", connection).lines()[0].trim_prefix("The last change ")
 }
 
+fn send_zeros(id: Int, from: Int, to: Int) {
+  for first in from..to by 4000 {
+    zeros = " 0".repeat(min(4000, to - first))
+    expect send("data {id} {first}{zeros}") == "ok data {id} {first}"
+  }
+}
+
 fn play_first_session() {
   state_limit(2000, 2000)
   play_steady(1, usual, [Steady { count: 12, pressure: 500 }])
@@ -942,7 +949,8 @@ test "a change goes on trial with its first session, and is reverted by one with
   with_server(() => {
     apply_lighter()
     start_with(2, lighter_words)
-    expect progress().starts_with("is on trial") and offered(1) == "none" and offered(2) == "none"
+    expect progress() == "is on trial, with 0:05:00 of play left."
+    expect offered(1) == "none" and offered(2) == "none"
 
     start_session(3)
     expect progress() == "was reverted." and offered(3) == "none"
@@ -964,6 +972,7 @@ test "only a change that's on trial can be kept, and he can still revert it" {
     start_with(2, lighter_words)
     expect ask("keep old") == "To keep the new settings, type just: keep"
     expect ask("keep").starts_with("The new settings are kept.") and progress() == "was kept."
+    send_zeros(2, 0, 40_000)
     expect ask("keep") == not_on_trial and offered(2) == "none"
 
     expect ask("revert") == going_back and offered(2) == usual_words
@@ -1040,5 +1049,45 @@ test "a later session is held even if those before it were forgotten while the c
     start_with(3, lighter_words)
     expect ask("revert") == going_back
     expect ask("forget 3") == still_needed and ask("forget 7") == "Forgot session 7."
+  })
+}
+
+test "a trial runs out once its sessions add up to five minutes, gaps included" {
+  with_server(() => {
+    apply_lighter()
+    start_with(2, lighter_words)
+    send_zeros(2, 0, 20_000)
+    start_with(3, lighter_words)
+    send_zeros(3, 9998, 9999)
+    expect offered(3) == "none" and progress() == "is on trial, with 0:00:01 of play left."
+
+    send_zeros(3, 9999, 10_000)
+    expect offered(3) == usual_words
+    power_loss()
+    start([])
+    expect offered(3) == usual_words and progress("later") == "is going back."
+    expect ask("keep", "later") == not_on_trial
+  })
+}
+
+test "only its own sessions' furthest samples use up a trial, however late they come" {
+  with_server(() => {
+    start_with(8, lighter_words)
+    start_session(9)
+    state_limit(2000, 2000)
+    expect ask("apply soft-puff=200/30").starts_with("New:")
+    start_session(1)
+    expect send("start 2 100 {lighter_words}") == "ok start 2"
+    start_with(3, lighter_words)
+
+    for id in [8, 9, 1] { send_zeros(id, 50_000, 50_001) }
+    for first in [599, 599, 0, 598] { send_zeros(2, first, first + 1) }
+    expect send("end 2 9000") == "ok end 2"
+    expect send("data 2 9000 0") == "no data 2 9000 conflict"
+    move_clock(1h)
+    expect progress("later") == "is on trial, with 0:04:00 of play left."
+
+    send_zeros(2, 2999, 3000)
+    expect offered(3) == usual_words and offered(2) == "none"
   })
 }

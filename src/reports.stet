@@ -233,9 +233,11 @@ fn comparison(history: History, current: Settings, others: List<Column>) -> Text
 // ## Settings on trial
 
 pub fn applied(settings: Settings) -> Text {
+  minutes = trials.trial_ms / 60_000
   """
     New: {settings.words()}
-    Your controller gets them the next time that it asks. To keep them, then type: keep
+    Your controller gets them the next time that it asks, for a trial of {minutes} minutes.
+    Your old settings come back after that. To keep the new ones, during the trial type: keep
     """
 }
 
@@ -263,7 +265,7 @@ pub fn status(change: Change) -> Text {
 fn progress(stage: Stage) -> Text {
   match stage {
     :waiting => "is waiting for your controller"
-    :on_trial => "is on trial"
+    :on_trial(left_ms) => "is on trial, with {clock(left_ms.round_up(1000))} of play left"
     :going_back => "is going back"
     :kept => "was kept"
     :reverted => "was reverted"

@@ -219,8 +219,18 @@ fn State.add_chunk(edit self, id: SessionId, first: Position, chunk: Chunk) fail
   end = Position(first + chunk.samples.size)
   if session.length is some(length) and end > length { fail :conflict }
   if @reach(id, starting_before: end) > first { fail :conflict }
+  @time_trial(id, session, end)
   @chunks.insert((id, first), chunk)
   @sessions.put(id, Session { ..session, received: session.received + chunk.samples.size })
+}
+
+// Samples up to `end` are about to be saved. A session counts through its furthest sample, so those
+// that only fill a gap add no time.
+fn State.time_trial(edit self, id: SessionId, session: Session, end: Position) {
+  if @change?.is_timing((session.turn, id), session.setup.settings) != true { return }
+
+  added = end - @reach(id)
+  if added > 0 and edit @change is some(change) { change.see_play(added * session.setup.period_ms) }
 }
 
 fn State.end_session(edit self, id: SessionId, length: Position) fails Rejection {
@@ -303,7 +313,7 @@ pub fn State.apply(edit self, settings: Settings) fails Obstacle {
 
 pub fn State.keep(edit self) fails Obstacle {
   edit change = @change else fail :not_on_trial
-  if change.stage is not :on_trial { fail :not_on_trial }
+  if change.stage is not :on_trial(_) { fail :not_on_trial }
   change.stage = :kept
 }
 

@@ -3,7 +3,11 @@
 import ./packets { SessionId }
 import ./tuning { Settings }
 
-pub type Stage = waiting | on_trial | going_back | kept | reverted | dropped
+pub const trial_ms = 5 * 60 * 1000
+
+pub type TimeLeft = Int where 0 < it <= trial_ms
+
+pub type Stage = waiting | on_trial(left_ms: TimeLeft) | going_back | kept | reverted | dropped
 
 // A session's turn and its number, which together put the sessions in order.
 pub type Place = (Int, SessionId)
@@ -15,7 +19,7 @@ pub data Change {
   stage: Stage = :waiting,
 }
 
-pub fn Change.is_under_way(self) -> Bool { @stage is :waiting | :on_trial | :going_back }
+pub fn Change.is_under_way(self) -> Bool { @stage is :waiting | :on_trial(_) | :going_back }
 
 // Whether the session at this place mustn't be forgotten yet.
 pub fn Change.needs(self, place: Place) -> Bool { @is_under_way() and place >= @applied_in }
@@ -25,7 +29,7 @@ pub fn Change.offer(self) -> Settings? {
   match @stage {
     :waiting => @new_settings
     :going_back => @old_settings
-    :on_trial | :kept | :reverted | :dropped => none
+    :on_trial(_) | :kept | :reverted | :dropped => none
   }
 }
 
@@ -34,10 +38,23 @@ pub fn Change.see_start(edit self, settings: Settings) {
   if not @is_under_way() { return }
 
   if settings == @new_settings {
-    if @stage is :waiting { @stage = :on_trial }
+    if @stage is :waiting { @stage = :on_trial(trial_ms) }
   } else if settings == @old_settings {
     if @stage is not :waiting { @stage = :reverted }
   } else {
     @stage = :dropped
   }
+}
+
+// Whether a session with this place and these settings is part of a trial that's running.
+pub fn Change.is_timing(self, place: Place, settings: Settings) -> Bool {
+  @stage is :on_trial(_) and place > @applied_in and settings == @new_settings
+}
+
+// One of the trial's sessions has grown by this much.
+pub fn Change.see_play(edit self, ms: Int) {
+  require ms > 0
+
+  :on_trial(left_ms) = @stage else return
+  @stage = if ms < left_ms { :on_trial(left_ms - ms) } else { :going_back }
 }
