@@ -1091,3 +1091,56 @@ test "only its own sessions' furthest samples use up a trial, however late they 
     expect offered(3) == usual_words and offered(2) == "none"
   })
 }
+
+const no_suggestion = "Get a suggestion first. Type: suggest"
+
+test "he can apply a suggestion that he has been shown" {
+  with_server(() => {
+    play_first_session()
+    expect offered(1) == "none" and send("ask 9") == "no ask 9 unknown_session"
+    expect ask("apply accurate") == no_suggestion
+
+    expect offers(ask("suggest")) == "Accurate: {lighter_words}"
+    expect ask("apply lightest") == "Your last suggestions had no such column."
+    expect ask("apply accurate") == """
+      New: {lighter_words}
+      Your controller gets them the next time that it asks, for a trial of 5 minutes.
+      Your old settings come back after that. To keep the new ones, during the trial type: keep
+      """
+    expect offered(1) == lighter_words
+  })
+}
+
+test "each column is applied as it was shown, even if more play would now give another" {
+  with_server(() => {
+    state_limit(1200, 1100)
+    record(7, tiring_puffs())
+    shown = offers(ask("suggest"))
+    play_steady(8, usual, [Steady { count: 12, pressure: -400 }])
+    expect offers(ask("suggest", "other")) != shown
+
+    line = shown.lines()[each(0, 1)]
+    (title, words) = line.cut_text(": ")
+    expect ask("apply {title}").starts_with("New:") and words == offered(8)
+  })
+}
+
+test "a suggestion is only for its own connection, limit and settings, and until the next" {
+  with_server(() => {
+    stale = "Your limit or your settings have changed since then. Type: suggest"
+    play_first_session()
+    _ = ask("suggest")
+    expect ask("apply accurate", "other") == no_suggestion
+
+    state_limit(2000, 1900)
+    expect ask("apply accurate") == stale
+    state_limit(2000, 2000)
+    start_with(2, usual_with("hard-sip=900/21").words())
+    expect ask("apply accurate") == stale
+
+    start_session(3)
+    expect ask("suggest 9").starts_with("There's no such session.")
+    expect ask("apply accurate") == no_suggestion
+    expect ask("status") == "There has been no change yet." and offered(3) == "none"
+  })
+}

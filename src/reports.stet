@@ -1,6 +1,6 @@
 // The pages that the player reads.
 import unicode
-import ./advice { Goal }
+import ./advice { Goal, Suggestion }
 import ./labels { Evidence, Labeled }
 import ./packets { SessionId }
 import ./recordings { Recording }
@@ -164,7 +164,12 @@ table title_of(goal: Goal) -> Str {
   :lightest => "Lightest"
 }
 
-pub fn suggestions(history: History, current: Settings, stated: Limit) -> Text {
+pub fn suggestions(
+  history: History,
+  current: Settings,
+  stated: Limit,
+  found: [Suggestion],
+) -> Text {
   var lines: List<Text> = [basis(history), limit(stated)]
   if not advice.is_comfortable(current, stated) {
     lines.push("Your current settings ask for more than that.")
@@ -176,8 +181,7 @@ pub fn suggestions(history: History, current: Settings, stated: Limit) -> Text {
     }
   }
 
-  columns = advice.suggest(history.labeled, current, stated)
-    .map(it => Column { title: title_of(it.goal), settings: it.settings })
+  columns = found.map(it => Column { title: title_of(it.goal), settings: it.settings })
   if columns.is_empty() {
     lines.push("\nNo lighter settings were found that are within your limit and as accurate.")
   } else {

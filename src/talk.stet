@@ -7,7 +7,7 @@ import server/listener
 import server/rules
 import server/saved_state
 import server/store
-import ./advice
+import ./advice { Goal, Suggestion }
 import ./labels
 import ./packets { SessionId }
 import ./recordings { Recording, Run }
@@ -31,7 +31,8 @@ const help = """
   strength [N]      show how your strength changed during it
   suggest [N ...]   suggest lighter settings, from those sessions or the recent ones
   try CHANGE ...    replay the recent ones with your own changes, as in: try hard-puff=900/40
-  apply CHANGE ...  put your own changes on your controller, on trial
+  apply COLUMN      put a suggestion on your controller, on trial, as in: apply accurate
+  apply CHANGE ...  do the same with your own changes
   keep              keep the settings that are on trial
   revert            go back to the settings that you had before
   status            show how the last change is going
@@ -58,17 +59,18 @@ table explain(obstacle: Obstacle) -> Str {
 
 pub fn handle_connection(edit connection: listener.Connection) {
   // **No page waits for a later command,** since it could go stale meanwhile.
-  claim before respond(_) {
+  claim before respond(_, _) {
     after listener.Connection.send returned _ { listener.Connection.flush returned _ }
   }
 
+  var last_advice: Advice? = none
   loop {
     connection.mark_idle()
     line = connection.read_line(max_line_size) catch :too_long {
       return connection.send(not_a_command)
     }
 
-    page = respond(line.utf8_lossy().lower_ascii().words().list()) catch e {
+    page = respond(line.utf8_lossy().lower_ascii().words().list(), edit last_advice) catch e {
       match e {
         // The client may be speaking another protocol, so its later lines mustn't run as commands.
         UnknownCommand(_) => return connection.send(not_a_command)
@@ -89,7 +91,7 @@ pub fn handle_connection(edit connection: listener.Connection) {
 // The protocol has no message for the end of a connection.
 pub fn send_goodbye(_socket: net.Conn, _reason: listener.EndReason) {}
 
-fn respond(words: [Str]) -> Text {
+fn respond(words: [Str], edit last_advice: Advice?) -> Text {
   match words {
     [] | ["help", ..] => help
     ["limit"] => reports.limit(stated_limit(database.state()))
@@ -97,9 +99,14 @@ fn respond(words: [Str]) -> Text {
     ["sessions", ..] => reports.sessions(database.state().oldest_first())
     ["report", ..] => report(words[1..])
     ["strength", ..] => show_strength(words[1..])
-    ["suggest", ..] => suggest(load_basis(words[1..]))
+    ["suggest", ..] => {
+      last_advice = none  // If this one is refused, it has no columns.
+      given = suggest(load_basis(words[1..]))
+      last_advice = given
+      given.page
+    }
     ["try", ..] => try_changes(words[1..])
-    ["apply", ..] => apply(words[1..])
+    ["apply", ..] => apply(words[1..], last_advice)
     ["keep", ..] => keep(words[1..])
     ["revert", ..] => revert()
     ["status", ..] => status()
@@ -160,8 +167,8 @@ fn load_one(words: [Str]) -> Loaded {
 }
 
 // Long work runs on another thread, so that datagrams are still collected meanwhile.
-fn compute(write_page: pure fn() -> Text) -> Text {
-  cores.compute(write_page) else fail Refusal { reason: "That was interrupted. Ask again." }
+fn compute<T: Copy + Owned>(work: pure fn() -> T) -> T {
+  cores.compute(work) else fail Refusal { reason: "That was interrupted. Ask again." }
 }
 
 fn report(words: [Str]) -> Text {
@@ -231,7 +238,10 @@ fn load_basis(words: [Str]) -> Basis {
   })
 }
 
-fn suggest(basis: Basis) -> Text {
+// A page of suggestions, and the limit and settings that they're for.
+data Advice { page: Text, suggestions: List<Suggestion>, limit: Limit, current: Settings }
+
+fn suggest(basis: Basis) -> Advice {
   // **Never stale.** The page is for the limit and the settings that are saved once the work is
   // done.
   claim before advice.suggest(_, current, limit) {
@@ -249,7 +259,11 @@ fn suggest(basis: Basis) -> Text {
   }
 
   Basis { limit, current, sessions } = basis
-  page = compute(() => reports.suggestions(history_of(sessions), current, limit))
+  (page, suggestions) = compute(() => {
+    history = history_of(sessions)
+    found = advice.suggest(history.labeled, current, limit)
+    (reports.suggestions(history, current, limit, found), found)
+  })
 
   // The work can take seconds, and the promises are about the limit and settings that he has now.
   now = database.state()
@@ -257,7 +271,7 @@ fn suggest(basis: Basis) -> Text {
     fail Refusal { reason: "Your limit or your settings changed meanwhile. Ask again." }
   }
 
-  page
+  Advice { page, suggestions, limit, current }
 }
 
 fn with_changes(base: Settings, words: [Str]) -> Settings {
@@ -277,9 +291,30 @@ fn try_changes(words: [Str]) -> Text {
 
 // ## Settings on trial
 
-fn apply(words: [Str]) -> Text {
+// The settings that the words after `apply` stand for.
+fn chosen_settings(state: State, words: [Str], last_advice: Advice?) -> Settings {
+  current = current_settings(state)
+  if words is [word] and Goal.from_name(word) is some(goal) {
+    return column_of(last_advice, goal, stated_limit(state), current)
+  }
+
+  with_changes(current, words)
+}
+
+fn column_of(last_advice: Advice?, goal: Goal, limit: Limit, current: Settings) -> Settings {
+  given = last_advice else fail Refusal { reason: "Get a suggestion first. Type: suggest" }
+  column = given.suggestions.first_where(it => it.goal == goal)
+    else fail Refusal { reason: "Your last suggestions had no such column." }
+  if given.limit != limit or given.current != current {
+    fail Refusal { reason: "Your limit or your settings have changed since then. Type: suggest" }
+  }
+
+  column.settings
+}
+
+fn apply(words: [Str], last_advice: Advice?) -> Text {
   applied = database.change(rules.no_caller(), (state, _) => {
-    settings = with_changes(current_settings(state), words)
+    settings = chosen_settings(state, words, last_advice)
     state.apply(settings)
     settings
   })

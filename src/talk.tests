@@ -10,7 +10,10 @@ fn collect(datagram: Str) {
   database.change(rules.no_caller(), (state, tx) => state.record(packet, tx.now))
 }
 
-fn ask(line: Str) { _ = respond(line.words().list()) }
+fn ask(line: Str) {
+  var last_advice: Advice? = none
+  _ = respond(line.words().list(), edit last_advice)
+}
 
 fn record_two_sessions() {
   ask("limit 1200 1800")
@@ -29,7 +32,7 @@ test "a suggestion is withheld if either limit changes meanwhile" {
   basis = load_basis([])
   ask(each("limit 1199 1800", "limit 1200 1799", "limit 1200 1801"))
   expect suggest(basis) fails stale
-  expect suggest(load_basis([])).contains("Accurate:")
+  expect suggest(load_basis([])).page.contains("Accurate:")
 }
 
 test "a suggestion is withheld if any threshold or hold time changes meanwhile" {
@@ -39,7 +42,7 @@ test "a suggestion is withheld if any threshold or hold time changes meanwhile" 
     each(("300/30", "301/30"), ("900/20", "900/21"), ("400/30", "400/29"), ("1200/", "1199/"))
   collect("start 8 10 {usual_words.replace(was, now)}")
   expect suggest(basis) fails stale
-  expect suggest(load_basis([])).contains("Accurate:")
+  expect suggest(load_basis([])).page.contains("Accurate:")
 }
 
 test "a suggestion is withheld if a forget brings back other settings meanwhile" {
@@ -55,12 +58,12 @@ test "a suggestion is withheld if a forget brings back other settings meanwhile"
 test "a suggestion is still given if the changes leave his limit and settings as they were" {
   record_two_sessions()
   basis = load_basis([])
-  page = suggest(basis)
+  page = suggest(basis).page
   ask("limit 900 900")
   ask("limit 1200 1800")
   ask("forget 6")
   collect("start 5 10 {usual_words.replace("400/30", "600/30")}")
   collect("start 8 20 {usual_words}")
   collect("data 8 0 1 2 3")
-  expect suggest(basis) == page and page.contains("Accurate:")
+  expect suggest(basis).page == page and page.contains("Accurate:")
 }
