@@ -1144,3 +1144,58 @@ test "a suggestion is only for its own connection, limit and settings, and until
     expect ask("status") == "There has been no change yet." and offered(3) == "none"
   })
 }
+
+// ## Did it help?
+
+fn play_with_coughs(id: Int, settings: Settings, puffs: Size, coughs: Size) {
+  play_steady(id, settings, [
+    Steady { count: puffs, pressure: 500 },
+    Steady { count: coughs, pressure: 800, is_undone: true },
+  ])
+}
+
+test "the status compares real play with the old settings and with the new" {
+  with_server(() => {
+    changed = usual_with("hard-puff=1000/20")
+    state_limit(2000, 2000)
+    play_with_coughs(1, usual, 12, 4)
+    expect ask("apply hard-puff=1000/20").starts_with("New:")
+    expect ask("status") == """
+      The last change is waiting for your controller.
+      Old: {usual_words}
+      New: {changed.words()}
+
+                       Before  After
+      Labeled breaths      16      -
+      Misread               4      -
+      Percent misread     25%      -
+      """
+
+    play_with_coughs(2, changed, 9, 1)
+    expect ask("status").lines().last_items(3) == [
+      "Labeled breaths      16     10",
+      "Misread               4      1",
+      "Percent misread     25%    10%",
+    ]
+  })
+}
+
+test "the status counts only recent sessions with just those settings, whose replay matches" {
+  with_server(() => {
+    state_limit(2000, 2000)
+    play_with_coughs(1, usual_with("soft-puff=200/30"), 1, 1)
+    play_with_coughs(2, usual_with("hard-sip=900/21"), 1, 1)
+    record(3, "0 500 500 500 0")
+    play_with_coughs(4, usual, 3, 0)
+    play_with_coughs(5, usual, 1, 2)
+    expect ask("apply soft-puff=200/30").starts_with("New:")
+
+    page = ask("status")
+    expect page.lines()[3].starts_with("Session 3 can't be used") and page.count("Session") == 1
+    expect row_of(page, "Labeled breaths") == ["6", "2"] and row_of(page, "Misread") == ["2", "1"]
+
+    for id in 6..=14 { play_with_coughs(id, usual_with("soft-puff=200/30"), 1, 0) }
+    later = ask("status")
+    expect row_of(later, "Labeled breaths") == ["3", "9"] and not later.contains("Session")
+  })
+}

@@ -258,12 +258,29 @@ pub fn new_limit(stated: Limit, restored: Settings?) -> Text {
     """
 }
 
-pub fn status(change: Change) -> Text {
-  """
-    The last change {progress(change.stage)}.
-    Old: {change.old_settings.words()}
-    New: {change.new_settings.words()}
-    """
+// `before` was played with the old settings, and `after` with the new.
+pub fn status(change: Change, before: History, after: History) -> Text {
+  lines: List<Text> = [
+    "The last change {progress(change.stage)}.",
+    "Old: {change.old_settings.words()}",
+    "New: {change.new_settings.words()}",
+  ]
+  left_out = (after.mismatched + before.mismatched).map(((id, at_ms)) => mismatch(id, at_ms))
+
+  columns = [real_play(before, change.old_settings), real_play(after, change.new_settings)]
+  var cells: List<List<Text>> = [["", "Before", "After"]]
+  for i, title in ["Labeled breaths", "Misread", "Percent misread"] {
+    cells.push([title, columns[0][i], columns[1][i]])
+  }
+
+  "{(lines + left_out).join("\n")}\n\n{table_of(cells, [:left, :right, :right])}"
+}
+
+fn real_play(history: History, settings: Settings) -> List<Text> {
+  total = history.labeled.size
+  if total == 0 { return ["-", "-", "-"] }
+  wrong = advice.misreads(history.labeled, settings)
+  ["{total}", "{wrong}", "{percent(wrong, total)}%"]
 }
 
 fn progress(stage: Stage) -> Text {

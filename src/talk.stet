@@ -35,7 +35,7 @@ const help = """
   apply CHANGE ...  do the same with your own changes
   keep              keep the settings that are on trial
   revert            go back to the settings that you had before
-  status            show how the last change is going
+  status            show how the last change is going, and whether it helped
   forget N          delete session N
   help              show this list
   """
@@ -342,8 +342,19 @@ fn revert() -> Text {
 }
 
 fn status() -> Text {
-  change = database.state().change else return "There has been no change yet."
-  reports.status(change)
+  (change, before, after) = store.read_state(database.state(), state => {
+    last = state.change else fail Refusal { reason: "There has been no change yet." }
+    (last, load_played_with(state, last.old_settings), load_played_with(state, last.new_settings))
+  })
+
+  compute(() => reports.status(change, history_of(before), history_of(after)))
+}
+
+// Loads those of the recent sessions that had exactly these settings.
+fn load_played_with(state: State, settings: Settings) -> List<Loaded> {
+  var chosen = recent_sessions(state)
+  chosen.retain((_, session) => session.setup.settings == settings)
+  chosen.map((id, session) => Loaded { id, session, runs: state.runs(id) })
 }
 
 // ## Forgetting
