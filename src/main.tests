@@ -1199,3 +1199,25 @@ test "the status counts only recent sessions with just those settings, whose rep
     expect row_of(later, "Labeled breaths") == ["3", "9"] and not later.contains("Session")
   })
 }
+
+// ## Trials that might never run out
+
+test "a late copy of a forgotten session's start doesn't take a trial's place" {
+  with_server(() => {
+    earlier = each(usual, usual_with("soft-puff=200/30"), usual_with("soft-puff=350/30")).words()
+    start_with(0, earlier)
+    apply_lighter()
+    expect ask("forget 0") == "Forgot session 0."
+    start_with(2, lighter_words)
+
+    late = send("start 0 10 {earlier}")
+    send_zeros(2, 29_999, 30_000)
+    expect offered(2) == usual_words and late == "no start 0 conflict"
+
+    // Any other start with that number is a new session, and so is this one once the change is
+    // over.
+    expect send("start 0 20 {usual_words}") == "ok start 0" and progress() == "was reverted."
+    expect ask("forget 0").starts_with("Forgot session 0.")
+    start_with(0, earlier)
+  })
+}

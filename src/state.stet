@@ -40,6 +40,9 @@ pub type State {
   last_forgotten: SessionId = 0,
 
   pub readonly change: Change? = none,  // the last one that he applied
+
+  // What each forgotten session began with, so that a late copy of its start can be recognized.
+  forgotten_starts: store.Table<SessionId, List<Setup>, store.OnDisk> = store.Table(),
 }
 
 pub State is store.Tables
@@ -47,7 +50,8 @@ pub State is store.Tables
 pub State is saved_state.Stored {
   fn rules(before: State, after: State, edit tx: saved_state.Tx) {
     // A new field won't compile until it's listed here.
-    State { limit, sessions, chunks, forgets, last_forgotten, change: _ } = after
+    State { limit, sessions, chunks, forgets, last_forgotten, change: _, forgotten_starts: _ } =
+      after
     forgotten: SessionId? = if forgets != before.forgets { last_forgotten } else { none }
 
     samples_stay = chunks.all_changes(before.chunks, ((id, _), was, now) => {
@@ -202,6 +206,10 @@ fn State.start_session(edit self, id: SessionId, setup: Setup, now: Moment) fail
     return
   }
 
+  // A late copy would end the change, or take the place of the session that the controller is in.
+  // Either way, he'd never be offered his old settings.
+  if @is_changing() and @forgotten_starts.get(id)?.has(setup) == true { fail :conflict }
+
   if @sessions.size() >= max_sessions { fail :full }
 
   // It comes after the last `apply` too, even if that one's session has been forgotten.
@@ -259,6 +267,9 @@ pub fn State.forget_part(edit self, id: SessionId, max_chunks: Size) -> Bool fai
 
   if received == 0 {
     @sessions.remove(id)
+    var setups = @forgotten_starts.get(id) else []
+    setups.push_unique(session.setup)
+    @forgotten_starts.put(id, setups)
   } else {
     @sessions.put(id, Session { ..session, received })
   }
@@ -298,10 +309,12 @@ pub type Obstacle =
   | nothing_to_revert
   | needed_by_change
 
+fn State.is_changing(self) -> Bool { @change is some(change) and change.is_under_way() }
+
 pub fn State.apply(edit self, settings: Settings) fails Obstacle {
   limit = @limit else fail :no_limit
   (id, latest) = @latest() else fail :no_session
-  if @change is some(change) and change.is_under_way() { fail :under_way }
+  if @is_changing() { fail :under_way }
   if not advice.is_comfortable(settings, limit) { fail :over_limit }
   if settings == latest.setup.settings { fail :no_difference }
   @change = Change {
