@@ -114,6 +114,8 @@ pub spec fn State.has_current(self, settings: Settings) -> Bool {
   }
 }
 
+fn State.is_full(self) -> Bool { @sessions.size() >= max_sessions }
+
 pub fn State.oldest_first(self) -> List<(SessionId, Session)> {
   @sessions.all_by(it => it.order).to_list()
 }
@@ -210,7 +212,7 @@ fn State.start_session(edit self, id: SessionId, setup: Setup, now: Moment) fail
   // Either way, he'd never be offered his old settings.
   if @is_changing() and @forgotten_starts.get(id)?.has(setup) == true { fail :conflict }
 
-  if @sessions.size() >= max_sessions { fail :full }
+  if @is_full() { fail :full }
 
   // It comes after the last `apply` too, even if that one's session has been forgotten.
   turn = max(@latest()?.1.turn else 0, @change?.applied_in.0 else 0) + 1
@@ -352,8 +354,11 @@ pub fn State.set_limit(edit self, limit: Limit) -> Settings? {
   change.old_settings
 }
 
+// If the start of a trial couldn't be saved, the trial would never run out.
+pub fn State.is_held_up(self) -> Bool { @change?.stage is some(:waiting) and @is_full() }
+
 // The settings for a controller that's in this session, if it should change them.
 pub fn State.offer(self, id: SessionId) -> Settings? {
-  if @latest()?.0 != id { return none }
+  if @latest()?.0 != id or @is_held_up() { return none }
   (try @change).offer()
 }

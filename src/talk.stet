@@ -313,13 +313,13 @@ fn column_of(last_advice: Advice?, goal: Goal, limit: Limit, current: Settings) 
 }
 
 fn apply(words: [Str], last_advice: Advice?) -> Text {
-  applied = database.change(rules.no_caller(), (state, _) => {
+  (applied, is_held_up) = database.change(rules.no_caller(), (state, _) => {
     settings = chosen_settings(state, words, last_advice)
     state.apply(settings)
-    settings
+    (settings, state.is_held_up())
   })
 
-  reports.applied(applied)
+  reports.applied(applied) + reports.hold_up(is_held_up)
 }
 
 fn keep(words: [Str]) -> Text {
@@ -342,12 +342,14 @@ fn revert() -> Text {
 }
 
 fn status() -> Text {
-  (change, before, after) = store.read_state(database.state(), state => {
+  (change, is_held_up, before, after) = store.read_state(database.state(), state => {
     last = state.change else fail Refusal { reason: "There has been no change yet." }
-    (last, load_played_with(state, last.old_settings), load_played_with(state, last.new_settings))
+    with_old = load_played_with(state, last.old_settings)
+    (last, state.is_held_up(), with_old, load_played_with(state, last.new_settings))
   })
 
   compute(() => reports.status(change, history_of(before), history_of(after)))
+    + reports.hold_up(is_held_up)
 }
 
 // Loads those of the recent sessions that had exactly these settings.
