@@ -9,7 +9,8 @@ import ./fixtures { usual, usual_words }
 import ./games { Span, Steady }
 import ./labels { Label }
 import ./model { Blow, Game }
-import ./packets { Mark }
+import ./packets { Mark, Setup }
+import ./trial_model
 import ./tuning { Limit, PeriodMs, Settings, Threshold, Triggers }
 
 with scenarios
@@ -1220,4 +1221,86 @@ test "a late copy of a forgotten session's start doesn't take a trial's place" {
     expect ask("forget 0").starts_with("Forgot session 0.")
     start_with(0, earlier)
   })
+}
+
+// ## Changes against a plain model
+
+fn draw_settings(edit rng: random.Rng) -> Settings {
+  usual_with(games.pick(edit rng, [
+    "", "", "soft-puff=200/30", "soft-puff=200/30", "hard-puff=1000/20",
+  ]))
+}
+
+fn draw_nearby_limit(edit rng: random.Rng) -> Limit {
+  Limit {
+    sip: games.pick(edit rng, [Threshold(899), 900, 900, 2000, 2000]),
+    puff: games.pick(edit rng, [Threshold(1000), 1199, 1200, 1200, 2000]),
+  }
+}
+
+fn take_step(edit rng: random.Rng, edit expected: trial_model.Model, player: Str) {
+  id = rng.below(6)
+  settings = draw_settings(edit rng)
+  match rng.below(20) {
+    0..=4 => {
+      setup = Setup { period_ms: PeriodMs(games.pick(edit rng, [10, 100])), settings }
+      reply = send("start {id} {setup.period_ms} {settings.words()}")
+      expect reply.starts_with("ok") == expected.start(id, setup)
+    }
+    5..=9 => {
+      at = games.pick(edit rng, [0, 999, 1499, 1998, 1999, 2998, 2999, 9999, 29_999])
+      expect send("data {id} {at} 0").starts_with("ok") == expected.sample(id, at)
+    }
+    10..=12 =>
+      expect ask("apply {settings.words()}", player).starts_with("New:") == expected.apply(settings)
+    13 => expect (ask("keep", player) != not_on_trial) == expected.keep()
+    14 => expect (ask("revert", player) != nothing_to_revert) == expected.revert()
+    15 => {
+      limit = draw_nearby_limit(edit rng)
+      page = ask("limit {limit.sip} {limit.puff}", player)
+      expect page.contains("acts as a revert") == expected.set_limit(limit)
+    }
+    else => expect ask("forget {id}", player).starts_with("Forgot") == expected.forget(id)
+  }
+}
+
+// Returns the states that it met.
+fn follow_model(seed: u32) -> Set<Text> {
+  var rng = random.new(seed), met = Set<Text>(), player = "player"
+  var expected = trial_model.Model(Limit { sip: 2000, puff: 2000 })
+  state_limit(2000, 2000)
+  for i in 0..80 {
+    take_step(edit rng, edit expected, player)
+    if rng.chance(0.02) {
+      power_loss()
+      start([])
+      player = "player-{i}"
+    }
+
+    for id in 0..6 {
+      expect send("ask {id}").ends_with("ask {id} {expected.answer(id)}")
+    }
+
+    line = progress(player)
+    expect line.contains(expected.state)
+    if expected.state == "on trial" {
+      seconds = expected.left_ms().ceil_div(1000)
+      expect line.contains("0:0{seconds / 60}:{(seconds % 60).zero_pad(2)}")
+    }
+
+    met.add(expected.state)
+  }
+
+  met
+}
+
+test "whatever happens, a change goes through its states as the plain model says" (seed: u32) {
+  with_server(() => { _ = follow_model(seed) })
+}
+
+// Otherwise the test above could pass without looking at much.
+test "such runs meet every state" {
+  var met = Set<Text>()
+  for seed in 0..20 { with_server(() => met.add_all(follow_model(u32(seed)))) }
+  expect met.size == 7
 }
