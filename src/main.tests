@@ -1304,3 +1304,158 @@ test "such runs meet every state" {
   for seed in 0..20 { with_server(() => met.add_all(follow_model(u32(seed)))) }
   expect met.size == 7
 }
+
+// ## He's never left with settings that he didn't keep
+
+// A controller that follows README.md, and all that has passed between it and the server.
+data Device {
+  session: Int = 0,
+  settings: Settings = usual,
+  played: Int = 0,  // samples, at 100 ms
+  sent: List<Text> = [],
+  replies: List<Text> = [],
+}
+
+fn Device.send_saved(edit self, datagram: Str) {
+  expect send(datagram).starts_with("ok")
+  @sent.push(datagram)
+}
+
+fn Device.begin(edit self, settings: Settings) {
+  @session += 1
+  @settings = settings
+  @played = 0
+  @send_saved("start {@session} 100 {settings.words()}")
+}
+
+// Only the last of these samples gets through, and not even that if he has had the session
+// forgotten.
+fn Device.play(edit self, seconds: Int) {
+  @played += 10 * seconds
+  @sent.push("data {@session} {@played - 1} 0")
+  _ = send(@sent[@sent.size - 1])
+}
+
+fn Device.hear(edit self, reply: Str) {
+  words = reply.strip_prefix("ok ask {@session} ") else return
+  if tuning.parse_settings(words.words().list()) is some(settings) { @begin(settings) }
+}
+
+// What he knows of his last change.
+data Applied { before: Settings, after: Settings, is_kept: Bool = false, was_taken: Bool = false }
+
+test "whatever comes late or twice, settings that he didn't keep give way to his old ones" (
+  seed: u32,
+) {
+  with_server(() => {
+    var rng = random.new(seed), device = Device {}, limit = Limit { sip: 2000, puff: 2000 }
+    var last: Applied? = none
+    state_limit(2000, 2000)
+    device.begin(usual)
+    for _ in 0..100 {
+      match rng.below(16) {
+        0 => device.begin(device.settings)
+        1 => device.play(games.pick(edit rng, [1, 100]))
+        2..=4 => _ = send(games.pick(edit rng, device.sent))
+        5 | 6 => _ = ask("forget {1 + rng.below(device.session)}")
+        7 | 8 => {
+          words = offered(device.session)
+          if tuning.parse_settings(words.words().list()) is some(settings) {
+            change = last else panic("he applied nothing")
+            is_within = settings.sip.hard.threshold <= limit.sip
+              and settings.puff.hard.threshold <= limit.puff
+            expect settings == change.before or (settings == change.after and is_within)
+            device.replies.push("ok ask {device.session} {words}")
+          }
+        }
+        9 | 10 => if not device.replies.is_empty() {
+          was = device.settings
+          device.hear(games.pick(edit rng, device.replies.last_items(3)))
+          if edit last is some(change) and device.settings != was {
+            change.was_taken = device.settings == change.after
+          }
+        }
+        11 | 12 => {
+          after = draw_settings(edit rng)
+          if ask("apply {after.words()}").starts_with("New:") {
+            expect last is not some(Applied { was_taken: true, is_kept: false, .. })
+            words = ask("status").lines()[1].words().list()
+            last = Applied { before: tuning.parse_settings(words[1..]) else panic("no old"), after }
+          }
+        }
+        13 => if ask("keep") != not_on_trial and edit last is some(change) { change.is_kept = true }
+        14 => _ = ask("revert")
+        else => {
+          limit = draw_nearby_limit(edit rng)
+          state_limit(limit.sip, limit.puff)
+        }
+      }
+    }
+
+    if last is some(change) and change.was_taken and not change.is_kept {
+      device.play(300)
+      expect offered(device.session) == change.before.words()
+    }
+  })
+}
+
+// ## Races and failures
+
+test "of two applies at once, one is accepted, and its settings are the ones offered" {
+  with_server(() => {
+    play_first_session()
+    pages = simulate(only: [], () => {
+      tasks.map_index(2, i => ask("apply soft-puff={200 + i}/30", "player-{i}"))
+    })
+
+    [accepted] = pages.filter(page => page.starts_with("New:")) else panic("{pages}")
+    expect accepted.starts_with("New: {offered(1)}\n")
+  })
+}
+
+test "an apply that races a lower limit or a forget leaves no change that they rule out" {
+  with_server(() => {
+    start_session(0)
+    play_first_session()
+    (_, _, forgot) = simulate(
+      only: [],
+      () => tasks.all(
+        () => ask("apply soft-puff=200/30", "a"),
+        () => ask("limit 2000 1199", "b"),
+        () => ask("forget 1", "c"),
+      ),
+    )
+
+    if forgot == still_needed {
+      expect offered(1) == usual_words
+    } else {
+      expect offered(0) == if progress() == "is going back." { usual_words } else { "none" }
+    }
+  })
+}
+
+test "a keep that races the end of a trial is either accepted or refused whole" {
+  with_server(() => {
+    apply_lighter()
+    start_with(2, lighter_words)
+    (page, _) = simulate(only: [], () => tasks.all(() => ask("keep"), () => send("data 2 29999 0")))
+    expect offered(2) == if page == not_on_trial { usual_words } else { "none" }
+  })
+}
+
+test "whatever fails, a trial's time is counted once, and an acknowledged revert holds" {
+  with_server(() => {
+    apply_lighter()
+    _ = simulate(() => [send("start 2 10 {lighter_words}", "a"), send("data 2 5999 0", "b")])
+    power_loss()
+    start([])
+    start_with(2, lighter_words)
+    send_zeros(2, 5999, 6000)
+    expect progress("later") == "is on trial, with 0:04:00 of play left."
+
+    page = simulate(() => ask("revert", "later"))
+    power_loss()
+    start([])
+    expect offered(2) == usual_words or (page != going_back and offered(2) == "none")
+  })
+}

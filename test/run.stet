@@ -49,6 +49,28 @@ fn check_promises(page: Str) {
   check(row(page, "hard-puff")[1..].all(it => it <= 900), page)
 }
 
+fn offered(port: net.Port, session: Int) -> Text {
+  :ok(socket) = Udp.connect("127.0.0.1", port) else panic("can't open a socket")
+  _ = Udp.write(socket, "ask {session}")
+  var reply = List<u8>()
+  :ok(_, _) = Udp.receive(socket, edit reply, 256) else panic("no reply to an ask")
+  reply.utf8_lossy().trim_prefix("ok ask {session} ").trim_end()
+}
+
+// He puts settings on trial after session 1, and doesn't keep them.
+fn check_trial(port: net.Port, socket: net.Socket) {
+  check_page(ask(port, "apply hard-sip=690/40 hard-puff=890/40"), "type: keep")
+  status = ask(port, "status")
+  check(status.contains("is waiting") and row(status, "Labeled breaths")[0] > 10_000, status)
+
+  link.deliver(socket, ["start 10 10 {offered(port, 1)}", "data 10 29999 0"])
+  restored = offered(port, 10)
+  check_page(ask(port, "report 1"), "Played with {restored}\n")
+  link.deliver(socket, ["start 11 10 {restored}"])
+  check_page(ask(port, "status"), "was reverted")
+  for id in [10, 11] { check_page(ask(port, "forget {id}"), "Forgot") }
+}
+
 fn main() {
   port = settings.port("PORT") else panic("PORT isn't set")
   var server = start_server(port)
@@ -77,6 +99,8 @@ fn main() {
   )
   is_fresh = late.contains("changed meanwhile") or late.contains("690 Pa for sips")
   check(is_fresh or answered_at < lowered_at, late)
+
+  check_trial(port, socket)
 
   // The advice also helps in a session that it wasn't worked out from.
   link.deliver(socket, player.session(2, 360_000, 2))
