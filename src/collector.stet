@@ -41,6 +41,9 @@ fn respond(bytes: [u8]) -> Text? {
       and any State.record(_, packet, _) returned _ { packets.parse(text.words().list()) == packet }
   }
 
+  // An `ask` changes nothing.
+  claim if answer_ask called { saved_state.Database.change never called }
+
   header = try packets.header_of(bytes)
   text = bytes.utf8() else return "no {header} malformed\n"
   words = text.words().list()

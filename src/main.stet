@@ -16,6 +16,10 @@ import ./talk
 // Nothing is removed unless the player asks for that. State.rules has the other half of this.
 claim never uses State.forget_part except [talk.forget]
 
+// Only the player applies settings, or keeps them.
+claim never uses State.apply except [talk.apply]
+claim never uses State.keep except [talk.keep]
+
 data Options is cli.Cli {
   controller: net.Address,  // where the controller sends its datagrams
   port: net.Port,           // where the player connects by TCP, on this machine

@@ -80,6 +80,8 @@ pub State is saved_state.Stored {
 
     if not tx.skips_proof {
       proved require if before.is_consistent() { after.is_consistent() }
+      proved require if before.waits_within_limit() { after.waits_within_limit() }
+      proved require after.carries_on_change(before)
     }
   }
 }
@@ -97,7 +99,36 @@ spec fn State.is_consistent(self) -> Bool {
   }
 }
 
-pub proof fn new_state_is_consistent() { claim State {}.is_consistent() }
+spec fn State.is_within_limit(self, settings: Settings) -> Bool {
+  @limit is some(limit)
+    and max(settings.sip.soft.threshold, settings.sip.hard.threshold) <= limit.sip
+    and max(settings.puff.soft.threshold, settings.puff.hard.threshold) <= limit.puff
+}
+
+spec fn State.waits_within_limit(self) -> Bool {
+  if @change is some(change) and change.stage is :waiting { @is_within_limit(change.new_settings) }
+}
+
+// **A trial can't be escaped.** A change that's under way keeps its settings, and never gains time.
+// It only ends by being kept while on trial, or once the new settings aren't the current ones.
+spec fn State.carries_on_change(self, before: State) -> Bool {
+  was = before.change else return true
+  if was.stage is :kept | :reverted | :dropped { return true }
+  now = @change else return false
+  now == Change { ..was, stage: now.stage } and match now.stage {
+    :waiting => was.stage is :waiting
+    :on_trial(left) => was.stage is :waiting or (was.stage is :on_trial(had) and left <= had)
+    :going_back => true
+    :kept => was.stage is :on_trial(_)
+    :reverted => @has_current(was.old_settings) and not @has_current(was.new_settings)
+    :dropped => not @has_current(was.new_settings)
+  }
+}
+
+pub proof fn new_state_is_consistent() {
+  claim State {}.is_consistent()
+  claim State {}.waits_within_limit()
+}
 
 pub const database = saved_state.Database<State>.new()
 
@@ -169,6 +200,21 @@ pub fn State.runs(self, id: SessionId) -> List<Run> {
   runs
 }
 
+spec fn State.has_forgotten(self, id: SessionId, setup: Setup) -> Bool {
+  @forgotten_starts.row(id) is some(setups) and setups.has(setup)
+}
+
+// Whether a session's furthest saved sample is just before this position, which is 0 if it has
+// none.
+spec fn State.reaches(self, id: SessionId, end: Int) -> Bool {
+  (end == 0 or any first: Position {
+    @chunks.row((id, first)) is some(it) and first + it.samples.size == end
+  })
+    and every first: Position {
+      if @chunks.row((id, first)) is some(chunk) { first + chunk.samples.size <= end }
+    }
+}
+
 // Why a packet wasn't saved. The controller is sent the case's name.
 pub type Rejection = unknown_session | conflict | full
 
@@ -190,6 +236,49 @@ pub fn State.record(edit self, packet: Packet, now: Moment) fails Rejection {
     @has_current(setup.settings)
   } else {
     every settings: Settings { @has_current(settings) == (old self).has_current(settings) }
+  }
+
+  // **Late or repeated starts.** While a change is under way, neither a saved session's start nor a
+  // forgotten one's changes anything.
+  claim if (old self).is_changing()
+      and packet is :start(id, setup)
+      and ((old self).sessions.row(id) is not none or (old self).has_forgotten(id, setup)) {
+    identical(self, old self)
+  }
+
+  // **A trial begins** with the first new session that has the new settings.
+  claim if succeeds
+      and old @change is some(was)
+      and was.stage is :waiting
+      and packet is :start(id, setup)
+      and (old self).sessions.row(id) is none
+      and setup.settings == was.new_settings {
+    @change?.stage == some(:on_trial(300_000))
+      and @sessions.row(id) is some(session)
+      and (session.turn, id) > was.applied_in
+  }
+
+  // **It runs out.** Each of its sessions uses up the time by which its furthest sample moves on.
+  claim if succeeds
+      and (old self).is_consistent()
+      and old @change is some(was)
+      and was.stage is :on_trial(had)
+      and packet is :data(id, first, chunk)
+      and (old self).sessions.row(id) is some(session) {
+    if (session.turn, id) > was.applied_in and session.setup.settings == was.new_settings {
+      every furthest: Int {
+        if (old self).reaches(id, furthest) {
+          left = had - max(0, first + chunk.samples.size - furthest) * session.setup.period_ms
+          if left > 0 {
+            @change?.stage is some(:on_trial(has)) and has == left
+          } else {
+            @change?.stage is some(:going_back)
+          }
+        }
+      }
+    } else {
+      @change == was
+    }
   }
 
   claim if fails { identical(self, old self) }
@@ -256,6 +345,19 @@ pub fn State.forget_part(edit self, id: SessionId, max_chunks: Size) -> Bool fai
   claim @limit == old @limit
   claim @forgets == old @forgets or @last_forgotten == id
 
+  // A change that's under way keeps the session that it was applied in, and all later ones.
+  claim if (old self).sessions.row(id) is some(session) {
+    fails
+      == ((old self).is_changing()
+        and old @change is some(change)
+        and (session.turn, id) >= change.applied_in)
+  }
+
+  claim if fails { identical(self, old self) }
+  claim if (old self).sessions.row(id) is some(session) and @sessions.row(id) is none {
+    @has_forgotten(id, session.setup)
+  }
+
   session = @sessions.get(id) else return true
   if @change is some(change) and change.needs((session.turn, id)) { fail :needed_by_change }
 
@@ -293,6 +395,10 @@ fn State.reach(
     }
   }
 
+  claim result == 0 or any first: Position {
+    @chunks.row((id, first)) is some(chunk) and first + chunk.samples.size == result
+  }
+
   var earlier = @chunks.all().under(id).before((id, starting_before)).reversed()
   row = earlier.next() else return 0
   row.key().1 + row.value().samples.size
@@ -314,6 +420,20 @@ pub type Obstacle =
 fn State.is_changing(self) -> Bool { @change is some(change) and change.is_under_way() }
 
 pub fn State.apply(edit self, settings: Settings) fails Obstacle {
+  claim succeeds
+    == ((old self).is_within_limit(settings)
+      and not (old self).is_changing()
+      and any current: Settings { (old self).has_current(current) and current != settings })
+
+  claim if succeeds {
+    @change is some(change)
+      and change.stage is :waiting
+      and change.new_settings == settings
+      and @has_current(change.old_settings)
+  } else {
+    identical(self, old self)
+  }
+
   limit = @limit else fail :no_limit
   (id, latest) = @latest() else fail :no_session
   if @is_changing() { fail :under_way }
@@ -359,6 +479,19 @@ pub fn State.is_held_up(self) -> Bool { @change?.stage is some(:waiting) and @is
 
 // The settings for a controller that's in this session, if it should change them.
 pub fn State.offer(self, id: SessionId) -> Settings? {
+  // **What's offered** is his old settings, or exactly those that he applied, within his limit.
+  claim if result is some(offered) and @waits_within_limit() {
+    @is_latest(id)
+      and @change is some(change)
+      and (offered == change.old_settings
+        or (offered == change.new_settings and @is_within_limit(offered)))
+  }
+
+  // **The way back** is always open to the latest session.
+  claim if @is_latest(id) and @change is some(change) and change.stage is :going_back {
+    result == change.old_settings
+  }
+
   if @latest()?.0 != id or @is_held_up() { return none }
   (try @change).offer()
 }
