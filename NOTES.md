@@ -1,7 +1,7 @@
 # Notes
 
 ## Open questions
-- **May a forgotten session's `start` be refused while a change is under way?** A late copy of one begins a new latest session. That would end the change, or leave the controller in a session that isn't the latest, so he'd be stuck with settings that he never kept. Rule 10 comes first, so it's refused as a `conflict` then, and only then. To know it again, the server keeps each forgotten session's number, period and settings.
+- **May a forgotten session's `start` be refused while a change is under way?** A late copy of one begins a new latest session. That would end the change, or leave the controller in a session that isn't the latest, so he'd be stuck with settings that he never kept. Rule 10 comes first, so it's refused as a `conflict` then, and only then. To know it again, the server keeps each forgotten session's number, period and settings. It doesn't know those that an earlier version forgot.
 - **Should a waiting change be offered when the server is full?** With 10,000 sessions, the `start` of its trial would be refused, so the trial would never run out. Rule 10 comes first, so `ask` gets `none` until he forgets a session, and he's told so. The old settings are offered even then.
 
 ## Rules that must always hold

@@ -1,6 +1,6 @@
 # Breath tuner
 
-A server for a player who uses a sip-and-puff controller. It records the controller's pressure over UDP, cuts out each breath, works out what he meant by it, and replays the breaths under other thresholds and hold times. He can read what was misread, how his strength changed during a session, and which settings would take less effort.
+A server for a player who uses a sip-and-puff controller. It records the controller's pressure over UDP, cuts out each breath, works out what he meant by it, and replays the breaths under other thresholds and hold times. He can read what was misread, how his strength changed during a session, and which settings would take less effort. He can put those on his controller himself, and they go back unless he keeps them.
 
 ## Running it
 
@@ -29,7 +29,7 @@ Then connect with any program that sends lines, such as `nc 127.0.0.1 7001`, and
     Misreads fixed                      0        20        20        20
     New misreads                        0         0        10        20
 
-All three take less pressure than the current settings. *Accurate* has the fewest misreads, *Lightest* takes the least pressure without misreading more than now, and *Balanced* is between them. One that repeats another is left out. Misreads are counted over the replayed sessions together, so a suggestion may misread a breath that's right now, if it fixes at least as many. If no lighter settings are found that are within the limit and as accurate, nothing is suggested. The server never changes the controller's settings itself.
+All three take less pressure than the current settings. *Accurate* has the fewest misreads, *Lightest* takes the least pressure without misreading more than now, and *Balanced* is between them. One that repeats another is left out. Misreads are counted over the replayed sessions together, so a suggestion may misread a breath that's right now, if it fixes at least as many. If no lighter settings are found that are within the limit and as accurate, nothing is suggested. The controller's settings only change if he applies some.
 
 A command with fewer than ten examples in the replayed sessions is *seldom used*, and a suggestion spares it:
 - It keeps its hold time. It keeps its threshold too, unless the limit forces that down. Then a hard threshold becomes the limit, and a soft one becomes the highest that has its room under the limit.
@@ -48,11 +48,46 @@ A command with fewer than ten examples in the replayed sessions is *seldom used*
 | `strength [N]` | See each command's median peak pressure through that session |
 | `suggest [N ...]` | Get lighter settings, from those sessions or the recent ones |
 | `try hard-puff=900/40 ...` | See the same tradeoffs for changes of your own |
-| `forget N` | Delete a session |
+| `apply accurate` | Put that column of this connection's last `suggest` on the controller, on trial. So do `apply balanced` and `apply lightest` |
+| `apply hard-puff=900/40 ...` | Do the same with changes of your own, which needn't be lighter or as accurate |
+| `keep` | Keep the settings that are on trial |
+| `revert` | Go back to the settings from before the last `apply` |
+| `status` | See how the last change is going, and whether it helped |
+| `forget N` | Delete a session. Its number, period and settings are remembered |
 
 Sessions are in the order that the server first saved their `start`, whatever their numbers. The last is the *latest*, and its settings are the *current* ones. Forgetting it makes the one before it count. Sessions saved by a version that kept no such order come first, by number.
 
 Each answer ends with a line that holds only a dot. A line that isn't a command gets the list of commands, and closes the connection.
+
+## Settings on trial
+
+An `apply` is refused if he has no limit or no session, if any threshold would be over his limit, if nothing would change, or if a change is under way. A column is also refused if his limit or his current settings differ from that page's. Otherwise the settings that he applied are the *new* ones, and his current ones at that moment are the *old* ones.
+
+The change begins as *waiting*, and is *under way* in these three states. The last three columns give its state once another session starts, by that session's settings.
+
+| State | The controller is offered | New settings | Old settings | Any others |
+|-|-|-|-|-|
+| waiting | the new | on trial | waiting | dropped |
+| on trial | none | on trial | reverted | dropped |
+| going back | the old | going back | reverted | dropped |
+
+Once it's *kept*, *reverted* or *dropped*, nothing is offered.
+
+- `keep` makes a change that's on trial *kept*.
+- A change on trial starts going back once its sessions add up to five minutes. Each counts through its furthest saved sample, gaps included. The server's clock plays no part.
+- `revert` starts it going back, if it's under way, or if it's kept and the new settings are current. So does a `limit` that a waiting change exceeds.
+- Going back restores exactly the old settings, even if they're over his limit.
+- While a change is under way, `forget` refuses the session that was latest at `apply`, and all later ones.
+- A server that's full (10,000 sessions) couldn't record a trial, so it doesn't offer the new settings until he forgets a session. `apply` and `status` say so.
+
+A change and its state survive a restart. His current settings are still those of the latest `start`.
+
+`status` shows the last change's state, its old and new settings, and any trial time left. Then it compares real play. *Before* covers the recent sessions that were played with exactly the old settings, and *After* those with exactly the new. Breaths and misreads are counted as `report` counts them, and a session whose replay doesn't match is left out, and named.
+
+                     Before  After
+    Labeled breaths      16     10
+    Misread               4      1
+    Percent misread     25%    10%
 
 ## What the controller does
 
@@ -65,17 +100,31 @@ A real device needs firmware or a bridge that follows this rule and sends these 
     start 7 10 soft-sip=300/30 hard-sip=900/20 soft-puff=400/30 hard-puff=1200/20
     data 7 0 0 prompt:hard-puff 500 800 1100 fired:soft-puff
     data 7 4 1500 600 0 undo
+    ask 7
     end 7 7
 
-- `start SESSION PERIOD SETTINGS` begins a session, with a sample every PERIOD ms (1 to 100). Each session needs a number that no saved one has, such as the time in seconds. It may be lower than the last. Start a new one whenever the settings change.
+- `start SESSION PERIOD SETTINGS` begins a session, with a sample every PERIOD ms (1 to 100). Each session needs an unused number, such as the time in seconds. It may be lower than the last. Start a new one whenever the settings change.
 - `data SESSION FIRST …` has consecutive samples, of which the first is number FIRST, counting from 0. A sample may be followed by up to three events: `prompt:COMMAND` when the player is asked to practice one, `fired:COMMAND` when that sample fires one, and `undo`.
 - `end SESSION COUNT` says how many samples there were. A session can have 5,000,000, which is 83 minutes at 1 ms, and the controller has to start a new one by then. Later samples are refused as `malformed`, and the player isn't told.
+- `ask SESSION` asks whether to change settings. See below.
 
 The controller starts and ends a session only between breaths. Half a breath would be judged as a whole one.
 
-The reply repeats the first words, as in `ok data 7 4`, and `ok` means that it's on disk. Send `start` until it's acknowledged. The rest may arrive in any order, and may be sent again, unchanged, until they are. A refusal, such as `no data 7 4 conflict`, ends in `malformed`, `unknown_session`, `conflict` (with what's saved), `full` (10,000 sessions) or `try_again`.
+The reply repeats the first words, as in `ok data 7 4`, and except for an `ask`, `ok` means that it's on disk. Send `start` until it's acknowledged. The rest may arrive in any order, and may be sent again, unchanged, until they are. A refusal, such as `no data 7 4 conflict`, ends in `malformed`, `unknown_session`, `conflict` (with what's saved), `full` (10,000 sessions) or `try_again`.
 
-The controller has each `start` acknowledged before it sends the next, since the order in which they're saved decides which settings are current. A repeated `start` doesn't change that order, but one that arrives after its session was forgotten begins a new latest session.
+The controller has each `start` acknowledged before it sends the next, since the order in which they're saved decides which settings are current. A repeated `start` doesn't change that order, but one that arrives after its session was forgotten begins a new latest session. While a change is under way, that one is refused as a `conflict` instead. If a new session's `start` gets `conflict`, give it another number.
+
+**Taking settings.** Send `ask` about once a second, with the number of the session that the controller is in. It changes nothing, and is refused as `end` is, with `malformed` or `unknown_session`. Only the latest session is ever given settings, as the table under "Settings on trial" says. The reply has none, or all four:
+
+    ok ask 7 none
+    ok ask 7 soft-sip=300/30 hard-sip=900/20 soft-puff=200/30 hard-puff=1200/20
+
+- Given settings for the session that it's in, the controller starts a new session with exactly those, between breaths. It does so even if they're the ones that it has, since that's how the server learns that a change has gone back.
+- It ignores a reply for any other session, which is a late one.
+- It keeps the settings that it was given even if their `start` is refused as `full`, since those are his old ones.
+- It keeps sending samples while he rests, since they're what times a trial.
+
+**Going back needs the server and the link to be working.** A trial only runs down as samples are saved, and the old settings only arrive in the reply to an `ask`. While the server is down or can't save, or the link is broken, the controller stays on the settings that it has.
 
 ## How a breath is labeled
 
@@ -109,7 +158,10 @@ The next try is the next deliberate breath, if that's in the same direction and 
 - **Joining.** Reading a session back gives every saved sample and event at its own position, and nothing else. Consecutive datagrams are joined into one run. Turning a datagram's words into samples and events is only tested.
 - **The verdict.** A recording with no gaps is said to match if, and only if, the controller reported exactly the commands of its rule. A session that doesn't match adds no breaths to those that advice is worked out from. The verdict on a recording with gaps, and the time that's given for a difference, are only tested.
 - **Lost datagrams.** Whatever is lost, each labeled breath is a whole one that the player took, at the time that's given. A session's own start and end count as the edges of a breath. That it gets the label which it would have had with nothing lost is only tested.
-- **Saving.** The reply is `ok` only once the datagram has been recorded, just as it was read, and the store has confirmed the change. No change alters saved samples, events, starts or ends, or leaves him without a limit once he has stated one. Only `forget` removes anything, and only from the session that he named. Starting from an empty store, a session's samples never overlap or run past its end. That valid datagrams are accepted, that "complete" means nothing is missing, and what a `forget` leaves are only tested.
+- **Applying.** Given some settings, an `apply` is accepted if, and only if, they're within his limit, differ from his current ones, and no change is under way. Those are then the new settings, and his current ones are the old. A refusal changes nothing. Which settings his words or a column stand for is only tested.
+- **What's offered.** Only the latest session is offered settings, and they're his old ones, or exactly those that he applied while they're within his limit. A change that's going back always offers it the old ones. An `ask` changes nothing. Writing the reply, and that a waiting change is offered at all, are only tested.
+- **A trial runs out.** The first new session with the new settings gives a waiting change five minutes. Each datagram of samples for a trial's session takes off the time by which that session's furthest sample moves on, and at zero the change is going back. While a change is under way, its settings stay the same, it never gains time, and a repeated `start` changes nothing, even one whose session this version has forgotten. It ends only by his `keep` during the trial, or once other settings than the new ones are current. Until then, `forget` refuses the session that it records as latest at `apply`, and all later ones. The rest of the table of states, `revert`, and that a real run adds up to five minutes are only tested.
+- **Saving.** Except for an `ask`, the reply is `ok` only once the datagram has been recorded, just as it was read, and the store has confirmed the change. No change alters saved samples, events, starts or ends, or leaves him without a limit once he has stated one. Only `forget` removes anything, and only from the session that he named. Starting from an empty store, a session's samples never overlap or run past its end. That valid datagrams are accepted, that "complete" means nothing is missing, and what a `forget` leaves are only tested.
 
 The proofs about saved data assume that Stet's store does what it says, such as having a change on disk before it confirms it.
 
@@ -120,7 +172,9 @@ The proofs about saved data assume that Stet's store does what it says, such as 
 - On drawn input: that datagrams and lines get their answers, and that the search has settings to try under any limit over 50 Pa.
 - Against a plain model of the store: which datagrams are accepted, and what a `forget` leaves.
 - On drawn runs of starts, forgets, power failures and changes of the server's clock: the order of the sessions on each page.
+- Against a plain model of a change (src/trial_model.tests), on drawn runs with power failures: its states, the time left, each reply to an `ask`, and which commands are refused.
+- With a made-up controller whose datagrams and replies come late or twice: that it's offered his old settings after any that he didn't keep.
 - In simulation: crashes, power failures, disk faults and races.
-- By examples: that the search finds good settings, the other tradeoffs, strength, and the other pages.
+- By examples: that the search finds good settings, the other tradeoffs, strength, applying a column, Before and After, and the other pages.
 
 No real controller or player has been tried, only made-up ones.
