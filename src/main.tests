@@ -1444,8 +1444,11 @@ test "a keep that races the end of a trial is either accepted or refused whole" 
 }
 
 test "whatever fails, a trial's time is counted once, and an acknowledged revert holds" {
+  set_time_limit(120s)
   with_server(() => {
-    apply_lighter()
+    state_limit(2000, 2000)
+    start_session(1)
+    expect ask("apply soft-puff=200/30").starts_with("New:")
     _ = simulate(() => [send("start 2 10 {lighter_words}", "a"), send("data 2 5999 0", "b")])
     power_loss()
     start([])
