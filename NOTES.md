@@ -1,8 +1,7 @@
 # Notes
 
 ## Open questions
-- **May a forgotten session's `start` be refused while a change is under way?** A late copy of one begins a new latest session. That would end the change, or leave the controller in a session that isn't the latest, so he'd be stuck with settings that he never kept. Rule 10 comes first, so it's refused as a `conflict` then, and only then. To know it again, the server keeps each forgotten session's number, period and settings. It doesn't know those that an earlier version forgot.
-- **Should a waiting change be offered when the server is full?** With 10,000 sessions, the `start` of its trial would be refused, so the trial would never run out. Rule 10 comes first, so `ask` gets `none` until he forgets a session, and he's told so. The old settings are offered even then.
+- **Is it right to suggest nothing when a pin and the limit can't both be met?** That happens if a pinned threshold is over the limit, or if the limit leaves a pinned soft command no hard threshold above it, or leaves a seldom-used one less than its room. Rules 1, 9 and 12 all hold, so nothing is suggested, even for the other direction, until he unpins it or raises the limit. The page shows his pins, and says that his current settings are over the limit.
 
 ## Rules that must always hold
 1. A suggestion never asks for more pressure than the limit that I stated. Until I state one, nothing is suggested.
@@ -16,19 +15,22 @@
 9. A suggestion changes a command that I've seldom used no more than my limit requires, and leaves a seldom-used soft one its room, as far as the floor of 50 Pa allows.
 10. Settings that I applied never outlast their trial unless I keep them: my controller is then offered exactly my old ones, whatever datagrams come late or twice.
 11. My controller is only ever offered my old settings, or exactly those that I applied while they're within my limit.
+12. A suggestion never changes a command that I've pinned.
 
 ## Other rules
 - The datagrams, the firing rule, the time windows for an undo and a next try, and a change's states are README.md's. The owner has accepted them.
+- For the sake of rule 10, a forgotten session's `start` is refused while a change is under way, and a full server holds new settings back. The owner has accepted both. A session that was forgotten before the server had trials isn't recognized.
 - A session needs an unused number. A `start` that repeats a saved one's is refused as a `conflict`, or taken for a repeat if it's identical, so it doesn't become the latest.
 - The latest session's settings are his current ones even if it has no samples yet.
 - Effort is the threshold of each command that he meant, averaged over his breaths. Hold times don't count toward it, and their cost is shown as added delay. One threshold may rise if the average falls. The page rounds it to whole pascals, so a very small gain can look like none.
 - The recent sessions are the latest ten that have samples, or as many of those as fit in 5,000,000 samples. Sessions that he names have to fit in that too.
-- For a command with ten examples or more, the search tries thresholds from 50% to 120% of the current one, or of the limit if that's lower, kept between 50 Pa and the limit, and hold times two steps either way. A step is a quarter of the hold time, rounded up to 10 ms. So "nothing was found" doesn't mean that nothing exists.
+- For a command that isn't pinned and has ten examples or more, the search tries thresholds from 50% to 120% of the current one, or of the limit if that's lower, kept between 50 Pa and the limit, and hold times two steps either way. A step is a quarter of the hold time, rounded up to 10 ms. So "nothing was found" doesn't mean that nothing exists.
 - The rules for a seldom-used command never give way to find a suggestion. If the threshold that the limit forces on one would cost accuracy that nothing else makes up, nothing is suggested.
-- If his limit or his current settings change while a suggestion is being worked out, he's told to ask again.
+- If his limit, his pins or his current settings change while a suggestion is being worked out, he's told to ask again.
 - An incomplete session is used, apart from the breaths within 3 s after a gap or 4 s before one, and those that take their meaning from them. A breath that's under way when a gap ends counts as part of the gap. The end of a session that's still going counts as a gap.
 - "Late in a session" is its last third, measured from the first command that he meant to the last. A change in strength needs three breaths in both the first third and the last.
 - A `suggest` that's refused, or finds nothing, leaves that connection no column to apply.
+- A column goes by which commands are pinned at the `apply`, so a pin that was added and taken off again since the page doesn't stop it.
 - A trial's sessions are those that start with the new settings after the `apply`. An `end` adds no time to it. The time left is shown rounded up to a second.
 - `keep` followed by other words is refused, since "keep old" would do the opposite of what it says. Words after `revert` or `status` are ignored.
 - A `limit` leaves a change that's already on trial as it is, and he may still keep it.
