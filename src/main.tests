@@ -1462,3 +1462,73 @@ test "whatever fails, a trial's time is counted once, and an acknowledged revert
     expect offered(2) == usual_words or (page != going_back and offered(2) == "none")
   })
 }
+
+// ## Pins
+
+const all_pinned = "Pinned: soft-sip, hard-sip, soft-puff, hard-puff"
+
+test "pins need no limit or session, are shared, and survive a restart" {
+  with_server(() => {
+    expect ask("pin") == "Pinned: none"
+    expect ask("pin hard-puff") == "Pinned: hard-puff"
+    for line in ["pin soft-sip", "pin soft-sip", "unpin hard-sip"] {
+      expect ask(line) == "Pinned: soft-sip, hard-puff"
+    }
+
+    expect ask("pin", "other") == "Pinned: soft-sip, hard-puff"
+    if each(true, false) { power_loss() } else { send_sigterm() }
+    start([])
+    expect ask("pin", "later") == "Pinned: soft-sip, hard-puff"
+    expect ask("unpin soft-sip", "later") == "Pinned: hard-puff"
+    expect ask("Unpin Hard-Puff", "later") == "Pinned: none"
+  })
+}
+
+test "a pin or an unpin that's mistyped or can't be saved changes nothing" {
+  with_server(() => {
+    advice = "Give one of soft-sip, hard-sip, soft-puff and hard-puff, as in:"
+    _ = ask("pin hard-puff")
+    _ = ask("pin soft-sip")
+    for rest in ["sip", "hard-sip soft-puff", "hard-sip hard-sip", "hard-sip=900/20", "none"] {
+      expect ask("pin {rest}") == "{advice} pin soft-sip"
+    }
+
+    for rest in ["", "all", "soft-sip hard-puff", "soft-sip,", "soft-sip-"] {
+      expect ask("unpin {rest}") == "{advice} unpin soft-sip"
+    }
+
+    expect ask("unpin soft-sip") == "Pinned: hard-puff"
+
+    set_disk_fault(:full)
+    expect ask(each("pin soft-sip", "unpin hard-puff")).starts_with("The server couldn't use")
+    expect ask("pin") == "Pinned: hard-puff"
+  })
+}
+
+test "the list of commands has pin and unpin" {
+  with_server(() => {
+    lines = ask("help").lines()
+    for usage in ["pin COMMAND", "unpin COMMAND"] { expect lines.any(it => it.starts_with(usage)) }
+  })
+}
+
+test "of pins that are set at once, none is lost" {
+  with_server(() => {
+    names = tuning.commands.map(it => it.name())
+    _ = simulate(only: [], () => tasks.map(names, name => ask("pin {name}", name)))
+    expect ask("pin") == all_pinned
+  })
+}
+
+test "whatever fails, an acknowledged pin holds, and so do the others" {
+  with_server(() => {
+    expect ask("pin hard-puff") == "Pinned: hard-puff"
+    page = simulate(() => ask("pin soft-sip"))
+
+    power_loss()
+    start([])
+    both = "Pinned: soft-sip, hard-puff"
+    now = ask("pin", "later")
+    expect now == both or (page != both and now == "Pinned: hard-puff")
+  })
+}

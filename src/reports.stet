@@ -9,12 +9,17 @@ import ./search
 import ./strength
 import ./tradeoffs { History }
 import ./trials { Change, Stage }
-import ./tuning { Command, Direction, Force, Limit, Settings }
+import ./tuning { Command, Direction, Force, Limit, Pins, Settings }
 
 const max_listed_misreads = 10
 
 pub fn limit(stated: Limit) -> Text {
   "Your comfortable limit is {stated.sip} Pa for sips and {stated.puff} Pa for puffs."
+}
+
+pub fn pinned(pins: Pins) -> Text {
+  names = tuning.commands.filter(it => pins.has(it)).map(it => it.name())
+  "Pinned: {if names.is_empty() { "none" } else { names.join(", ") }}"
 }
 
 pub fn sessions(rows: [(SessionId, Session)]) -> Text {

@@ -5,7 +5,7 @@ import ./advice
 import ./packets { Chunk, Packet, Position, SessionId, Setup }
 import ./recordings { Run }
 import ./trials { Change }
-import ./tuning { Limit, Settings }
+import ./tuning { Command, Limit, Pins, Settings }
 
 const max_sessions = 10_000
 
@@ -43,6 +43,8 @@ pub type State {
 
   // What each forgotten session began with, so that a late copy of its start can be recognized.
   forgotten_starts: store.Table<SessionId, List<Setup>, store.OnDisk> = store.Table(),
+
+  pub readonly pins: Pins = Set(),
 }
 
 pub State is store.Tables
@@ -50,8 +52,17 @@ pub State is store.Tables
 pub State is saved_state.Stored {
   fn rules(before: State, after: State, edit tx: saved_state.Tx) {
     // A new field won't compile until it's listed here.
-    State { limit, sessions, chunks, forgets, last_forgotten, change: _, forgotten_starts: _ } =
-      after
+    State {
+      limit,
+      sessions,
+      chunks,
+      forgets,
+      last_forgotten,
+      change: _,
+      forgotten_starts: _,
+      pins: _,
+    } = after
+
     forgotten: SessionId? = if forgets != before.forgets { last_forgotten } else { none }
 
     samples_stay = chunks.all_changes(before.chunks, ((id, _), was, now) => {
@@ -402,6 +413,12 @@ fn State.reach(
   var earlier = @chunks.all().under(id).before((id, starting_before)).reversed()
   row = earlier.next() else return 0
   row.key().1 + row.value().samples.size
+}
+
+// ## Pins
+
+pub fn State.set_pin(edit self, command: Command, is_pinned: Bool) {
+  if is_pinned { @pins.add(command) } else { @pins.swap_remove(command) }
 }
 
 // ## Settings on trial

@@ -30,6 +30,9 @@ const help = """
   report [N]        show what was misread in session N, or in the latest
   strength [N]      show how your strength changed during it
   suggest [N ...]   suggest lighter settings, from those sessions or the recent ones
+  pin COMMAND       have suggestions leave that command as it is, as in: pin soft-sip
+  unpin COMMAND     let them tune it again
+  pin               show what's pinned
   try CHANGE ...    replay the recent ones with your own changes, as in: try hard-puff=900/40
   apply COLUMN      put a suggestion on your controller, on trial, as in: apply accurate
   apply CHANGE ...  do the same with your own changes
@@ -105,6 +108,9 @@ fn respond(words: [Str], edit last_advice: Advice?) -> Text {
       last_advice = given
       given.page
     }
+    ["pin"] => reports.pinned(database.state().pins)
+    ["pin", ..] => set_pin(words, is_pinned: true)
+    ["unpin", ..] => set_pin(words, is_pinned: false)
     ["try", ..] => try_changes(words[1..])
     ["apply", ..] => apply(words[1..], last_advice)
     ["keep", ..] => keep(words[1..])
@@ -133,6 +139,21 @@ fn set_limit(words: [Str]) -> Text {
 
   restored = database.change(rules.no_caller(), (state, _) => state.set_limit(limit))
   reports.new_limit(limit, restored)
+}
+
+// ## Pins
+
+// The first word is `pin` or `unpin`.
+fn set_pin(words: [Str], is_pinned: Bool) -> Text {
+  named = if words is [_, word] { tuning.parse_command(word) } else { none }
+  command = named else fail Refusal {
+    reason: "Give one of soft-sip, hard-sip, soft-puff and hard-puff, as in: {words[0]} soft-sip",
+  }
+
+  database.change(rules.no_caller(), (state, _) => {
+    state.set_pin(command, is_pinned)
+    reports.pinned(state.pins)
+  })
 }
 
 // ## Reading sessions

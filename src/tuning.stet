@@ -37,6 +37,9 @@ pub data Settings { sip: Triggers, puff: Triggers }
 // The most pressure that the player finds comfortable, in each direction.
 pub data Limit { sip: Threshold, puff: Threshold }
 
+// The commands that a suggestion has to leave as they are.
+pub type Pins = Set<Command>
+
 pub fn Triggers.trigger(self, force: Force) -> Trigger {
   match force {
     :soft => @soft
