@@ -1,7 +1,7 @@
 // Chooses settings to suggest, and checks each one against the promises made to the player.
 import ./labels { Labeled }
 import ./search
-import ./tuning { Limit, Settings }
+import ./tuning { Limit, Pins, Settings }
 
 pub type Goal = accurate | balanced | lightest
 
@@ -34,7 +34,12 @@ spec fn is_sparing(
 }
 
 // Returns up to three different suggestions, from the most accurate to the lightest.
-pub fn suggest(labeled: [Labeled], current: Settings, limit: Limit) -> List<Suggestion> {
+pub fn suggest(
+  labeled: [Labeled],
+  current: Settings,
+  limit: Limit,
+  pins: Pins,
+) -> List<Suggestion> {
   // **Comfort.** No threshold is over the limit for its direction.
   claim every it in result {
     max(it.settings.sip.soft.threshold, it.settings.sip.hard.threshold) <= limit.sip
@@ -53,7 +58,7 @@ pub fn suggest(labeled: [Labeled], current: Settings, limit: Limit) -> List<Sugg
   // **No crash.** The search can't trip the check below, or any other.
   claim never panics
 
-  proposed = propose(labeled, current, limit)
+  proposed = propose(labeled, current, limit, pins)
 
   // The search counts in its own faster way, and that's proved right. Replaying its few answers in
   // the plain way costs little, and also protects a build that hasn't been proved.
@@ -73,7 +78,7 @@ fn keeps_promises(settings: Settings, labeled: [Labeled], current: Settings, lim
 data Pairing { settings: Settings, misreads: Int, effort: Int }
 
 // Pairs each sip candidate with each puff candidate.
-fn pairings_of(labeled: [Labeled], current: Settings, limit: Limit) -> List<Pairing> {
+fn pairings_of(labeled: [Labeled], current: Settings, limit: Limit, pins: Pins) -> List<Pairing> {
   claim every it in result {
     is_comfortable(it.settings, limit)
       and is_sparing(it.settings, labeled, current, limit)
@@ -81,9 +86,9 @@ fn pairings_of(labeled: [Labeled], current: Settings, limit: Limit) -> List<Pair
       and it.effort == effort(labeled, it.settings)
   }
 
-  puffs = search.frontier(labeled, :puff, current.puff, limit.puff)
+  puffs = search.frontier(labeled, :puff, current.puff, limit.puff, pins)
   var pairings = List<Pairing>()
-  for sip in search.frontier(labeled, :sip, current.sip, limit.sip) {
+  for sip in search.frontier(labeled, :sip, current.sip, limit.sip, pins) {
     for puff in puffs {
       settings = Settings { sip: sip.triggers, puff: puff.triggers }
       proof directions_add_up(labeled, settings)
@@ -111,22 +116,22 @@ proof fn directions_add_up(labeled: [Labeled], settings: Settings) {
   if labeled.size > 0 { directions_add_up(labeled[..labeled.size - 1], settings) }
 }
 
-fn improvements(labeled: [Labeled], current: Settings, limit: Limit) -> List<Pairing> {
+fn improvements(labeled: [Labeled], current: Settings, limit: Limit, pins: Pins) -> List<Pairing> {
   claim every it in result { keeps_promises(it.settings, labeled, current, limit) }
   claim every it in result { is_sparing(it.settings, labeled, current, limit) }
   claim every it in result { 0 <= it.misreads <= labeled.size }
 
   misreads_now = misreads(labeled, current)
   effort_now = effort(labeled, current)
-  pairings_of(labeled, current, limit)
+  pairings_of(labeled, current, limit, pins)
     .filter(it => it.misreads <= misreads_now and it.effort < effort_now)
 }
 
-fn propose(labeled: [Labeled], current: Settings, limit: Limit) -> List<Suggestion> {
+fn propose(labeled: [Labeled], current: Settings, limit: Limit, pins: Pins) -> List<Suggestion> {
   claim every it in result { keeps_promises(it.settings, labeled, current, limit) }
   claim every it in result { is_sparing(it.settings, labeled, current, limit) }
 
-  pairings = improvements(labeled, current, limit)
+  pairings = improvements(labeled, current, limit, pins)
   accurate = pairings.min_by(it => (it.misreads, it.effort)) else return []
   lightest = lightest_within(pairings, Int.max_value())
   balanced = lightest_within(pairings, (accurate.misreads + lightest.misreads) / 2)

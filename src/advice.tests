@@ -1,4 +1,4 @@
-import ./fixtures { example, random_examples, usual }
+import ./fixtures { example, no_pins, random_examples, usual }
 import ./labels { Intent }
 
 const roomy = Limit { sip: 3000, puff: 3000 }
@@ -9,7 +9,7 @@ fn puffs(count: Size, intent: Intent, strength: Int) -> List<Labeled> {
 }
 
 fn puff_thresholds(labeled: [Labeled], limit: Limit) -> List<(Goal, Int, Int)> {
-  suggest(labeled, usual, limit).map(it => {
+  suggest(labeled, usual, limit, no_pins).map(it => {
     (it.goal, Int(it.settings.puff.soft.threshold), Int(it.settings.puff.hard.threshold))
   })
 }
@@ -47,8 +47,9 @@ test "a sip limit that's just his soft threshold doesn't cost him the advice on 
 }
 
 test "nothing is suggested from too few breaths, or if nothing lighter is as accurate" {
-  expect suggest(puffs(each(0, 9), :command(:soft), 500), usual, roomy).is_empty()
-  expect suggest(puffs(20, :command(:soft), 400) + puffs(1, :nothing, 399), usual, roomy).is_empty()
+  expect suggest(puffs(each(0, 9), :command(:soft), 500), usual, roomy, no_pins).is_empty()
+  expect suggest(puffs(20, :command(:soft), 400) + puffs(1, :nothing, 399), usual, roomy, no_pins)
+    .is_empty()
 }
 
 test "the check rejects settings that break any one promise" {
@@ -71,6 +72,6 @@ test "the search passes the check, whatever the settings and the limit" (
   limit: Limit,
 ) {
   labeled = random_examples(seed, 90)
-  expect suggest(labeled, current, limit).size <= 3
-  expect suggest(labeled, usual, limit).size <= 3
+  expect suggest(labeled, current, limit, no_pins).size <= 3
+  expect suggest(labeled, usual, limit, no_pins).size <= 3
 }

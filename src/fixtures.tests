@@ -2,12 +2,14 @@
 import random
 import ./breaths { Breath }
 import ./labels { Intent, Label, Labeled }
-import ./tuning { Command, Direction, Pressure, Settings, Trigger, Triggers }
+import ./tuning { Command, Direction, Pins, Pressure, Settings, Trigger, Triggers }
 
 pub const soft_sip = Command { force: :soft, direction: :sip }
 pub const hard_sip = Command { force: :hard, direction: :sip }
 pub const soft_puff = Command { force: :soft, direction: :puff }
 pub const hard_puff = Command { force: :hard, direction: :puff }
+
+pub const no_pins: Pins = Set()
 
 pub const usual_words = "soft-sip=300/30 hard-sip=900/20 soft-puff=400/30 hard-puff=1200/20"
 

@@ -1532,3 +1532,114 @@ test "whatever fails, an acknowledged pin holds, and so do the others" {
     expect now == both or (page != both and now == "Pinned: hard-puff")
   })
 }
+
+// ## Suggestions around pins
+
+fn play_every_command() {
+  state_limit(2000, 2000)
+  play_steady(1, usual, [
+    Steady { count: 12, pressure: -400 },
+    Steady { count: 12, pressure: -1000 },
+    Steady { count: 12, pressure: 500 },
+    Steady { count: 12, pressure: 1300 },
+  ])
+}
+
+fn pin(name: Str, connection: Str = "player") {
+  expect ask("pin {name}", connection).contains(name)
+}
+
+const around_soft_puff = "soft-sip=150/30 hard-sip=450/20 soft-puff=400/30 hard-puff=600/20"
+const nothing_found = "No lighter settings were found that are within your limit and as accurate."
+
+test "a suggestion leaves a pinned command alone, until he unpins it" {
+  with_server(() => {
+    play_every_command()
+    pin("soft-puff")
+    pinned = ask("suggest")
+    expect pinned.lines().has("Pinned: soft-puff")
+    expect offers(pinned) == "Accurate: {around_soft_puff}"
+    expect row_of(pinned, "Average pressure needed (Pa)") == ["700", "400"]
+
+    expect ask("unpin soft-puff") == "Pinned: none"
+    free = ask("suggest")
+    expect not free.contains("Pinned")
+    expect offers(free) == "Accurate: {around_soft_puff.replace("400/30", "200/30")}"
+    expect row_of(free, "Average pressure needed (Pa)") == ["700", "350"]
+  })
+}
+
+test "soft commands are tuned under pinned hard ones, and nothing is suggested if all are pinned" {
+  with_server(() => {
+    play_every_command()
+    pin("hard-sip")
+    pin("hard-puff")
+    expect offers(ask("suggest"))
+      == "Accurate: soft-sip=150/30 hard-sip=900/20 soft-puff=200/30 hard-puff=1200/20"
+
+    pin("soft-puff")
+    pin("soft-sip")
+    expect ask("suggest").lines()[2..] == [all_pinned, "", nothing_found]
+  })
+}
+
+test "a pin holds the new numbers once his current settings change" {
+  with_server(() => {
+    play_every_command()
+    pin("soft-puff")
+    start_with(2, usual_with("soft-puff=450/40").words())
+    expect offers(ask("suggest"))
+      == "Accurate: soft-sip=150/30 hard-sip=450/20 soft-puff=450/40 hard-puff=600/20"
+  })
+}
+
+test "he isn't told that a pinned command needs more examples" {
+  with_server(() => {
+    play_first_session()
+    pin("soft-sip")
+    page = ask("suggest")
+    expect page.lines().filter(line => line.starts_with("Tuning")) == [
+      "Tuning hard-sip takes at least 10 examples of it.",
+      "Tuning hard-puff takes at least 10 examples of it.",
+    ]
+    expect offers(page) == "Accurate: {lighter_words}"
+  })
+}
+
+test "nothing is suggested if his limit would move a pinned command, or take its room" {
+  with_server(() => {
+    play_first_session()
+    (name, lowest_limit) = each(("hard-sip", 900), ("soft-sip", 450))
+    pin(name)
+    state_limit(lowest_limit, 2000)
+    expect offers(ask("suggest"))
+      == "Accurate: soft-sip=300/30 hard-sip={lowest_limit}/20 soft-puff=200/30 hard-puff=1200/20"
+
+    state_limit(lowest_limit - 1, 2000)
+    page = ask("suggest")
+    expect page.contains("Your current settings ask for more than that.\nPinned: {name}\n")
+    expect offers(page) == nothing_found
+
+    expect ask("unpin {name}") == "Pinned: none"
+    expect offers(ask("suggest")).starts_with("Accurate:")
+  })
+}
+
+test "pins have no effect on a try, on his own changes or on a change that's under way" {
+  with_server(() => {
+    play_every_command()
+    tried = ask("try soft-puff=300/30")
+    pin("soft-puff")
+    expect ask("try soft-puff=300/30") == tried
+    expect row_of(tried, "soft-puff (Pa/ms)") == ["400/30", "300/30"]
+    expect ask("apply soft-puff=300/30").starts_with("New:")
+
+    pin("hard-sip")
+    changed = "soft-sip=300/30 hard-sip=900/20 soft-puff=300/30 hard-puff=1200/20"
+    expect progress() == "is waiting for your controller." and offered(1) == changed
+
+    start_with(2, changed)
+    send_zeros(2, 29_999, 30_000)
+    expect offered(2) == usual_words
+  })
+}

@@ -173,6 +173,7 @@ pub fn suggestions(
   history: History,
   current: Settings,
   stated: Limit,
+  pins: Pins,
   found: [Suggestion],
 ) -> Text {
   var lines: List<Text> = [basis(history), limit(stated)]
@@ -180,7 +181,9 @@ pub fn suggestions(
     lines.push("Your current settings ask for more than that.")
   }
 
+  if not pins.is_empty() { lines.push(pinned(pins)) }
   for command in tuning.commands {
+    if pins.has(command) { continue }
     if history.labeled.count(it => it.is_meant_as(command)) < search.min_examples {
       lines.push("Tuning {command.name()} takes at least {search.min_examples} examples of it.")
     }

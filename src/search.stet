@@ -4,7 +4,7 @@ part proofs/search
 
 import ./breaths { Bands, Breath }
 import ./labels { Labeled }
-import ./tuning { Command, Direction, Force, HoldMs, Threshold, Trigger, Triggers }
+import ./tuning { Command, Direction, Force, HoldMs, Pins, Threshold, Trigger, Triggers }
 
 // With fewer examples of a command than this, its trigger changes only as the limit requires.
 pub const min_examples = 10
@@ -69,13 +69,14 @@ pub fn frontier(
   direction: Direction,
   current: Triggers,
   limit: Threshold,
+  pins: Pins,
 ) -> List<Candidate> {
   claim every it in result { it.is_true(labeled, direction, limit) }
   claim every it in result {
     spares_seldom_used(it.triggers, labeled, direction, current, limit)
   }
 
-  var all = candidates(labeled, direction, current, limit), best = List<Candidate>()
+  var all = candidates(labeled, direction, current, limit, pins), best = List<Candidate>()
   all.sort_by(it => (it.effort, it.misreads, distance(it.triggers, current)))
   for candidate in all {
     if best.last() is some(lighter) and lighter.misreads <= candidate.misreads { continue }
@@ -113,17 +114,29 @@ data Choices { thresholds: List<Threshold>, holds: List<HoldMs>, uses: Size }
 
 // He breathes to suit the settings that he has, so a replay says little about very different ones.
 // Thresholds go from half to 120% of the current one, and hold times from about half to 150%.
-fn choices(labeled: [Labeled], command: Command, triggers: Triggers, limit: Threshold) -> Choices {
+fn choices(
+  labeled: [Labeled],
+  command: Command,
+  triggers: Triggers,
+  limit: Threshold,
+  pins: Pins,
+) -> Choices {
   claim every it in result.thresholds { it <= limit }
   claim are_holds(result.holds)
   claim result.uses == labeled.count(it => it.is_meant_as(command))
-  claim if result.uses < min_examples {
+  claim if result.uses < min_examples and not pins.has(command) {
     (every it in result.holds { it == triggers.trigger(command.force).hold_ms })
       and every it in result.thresholds { it == kept_threshold(command.force, triggers, limit) }
   }
 
   current = triggers.trigger(command.force)
   uses = labeled.count(it => it.is_meant_as(command))
+  if pins.has(command) {
+    // Neither the pin nor the limit gives way, so there may be nothing to try.
+    thresholds: List<Threshold> = if current.threshold <= limit { [current.threshold] } else { [] }
+    return Choices { thresholds, holds: [current.hold_ms], uses }
+  }
+
   if uses < min_examples {
     threshold = kept_threshold(command.force, triggers, limit)
     return Choices { thresholds: [threshold], holds: [current.hold_ms], uses }
@@ -148,21 +161,23 @@ fn candidates(
   direction: Direction,
   current: Triggers,
   limit: Threshold,
+  pins: Pins,
 ) -> List<Candidate> {
   claim every it in result { it.is_true(labeled, direction, limit) }
   claim every it in result {
     spares_seldom_used(it.triggers, labeled, direction, current, limit)
   }
 
-  soft = choices(labeled, Command { force: :soft, direction }, current, limit)
-  hard = choices(labeled, Command { force: :hard, direction }, current, limit)
+  soft = choices(labeled, Command { force: :soft, direction }, current, limit, pins)
+  hard = choices(labeled, Command { force: :hard, direction }, current, limit, pins)
   var found = List<Candidate>()
   for low in soft.thresholds {
     for high in hard.thresholds {
       if low >= high { continue }
 
-      // At the limit, a seldom-used soft command already has all the room that it can be given.
-      if soft.uses < min_examples and high < limit and low > highest_soft(high, current) {
+      // A seldom-used soft command keeps its room, unless no thresholds could give it more.
+      is_widest = low == tuning.rest_band and high == limit
+      if soft.uses < min_examples and not is_widest and low > highest_soft(high, current) {
         continue
       }
 

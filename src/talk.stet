@@ -14,7 +14,7 @@ import ./recordings { Recording, Run }
 import ./reports
 import ./state { database, Obstacle, Session, State }
 import ./tradeoffs { History }
-import ./tuning { Limit, Settings }
+import ./tuning { Limit, Pins, Settings }
 
 const max_line_size = 262_144  // This has room to name every session.
 const max_recent_sessions = 10
@@ -249,12 +249,13 @@ fn history_of(sessions: [Loaded]) -> History {
 }
 
 // All that a suggestion is worked out from, as it was at one moment.
-data Basis { limit: Limit, current: Settings, sessions: List<Loaded> }
+data Basis { limit: Limit, current: Settings, pins: Pins, sessions: List<Loaded> }
 
 fn load_basis(words: [Str]) -> Basis {
   store.read_state(database.state(), state => Basis {
     limit: stated_limit(state),
     current: current_settings(state),
+    pins: state.pins,
     sessions: load_several(state, words),
   })
 }
@@ -265,7 +266,7 @@ data Advice { page: Text, suggestions: List<Suggestion>, limit: Limit, current: 
 fn suggest(basis: Basis) -> Advice {
   // **Never stale.** The page is for the limit and the settings that are saved once the work is
   // done.
-  claim before advice.suggest(_, current, limit) {
+  claim before advice.suggest(_, current, limit, _) {
     current == basis.current and limit == basis.limit
   }
 
@@ -279,11 +280,11 @@ fn suggest(basis: Basis) -> Advice {
       and now.has_current(basis.current)
   }
 
-  Basis { limit, current, sessions } = basis
+  Basis { limit, current, pins, sessions } = basis
   (page, suggestions) = compute(() => {
     history = history_of(sessions)
-    found = advice.suggest(history.labeled, current, limit)
-    (reports.suggestions(history, current, limit, found), found)
+    found = advice.suggest(history.labeled, current, limit, pins)
+    (reports.suggestions(history, current, limit, pins, found), found)
   })
 
   // The work can take seconds, and the promises are about the limit and settings that he has now.
