@@ -1643,3 +1643,47 @@ test "pins have no effect on a try, on his own changes or on a change that's und
     expect offered(2) == usual_words
   })
 }
+
+const other_pins = "Your pins have changed since then. Type: suggest"
+
+test "a column can't be applied once another connection has pinned a command" {
+  with_server(() => {
+    play_every_command()
+    _ = ask("suggest")
+    pin("soft-puff", "other")
+    expect ask("apply accurate") == other_pins and offered(1) == "none"
+
+    _ = ask("suggest")
+    expect ask("apply accurate").starts_with("New:") and offered(1) == around_soft_puff
+  })
+}
+
+test "a column needs just the pins of its page, however he came by them" {
+  with_server(() => {
+    play_every_command()
+    pin("hard-sip")
+    pin("soft-puff")
+    shown = offers(ask("suggest"))
+    expect ask("unpin hard-sip") == "Pinned: soft-puff"
+    expect ask("apply accurate") == other_pins
+    pin("soft-sip")
+    expect ask("apply accurate") == other_pins
+
+    pin("hard-sip")
+    expect ask("unpin soft-sip") == "Pinned: hard-sip, soft-puff"
+    expect ask("apply accurate").starts_with("New:") and shown == "Accurate: {offered(1)}"
+  })
+}
+
+test "an apply that races a pin is either accepted or refused whole" {
+  with_server(() => {
+    play_first_session()
+    _ = ask("suggest")
+    (page, _) = simulate(
+      only: [],
+      () => tasks.all(() => ask("apply accurate"), () => ask("pin soft-puff", "other")),
+    )
+    expect offered(1) == if page == other_pins { "none" } else { lighter_words }
+    expect ask("pin") == "Pinned: soft-puff"
+  })
+}

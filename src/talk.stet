@@ -260,8 +260,14 @@ fn load_basis(words: [Str]) -> Basis {
   })
 }
 
-// A page of suggestions, and the limit and settings that they're for.
-data Advice { page: Text, suggestions: List<Suggestion>, limit: Limit, current: Settings }
+// A page of suggestions, and the limit, settings and pins that they're for.
+data Advice {
+  page: Text,
+  suggestions: List<Suggestion>,
+  limit: Limit,
+  current: Settings,
+  pins: Pins,
+}
 
 fn suggest(basis: Basis) -> Advice {
   // **Never stale.** The page is for the limit and the settings that are saved once the work is
@@ -287,13 +293,17 @@ fn suggest(basis: Basis) -> Advice {
     (reports.suggestions(history, current, limit, pins, found), found)
   })
 
-  // The work can take seconds, and the promises are about the limit and settings that he has now.
+  // The work can take seconds, and the promises are about what he has now.
   now = database.state()
   if stated_limit(now) != limit or current_settings(now) != current {
     fail Refusal { reason: "Your limit or your settings changed meanwhile. Ask again." }
   }
 
-  Advice { page, suggestions, limit, current }
+  if now.pins != pins {
+    fail Refusal { reason: "Your pins changed meanwhile. Ask again." }
+  }
+
+  Advice { page, suggestions, limit, current, pins }
 }
 
 fn with_changes(base: Settings, words: [Str]) -> Settings {
@@ -317,18 +327,28 @@ fn try_changes(words: [Str]) -> Text {
 fn chosen_settings(state: State, words: [Str], last_advice: Advice?) -> Settings {
   current = current_settings(state)
   if words is [word] and Goal.from_name(word) is some(goal) {
-    return column_of(last_advice, goal, stated_limit(state), current)
+    return column_of(last_advice, goal, stated_limit(state), current, state.pins)
   }
 
   with_changes(current, words)
 }
 
-fn column_of(last_advice: Advice?, goal: Goal, limit: Limit, current: Settings) -> Settings {
+fn column_of(
+  last_advice: Advice?,
+  goal: Goal,
+  limit: Limit,
+  current: Settings,
+  pins: Pins,
+) -> Settings {
   given = last_advice else fail Refusal { reason: "Get a suggestion first. Type: suggest" }
   column = given.suggestions.first_where(it => it.goal == goal)
     else fail Refusal { reason: "Your last suggestions had no such column." }
   if given.limit != limit or given.current != current {
     fail Refusal { reason: "Your limit or your settings have changed since then. Type: suggest" }
+  }
+
+  if given.pins != pins {
+    fail Refusal { reason: "Your pins have changed since then. Type: suggest" }
   }
 
   column.settings

@@ -87,3 +87,23 @@ test "a suggestion is still given if the changes leave his limit and settings as
   collect("data 8 0 1 2 3")
   expect suggest(basis).page == page and page.contains("Accurate:")
 }
+
+test "a suggestion is withheld if his pins change meanwhile" {
+  record_two_sessions()
+  ask("pin hard-sip")
+  basis = load_basis([])
+  for line in each("pin soft-puff", "unpin hard-sip", "unpin hard-sip\npin soft-sip").lines() {
+    ask(line)
+  }
+
+  expect suggest(basis) fails Refusal { reason: "Your pins changed meanwhile. Ask again." }
+  expect suggest(load_basis([])) succeeds
+}
+
+test "a suggestion is still given if he ends up with the same pins, in any order" {
+  record_two_sessions()
+  for line in ["pin soft-sip", "pin hard-sip"] { ask(line) }
+  basis = load_basis([])
+  for line in ["unpin soft-sip", "pin soft-sip", "pin hard-sip"] { ask(line) }
+  expect suggest(basis).page.contains("Accurate:")
+}
