@@ -547,6 +547,14 @@ fn check_counts(page: Str, labeled: [(Blow, Label)], columns: [Settings]) {
     == wrong.map(it => "{it.count(((blow, label)) => model.is_right(blow, label, columns[0]))}")
 }
 
+fn suggested_in(page: Str) -> List<Settings> {
+  page.lines().filter_map(line => {
+    words = line.words().list()
+    if words.first() is not some("Accurate:" | "Balanced:" | "Lightest:") { return none }
+    tuning.parse_settings(words[1..]) else panic("bad settings in:\n{page}")
+  })
+}
+
 // Judges a page by the model alone, and returns how many suggestions it has.
 fn check_promises(page: Str, used: [Played], current: Settings, limit: Limit) -> Int {
   for it in used {
@@ -556,12 +564,7 @@ fn check_promises(page: Str, used: [Played], current: Settings, limit: Limit) ->
   labeled = labeled_in(used)
   expect labeled.size < 2 or page.contains("Replayed {labeled.size} labeled breaths")
 
-  suggested = page.lines().filter_map(line => {
-    words = line.words().list()
-    if words.first() is not some("Accurate:" | "Balanced:" | "Lightest:") { return none }
-    tuning.parse_settings(words[1..]) else panic("bad settings in:\n{page}")
-  })
-
+  suggested = suggested_in(page)
   expect page.ends_with("within your limit and as accurate.") == suggested.is_empty()
   if suggested.is_empty() { return 0 }
 
@@ -1641,6 +1644,48 @@ test "pins have no effect on a try, on his own changes or on a change that's und
     start_with(2, changed)
     send_zeros(2, 29_999, 30_000)
     expect offered(2) == usual_words
+  })
+}
+
+// Pins some commands, frees the rest, and counts the suggestions that he gets with any pinned.
+fn ask_around_drawn_pins(seed: u32) -> Int {
+  var rng = random.new(seed), pinned = List<Text>()
+  played = play_sessions(edit rng)
+  current = (played.last() else panic("no sessions")).game.setup.settings
+  limit = Limit { sip: draw_limit(edit rng, current.sip), puff: draw_limit(edit rng, current.puff) }
+  state_limit(limit.sip, limit.puff)
+  for name in ["soft-sip", "hard-sip", "soft-puff", "hard-puff"] {
+    if rng.chance(0.35) { pinned.push(name) }
+    _ = ask(if pinned.has(name) { "pin {name}" } else { "unpin {name}" })
+  }
+
+  page = ask("suggest")
+  found = check_promises(page, played, current, limit)
+  if pinned.is_empty() {
+    expect not page.contains("Pinned")
+    return 0
+  }
+
+  expect page.lines().has("Pinned: {pinned.join(", ")}")
+  for name in pinned { expect not page.contains("Tuning {name}") }
+  for it in suggested_in(page) { model.expect_pinned(pinned, current, it) }
+  found
+}
+
+test "each suggestion on the page keeps his pins, and all the other promises too" (seed: u32) {
+  with_server(() => { _ = ask_around_drawn_pins(seed) })
+}
+
+// A server that suggested nothing while there's a pin would pass the test above.
+test "many such sessions do get suggestions around their pins" {
+  with_server(() => {
+    var helped = 0
+    for seed in 0..20 {
+      if ask_around_drawn_pins(u32(seed)) > 0 { helped += 1 }
+      for id in session_ids { _ = ask("forget {id}") }
+    }
+
+    expect helped > 5
   })
 }
 

@@ -176,3 +176,12 @@ pub fn expect_spared(
     expect suggested.hard.threshold >= min((soft * over).ceil_div(under), limit)
   }
 }
+
+// ## Commands that he has pinned
+
+pub fn expect_pinned(names: [Text], current: Settings, suggested: Settings) {
+  if names.has("soft-sip") { expect suggested.sip.soft == current.sip.soft }
+  if names.has("hard-sip") { expect suggested.sip.hard == current.sip.hard }
+  if names.has("soft-puff") { expect suggested.puff.soft == current.puff.soft }
+  if names.has("hard-puff") { expect suggested.puff.hard == current.puff.hard }
+}

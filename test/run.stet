@@ -71,12 +71,22 @@ fn check_trial(port: net.Port, socket: net.Socket) {
   for id in [10, 11] { check_page(ask(port, "forget {id}"), "Forgot") }
 }
 
+// He pinned soft-sip before the server was killed.
+fn check_pin(port: net.Port) {
+  page = ask(port, "suggest")
+  check_page(page, "\nPinned: soft-sip\n")
+  thresholds = row(page, "soft-sip")
+  check(thresholds.size > 1 and thresholds.all(it => it == thresholds[0]), page)
+  check_page(ask(port, "unpin soft-sip"), "Pinned: none")
+}
+
 fn main() {
   port = settings.port("PORT") else panic("PORT isn't set")
   var server = start_server(port)
   :ok(socket) = Udp.connect("127.0.0.1", port) else panic("can't open a socket")
   link.deliver(socket, player.session(1, longest_session, 1))
   check_page(ask(port, "limit 700 900"), "700 Pa for sips")
+  check_page(ask(port, "pin soft-sip"), "Pinned: soft-sip")
 
   _ = exec.stop(server, :kill, 10s)
   server = start_server(port)
@@ -84,6 +94,7 @@ fn main() {
   check_page(report, "13:53:20 recorded, complete.")
   check_page(report, "The replay matches the controller exactly:")
   check(ask(port, "strength").count("% weaker") == 4, "not every command is weaker")
+  check_pin(port)
   advice = ask(port, "suggest")
   check_promises(advice)
 
