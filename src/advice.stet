@@ -1,7 +1,7 @@
 // Chooses settings to suggest, and checks each one against the promises made to the player.
 import ./labels { Labeled }
 import ./search
-import ./tuning { Limit, Pins, Settings }
+import ./tuning { Command, Limit, Pins, Settings }
 
 pub type Goal = accurate | balanced | lightest
 
@@ -33,6 +33,11 @@ spec fn is_sparing(
     and search.spares_seldom_used(settings.puff, labeled, :puff, current.puff, limit.puff)
 }
 
+pub spec fn keeps_pins(settings: Settings, current: Settings, pins: Pins) -> Bool {
+  search.keeps_pins(settings.sip, :sip, current.sip, pins)
+    and search.keeps_pins(settings.puff, :puff, current.puff, pins)
+}
+
 // Returns up to three different suggestions, from the most accurate to the lightest.
 pub fn suggest(
   labeled: [Labeled],
@@ -54,6 +59,13 @@ pub fn suggest(
 
   // **Seldom-used commands** change no more than the limit requires, and a soft one has its room.
   claim every it in result { is_sparing(it.settings, labeled, current, limit) }
+
+  // **Pins.** A pinned command has exactly its current threshold and hold time.
+  claim every it in result {
+    every command: Command {
+      if pins.has(command) { it.settings.trigger(command) == current.trigger(command) }
+    }
+  }
 
   // **No crash.** The search can't trip the check below, or any other.
   claim never panics
@@ -82,6 +94,7 @@ fn pairings_of(labeled: [Labeled], current: Settings, limit: Limit, pins: Pins) 
   claim every it in result {
     is_comfortable(it.settings, limit)
       and is_sparing(it.settings, labeled, current, limit)
+      and keeps_pins(it.settings, current, pins)
       and it.misreads == misreads(labeled, it.settings)
       and it.effort == effort(labeled, it.settings)
   }
@@ -119,6 +132,7 @@ proof fn directions_add_up(labeled: [Labeled], settings: Settings) {
 fn improvements(labeled: [Labeled], current: Settings, limit: Limit, pins: Pins) -> List<Pairing> {
   claim every it in result { keeps_promises(it.settings, labeled, current, limit) }
   claim every it in result { is_sparing(it.settings, labeled, current, limit) }
+  claim every it in result { keeps_pins(it.settings, current, pins) }
   claim every it in result { 0 <= it.misreads <= labeled.size }
 
   misreads_now = misreads(labeled, current)
@@ -130,6 +144,7 @@ fn improvements(labeled: [Labeled], current: Settings, limit: Limit, pins: Pins)
 fn propose(labeled: [Labeled], current: Settings, limit: Limit, pins: Pins) -> List<Suggestion> {
   claim every it in result { keeps_promises(it.settings, labeled, current, limit) }
   claim every it in result { is_sparing(it.settings, labeled, current, limit) }
+  claim every it in result { keeps_pins(it.settings, current, pins) }
 
   pairings = improvements(labeled, current, limit, pins)
   accurate = pairings.min_by(it => (it.misreads, it.effort)) else return []

@@ -20,6 +20,9 @@ claim never uses State.forget_part except [talk.forget]
 claim never uses State.apply except [talk.apply]
 claim never uses State.keep except [talk.keep]
 
+// Only he changes his pins.
+claim never uses State.set_pin except [talk.set_pin]
+
 data Options is cli.Cli {
   controller: net.Address,  // where the controller sends its datagrams
   port: net.Port,           // where the player connects by TCP, on this machine

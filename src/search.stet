@@ -55,6 +55,17 @@ pub spec fn spares_seldom_used(
     and (uses_of(labeled, :soft, direction) >= 10 or spares_soft)
 }
 
+// Whether each pinned command of this direction has its current threshold and hold time.
+pub spec fn keeps_pins(
+  triggers: Triggers,
+  direction: Direction,
+  current: Triggers,
+  pins: Pins,
+) -> Bool {
+  (not pins.has(Command { force: :soft, direction }) or triggers.soft == current.soft)
+    and (not pins.has(Command { force: :hard, direction }) or triggers.hard == current.hard)
+}
+
 // Whether a candidate is within the limit, and its numbers are those of a plain replay.
 pub spec fn Candidate.is_true(self, labeled: [Labeled], direction: Direction, limit: Int) -> Bool {
   @triggers.hard.threshold <= limit
@@ -75,6 +86,8 @@ pub fn frontier(
   claim every it in result {
     spares_seldom_used(it.triggers, labeled, direction, current, limit)
   }
+
+  claim every it in result { keeps_pins(it.triggers, direction, current, pins) }
 
   var all = candidates(labeled, direction, current, limit, pins), best = List<Candidate>()
   all.sort_by(it => (it.effort, it.misreads, distance(it.triggers, current)))
@@ -129,6 +142,11 @@ fn choices(
       and every it in result.thresholds { it == kept_threshold(command.force, triggers, limit) }
   }
 
+  claim if pins.has(command) {
+    (every it in result.holds { it == triggers.trigger(command.force).hold_ms })
+      and every it in result.thresholds { it == triggers.trigger(command.force).threshold }
+  }
+
   current = triggers.trigger(command.force)
   uses = labeled.count(it => it.is_meant_as(command))
   if pins.has(command) {
@@ -167,6 +185,8 @@ fn candidates(
   claim every it in result {
     spares_seldom_used(it.triggers, labeled, direction, current, limit)
   }
+
+  claim every it in result { keeps_pins(it.triggers, direction, current, pins) }
 
   soft = choices(labeled, Command { force: :soft, direction }, current, limit, pins)
   hard = choices(labeled, Command { force: :hard, direction }, current, limit, pins)

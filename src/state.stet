@@ -418,6 +418,10 @@ fn State.reach(
 // ## Pins
 
 pub fn State.set_pin(edit self, command: Command, is_pinned: Bool) {
+  claim every other: Command {
+    @pins.has(other) == if other == command { is_pinned } else { (old @pins).has(other) }
+  }
+
   if is_pinned { @pins.add(command) } else { @pins.swap_remove(command) }
 }
 

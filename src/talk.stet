@@ -270,10 +270,10 @@ data Advice {
 }
 
 fn suggest(basis: Basis) -> Advice {
-  // **Never stale.** The page is for the limit and the settings that are saved once the work is
-  // done.
-  claim before advice.suggest(_, current, limit, _) {
-    current == basis.current and limit == basis.limit
+  // **Never stale.** The page is for the limit, the settings and the pins that are saved once the
+  // work is done.
+  claim before advice.suggest(_, current, limit, pins) {
+    current == basis.current and limit == basis.limit and pins == basis.pins
   }
 
   claim if succeeds {
@@ -284,6 +284,16 @@ fn suggest(basis: Basis) -> Advice {
     last saved_state.Database<State>.state(_) returned now
       and now.limit == basis.limit
       and now.has_current(basis.current)
+      and now.pins == basis.pins
+  }
+
+  // **No pin is broken** by a column that he could apply.
+  claim if succeeds {
+    result.pins == basis.pins
+      and result.current == basis.current
+      and every it in result.suggestions {
+        advice.keeps_pins(it.settings, basis.current, basis.pins)
+      }
   }
 
   Basis { limit, current, pins, sessions } = basis
@@ -340,6 +350,14 @@ fn column_of(
   current: Settings,
   pins: Pins,
 ) -> Settings {
+  // A column is only given under the pins and the settings that its page was for.
+  claim if succeeds {
+    last_advice is some(page)
+      and page.pins == pins
+      and page.current == current
+      and any it in page.suggestions { it.settings == result }
+  }
+
   given = last_advice else fail Refusal { reason: "Get a suggestion first. Type: suggest" }
   column = given.suggestions.first_where(it => it.goal == goal)
     else fail Refusal { reason: "Your last suggestions had no such column." }
