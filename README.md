@@ -36,6 +36,8 @@ A command with fewer than ten examples in the replayed sessions is *seldom used*
 - A soft one has its *room*: the hard threshold is at least 1.5 times the soft one, or as many times as it is now, if that's less.
 - No threshold goes under 50 Pa. Where only that stands in the way of the room, soft is 50 and hard is the limit.
 
+A command that he has *pinned* has exactly its current threshold and hold time in every suggestion, and the others are tuned around it. The pin is on the command, so when his current settings change, it holds the new numbers. His limit and the rules above still apply. So nothing is suggested if a pinned threshold is over the limit, or if the limit leaves a pinned soft command that's seldom used less than its room.
+
 `try` shows any settings, whether or not they follow those rules.
 
 ## The player's commands
@@ -47,6 +49,8 @@ A command with fewer than ten examples in the replayed sessions is *seldom used*
 | `report [N]` | See what was misread in session N, or the latest, and whether its replay matches the controller |
 | `strength [N]` | See each command's median peak pressure through that session |
 | `suggest [N ...]` | Get lighter settings, from those sessions or the recent ones |
+| `pin soft-sip` | Have suggestions leave that command as it is. `pin` shows what's pinned |
+| `unpin soft-sip` | Let them tune it again |
 | `try hard-puff=900/40 ...` | See the same tradeoffs for changes of your own |
 | `apply accurate` | Put that column of this connection's last `suggest` on the controller, on trial. So do `apply balanced` and `apply lightest` |
 | `apply hard-puff=900/40 ...` | Do the same with changes of your own, which needn't be lighter or as accurate |
@@ -57,11 +61,13 @@ A command with fewer than ten examples in the replayed sessions is *seldom used*
 
 Sessions are in the order that the server first saved their `start`, whatever their numbers. The last is the *latest*, and its settings are the *current* ones. Forgetting it makes the one before it count. Sessions saved by a version that kept no such order come first, by number.
 
+`pin` and `unpin` take one command, and answer with all his pins, as in `Pinned: soft-sip, hard-puff` or `Pinned: none`. If anything is pinned, the `suggest` page has that line too. Nothing is pinned at first. Pins need no limit or session, are shared by all connections, and survive a restart. They have no effect on `try`, on an `apply` of his own changes, or on a change that's under way.
+
 Each answer ends with a line that holds only a dot. A line that isn't a command gets the list of commands, and closes the connection.
 
 ## Settings on trial
 
-An `apply` is refused if he has no limit or no session, if any threshold would be over his limit, if nothing would change, or if a change is under way. A column is also refused if his limit or his current settings differ from that page's. Otherwise the settings that he applied are the *new* ones, and his current ones at that moment are the *old* ones.
+An `apply` is refused if he has no limit or no session, if any threshold would be over his limit, if nothing would change, or if a change is under way. A column is also refused if his limit, his pins or his current settings differ from that page's. Otherwise the settings that he applied are the *new* ones, and his current ones at that moment are the *old* ones.
 
 The change begins as *waiting*, and is *under way* in these three states. The last three columns give its state once another session starts, by that session's settings.
 
@@ -151,9 +157,10 @@ The next try is the next deliberate breath, if that's in the same direction and 
 
 - **Suggestions.** Given the labeled breaths, the current settings and the limit, each suggestion is within that limit, misreads no more of those breaths, and needs less pressure on average. The search can't trip the check below, or crash in any way but by running out of memory. That it finds anything is only tested. So is what counts as effort, which the proof takes from the code.
 - **Seldom-used commands.** Given the same, each suggestion follows the three rules above for a command that fewer than ten of those breaths meant.
+- **Pins.** Given the same and his pins, each suggestion has exactly the current threshold and hold time of every pinned command. Setting or clearing a pin changes that one and no other. Which command his words name, that pins survive a restart, and that the other commands still get tuned are only tested.
 - **Misreads.** A labeled breath counts as read correctly if, and only if, it fires the command that it meant, or fires nothing when it meant none. Which label it gets, and adding up the counts on a page, are only tested.
 - **Current settings.** Saving the `start` of a new session makes its settings the current ones, whatever its number. No other datagram changes which are, and no change moves a saved session in the order. The list in `sessions`, and which sessions are recent, are only tested.
-- **No stale advice.** A suggestion is given only if the limit and settings that it was worked out for are still the saved ones once the work is done. An answer is sent before his next command begins. Writing a suggestion on the page is only tested.
+- **No stale advice.** A suggestion is given only if the limit, pins and settings that it was worked out for are still the saved ones once the work is done. An answer is sent before his next command begins. Writing a suggestion on the page is only tested.
 - **Replay.** Cutting an unbroken run of samples into breaths and replaying them gives exactly the commands that the controller's rule gives, at the same samples. A steady breath at just a command's threshold, for its hold time, gives that command.
 - **Joining.** Reading a session back gives every saved sample and event at its own position, and nothing else. Consecutive datagrams are joined into one run. Turning a datagram's words into samples and events is only tested.
 - **The verdict.** A recording with no gaps is said to match if, and only if, the controller reported exactly the commands of its rule. A session that doesn't match adds no breaths to those that advice is worked out from. The verdict on a recording with gaps, and the time that's given for a difference, are only tested.
@@ -168,8 +175,8 @@ The proofs about saved data assume that Stet's store does what it says, such as 
 **Checked as it runs.** Each session's replay is compared with the commands that the controller reported, since no proof can cover a real device. Two proved rules are checked again anyway: each suggestion is replayed before it's shown, and the store refuses a change that would alter saved data or remove it without a `forget`.
 
 **Only tested:**
-- Against a plain model of this page (src/model.tests), on drawn sessions: the labels, with and without gaps, the three promises and the rules for seldom-used commands as the `suggest` page shows them, and the counts of misreads on it and on the `try` page, over several sessions with different settings. That covers which sessions, limit and settings a suggestion is worked out from.
-- On drawn input: that datagrams and lines get their answers, and that the search has settings to try under any limit over 50 Pa.
+- Against a plain model of this page (src/model.tests), on drawn sessions: the labels, with and without gaps, the three promises, the pins and the rules for seldom-used commands as the `suggest` page shows them, and the counts of misreads on it and on the `try` page, over several sessions with different settings. That covers which sessions, limit, pins and settings a suggestion is worked out from.
+- On drawn input: that datagrams and lines get their answers, and that the search has settings to try under any limit over 50 Pa if nothing is pinned, and under any pins if his current settings are within the limit.
 - Against a plain model of the store: which datagrams are accepted, and what a `forget` leaves.
 - On drawn runs of starts, forgets, power failures and changes of the server's clock: the order of the sessions on each page.
 - Against a plain model of a change (src/trial_model.tests), on drawn runs with power failures: its states, the time left, each reply to an `ask`, and which commands are refused.

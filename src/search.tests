@@ -107,7 +107,7 @@ test "a pinned soft command that's seldom used gives up its room only at the flo
   }
 }
 
-test "no pins leave nothing to try, while his current triggers are within the limit" (
+test "any pins leave something to try, while his current triggers are within the limit" (
   current: Triggers,
   pins: Pins,
 ) {
