@@ -153,26 +153,29 @@ The next try is the next deliberate breath, if that's in the same direction and 
 
 ## What's proved, checked and tested
 
-**Proved,** for all samples, settings and limits. Each line says where its proof stops.
+**Proved,** for all samples, settings and limits. The proofs don't cover reading his commands and the controller's datagrams, or writing the pages and the settings in a reply. Those are only tested. Each line says where else its proof stops.
 
-- **Suggestions.** Given the labeled breaths, the current settings and the limit, each suggestion is within that limit, misreads no more of those breaths, and needs less pressure on average. The search can't trip the check below, or crash in any way but by running out of memory. That it finds anything is only tested. So is what counts as effort, which the proof takes from the code.
-- **Seldom-used commands.** Given the same, each suggestion follows the three rules above for a command that fewer than ten of those breaths meant.
-- **Pins.** Given the same and his pins, each suggestion has exactly the current threshold and hold time of every pinned command. Setting or clearing a pin changes that one and no other. Which command his words name, that pins survive a restart, and that the other commands still get tuned are only tested.
+- **Suggestions.** Each suggestion is within his limit, misreads no more of the labeled breaths than his current settings, and needs less pressure on average. The search can't crash, except by running out of memory. That it's given the right breaths, that it finds anything, and how pressure is added up are only tested.
+- **Seldom-used commands.** Each suggestion follows the three rules above for a command that fewer than ten of those breaths meant.
+- **Pins.** Each suggestion has exactly the current threshold and hold time of every pinned command. Pinning or unpinning a command changes no other pin. That pins last through a restart, and that the other commands still get tuned, are only tested. That nothing but `pin` and `unpin` changes them isn't proved.
 - **Misreads.** A labeled breath counts as read correctly if, and only if, it fires the command that it meant, or fires nothing when it meant none. Which label it gets, and adding up the counts on a page, are only tested.
-- **Current settings.** Saving the `start` of a new session makes its settings the current ones, whatever its number. No other datagram changes which are, and no change moves a saved session in the order. The list in `sessions`, and which sessions are recent, are only tested.
-- **No stale advice.** A suggestion is given only if the limit, pins and settings that it was worked out for are still the saved ones once the work is done. An answer is sent before his next command begins. Writing a suggestion on the page is only tested.
+- **Current settings.** Saving the `start` of a new session makes its settings the current ones, whatever its number. No other datagram changes which are current, and saved sessions never change their order. Which sessions are recent is only tested.
+- **No stale advice.** A suggestion is given only if the limit, pins and settings that it was worked out for are still the saved ones once the work is done. It's sent before that connection's next command begins.
 - **Replay.** Cutting an unbroken run of samples into breaths and replaying them gives exactly the commands that the controller's rule gives, at the same samples. A steady breath at just a command's threshold, for its hold time, gives that command.
-- **Joining.** Reading a session back gives every saved sample and event at its own position, and nothing else. Consecutive datagrams are joined into one run. Turning a datagram's words into samples and events is only tested.
-- **The verdict.** A recording with no gaps is said to match if, and only if, the controller reported exactly the commands of its rule. A session that doesn't match adds no breaths to those that advice is worked out from. The verdict on a recording with gaps, and the time that's given for a difference, are only tested.
+- **Joining.** Reading a session back gives every saved sample and event at its own position, and nothing else. Consecutive datagrams are joined into one run.
+- **Whether a replay matches.** A recording with no gaps is said to match if, and only if, the controller reported exactly the commands of its rule. A session that doesn't match isn't used for advice. Matching a recording with gaps, and the time that's given for a difference, are only tested.
 - **Lost datagrams.** Whatever is lost, each labeled breath is a whole one that the player took, at the time that's given. A session's own start and end count as the edges of a breath. That it gets the label which it would have had with nothing lost is only tested.
-- **Applying.** Given some settings, an `apply` is accepted if, and only if, they're within his limit, differ from his current ones, and no change is under way. Those are then the new settings, and his current ones are the old. A refusal changes nothing. Which settings his words or a column stand for is only tested.
-- **What's offered.** Only the latest session is offered settings, and they're his old ones, or exactly those that he applied while they're within his limit. A change that's going back always offers it the old ones. An `ask` changes nothing. Writing the reply, and that a waiting change is offered at all, are only tested.
-- **A trial runs out.** The first new session with the new settings gives a waiting change five minutes. Each datagram of samples for a trial's session takes off the time by which that session's furthest sample moves on, and at zero the change is going back. While a change is under way, its settings stay the same, it never gains time, and a repeated `start` changes nothing, even one whose session this version has forgotten. It ends only by his `keep` during the trial, or once other settings than the new ones are current. Until then, `forget` refuses the session that it records as latest at `apply`, and all later ones. The rest of the table of states, `revert`, and that a real run adds up to five minutes are only tested.
-- **Saving.** Except for an `ask`, the reply is `ok` only once the datagram has been recorded, just as it was read, and the store has confirmed the change. No change alters saved samples, events, starts or ends, or leaves him without a limit once he has stated one. Only `forget` removes anything, and only from the session that he named. Starting from an empty store, a session's samples never overlap or run past its end. That valid datagrams are accepted, that "complete" means nothing is missing, and what a `forget` leaves are only tested.
+- **Applying.** Settings are accepted if, and only if, they're within his limit, differ from his current ones, and no change is under way. They're then the new settings, and his current ones are the old. A refusal changes nothing. That a column stands for the settings shown under it is only tested.
+- **What's offered.** Only the latest session is offered settings. They're his old ones, or exactly those that he applied while they're within his limit. A change that's going back always offers that session the old ones. An `ask` changes nothing. What's offered in each of the other states is only tested.
+- **A trial's time.** A waiting change gets five minutes when a session starts with the new settings. Samples saved in the trial's sessions use that time up, gaps included, and at zero the change is going back. That a whole trial adds up to five minutes is only tested.
+- **A change that's under way.** Its settings stay the same, and it never gains time. A repeated `start` changes nothing, even if its session has been forgotten (unless that was before the server had trials). While the new settings are current, the change can only end as kept, and only during its trial. That nothing but his `keep` keeps it is only tested. So are `revert`, the rest of the table of states, and that `forget` refuses the right sessions.
+- **Saving.** Except for an `ask`, the reply is `ok` only once the datagram has been recorded, just as it was read, and the store has confirmed it. Saved samples, events, starts and ends are never altered. Only `forget` removes them, and only from the session that he named. Once he has stated a limit, he always has one. A session's samples never overlap or run past its end. That valid datagrams are accepted, that "complete" means nothing is missing, and what a `forget` leaves are only tested.
+
+**It isn't proved that his controller gets its old settings back.** That needs the session that it's in to be saved, and to be the latest. If a full server refuses a session during a trial, the trial's time stops, and `revert` can't reach the controller until he forgets a session. REVIEWS.md has the case.
 
 The proofs about saved data assume that Stet's store does what it says, such as having a change on disk before it confirms it.
 
-**Checked as it runs.** Each session's replay is compared with the commands that the controller reported, since no proof can cover a real device. Two proved rules are checked again anyway: each suggestion is replayed before it's shown, and the store refuses a change that would alter saved data or remove it without a `forget`.
+**Checked as it runs.** Each session's replay is compared with the commands that the controller reported, since no proof can cover a real device. Two proved rules are checked again anyway. Each suggestion's limit, misreads and pressure are checked before it's shown, and the store refuses to alter a recording, or to remove one without a `forget`.
 
 **Only tested:**
 - Against a plain model of this page (src/model.tests), on drawn sessions: the labels, with and without gaps, the three promises, the pins and the rules for seldom-used commands as the `suggest` page shows them, and the counts of misreads on it and on the `try` page, over several sessions with different settings. That covers which sessions, limit, pins and settings a suggestion is worked out from.
