@@ -33,3 +33,38 @@ Each of these was seen on the built server. Most are gaps that README.md or NOTE
 - Odd lines and datagrams, the edges of their numbers and sizes, a line cut short, 200 idle connections, one that never reads, and pins that change during `suggest`.
 - 5,000,000 samples: one to a datagram, with 2% lost, and as 960,000 noisy breaths. No page took over 4 s, memory stayed under 300 MB, and datagrams were answered within 0.1 s throughout. Forgetting 5,000,000 datagrams took 34 s. Also listing and naming 10,000 sessions.
 - Kills while saving, failing writes, a second server on the same data or port, data behind a link, and each store file cut short, changed or removed. A damaged journal is refused, except that one cut short opens with what's left, and says so in the log.
+
+## 2027-01-09, of d5d4528
+A second look at the same code, where the review above didn't look. One new bug, which also needs 10,000 sessions. The bug above is still open. OLD, NEW and the limit are as above.
+
+### Bug: a full server can lock up for good, since every `forget` is refused
+**Input.**
+1. Start session 1 with OLD, and type `apply soft-puff=200/30`. Start session 2 with NEW, and type `keep`.
+2. Start sessions 3 to 10000 with NEW, which fills the server.
+3. Type `revert`. `ask 10000` gets OLD, and the controller sends `start 10001 10 OLD`, which gets `full`.
+4. Type `forget` for any session, to make room.
+
+**The right answer.** He has some way to make room, so that the change ends as reverted and his play is recorded again. README.md gives forgetting a session as the way out of a full server, and each step above is one that it allows.
+
+**What it did.** All 10,000 `forget`s got "That session can't be forgotten while your change is under way." Every new `start` got `full`, whether with OLD, NEW or other settings, so the change stayed at "is going back". `keep` and `apply` were refused, and `revert`, `limit` and a restart changed nothing. So no new session can ever be recorded, no change can be applied, and NEW counts as current while he plays on OLD. I found no way out that keeps his data.
+
+A waiting change locks up too, if sessions 2 to 10000 start with OLD. Then `status` says "Your controller won't get the new settings until you forget a session", and every `forget` is refused. Both ways need a server with no session from before the one that was latest at `apply`. Unlike the bug above, he can't free it by forgetting one.
+
+### For the owner to decide
+Each was seen on the built server, and none breaks a rule of README.md or NOTES.md. The first three could mislead him most.
+
+10. **Should `strength` show the end of a session, when he's too tired to succeed?** He gave 30 hard puffs of 1300, and then 20 of 1000, each of which fired soft-puff and was undone. `report` said 20 misread (40%). `strength` stopped before those 20, with "0 of 5" misread in every row, and said "hard-puff: steady". `suggest` counted 0 of them as late in a session.
+11. **Should tries that never succeed count as meaning nothing?** After 30 puffs of 500 came ten bursts of three puffs of 350, half a second apart, and none fired. `report` said "None was misread", and `strength` "steady". `suggest` stopped at soft-puff=360, just out of his reach, and `try soft-puff=300/30` showed 30 "fired by accident".
+12. **Should the faintest breaths count toward "Percent misread"?** He undid 4 of 40 commands before a change, and 20 of 40 after it, while the sensor rested at 40 Pa with 8 Pa of noise. Each blip to 50 Pa counted as a labeled breath, so `status` showed 10% before and 1% after. The counts of misreads, 4 and 20, were right.
+13. **Should a hard command that's pinned or seldom used be protected from its soft one?** With `soft-puff=450/120 hard-puff=1500/40`, hard-puff pinned, and only soft puffs recorded, it suggested soft-puff=225/60, with no new misreads. By the controller's rule, a puff that rises to 2000 in 100 to 180 ms then fires soft-puff, where it fired hard-puff before.
+14. **Should the same breaths justify one halving after another?** From twelve puffs of 500, played at 400, three rounds of `suggest`, `apply accurate` and `keep` took soft-puff to 200, 100 and then 50, with no new samples.
+15. **Should a second undo reach the command before?** Two coughs in a row each fired, and he undid twice. The first counted as *kept*, so a suggestion is marked down for silencing it.
+16. **Should a trial push his last session out of Before?** After 82 minutes at 1 ms, two minutes of trial took the recent sessions past 5,000,000 samples. Before went from 980 breaths to dashes, with no word of why.
+17. **Should a `forget` that's overtaken say what it deleted?** An `apply` came during the `forget` of the latest session. The answer was "That session can't be forgotten", but 88,000 of its 200,000 samples were gone.
+
+### What was tried
+- 300 drawn histories against a new model of the pages' other numbers: `report`'s counts and latest misreads, the trends of `strength`, every row of `suggest` and `try`, and Before and After. All of some 35,000 comparisons agreed.
+- 600 drawn runs of a controller that follows README.md, with datagrams and replies lost, late and repeated, kills, and about 2,500 changes applied, kept or reverted at random. It always ended on the settings that he should have.
+- Data saved by four earlier builds, one by one and in a chain, after a kill and after a clean stop, and with a trial running. All of it opened, in the right order. An earlier build refuses the newer data, and leaves it unharmed.
+- A disk that takes 1.5 s to sync, a data folder replaced while in use, hanging up during `suggest` and `forget`, and stopping the server during each. Also a line typed over two minutes, HTTP sent to his port, his pages sent back as commands, empty and huge datagrams, and IPv6.
+- The densest recording, of almost 5,000,000 one-sample breaths. `suggest` took 17 s and 1 GB, and the other pages under 2 s. Four at once took 20 s and 3.8 GB, and `revert` and `ask` were still answered at once. With memory limited to 1 GB, `suggest` lost its connection with no answer, and the server carried on.
