@@ -1226,6 +1226,79 @@ test "a late copy of a forgotten session's start doesn't take a trial's place" {
   })
 }
 
+// ## A full server
+
+fn start_many(first: Int, last: Int, words: Str) {
+  for id in first..=last { start_with(id, words) }
+}
+
+fn is_refused_as_full(id: Int, words: Str) -> Bool {
+  send("start {id} 10 {words}") == "no start {id} full"
+}
+
+fn must_forget(sessions: Str) -> Text {
+  "The server is full. To apply settings, first forget {sessions}."
+}
+
+test "a trial that fills the server still runs out, and a full one refuses the next apply" {
+  set_time_limit(120s)
+  with_server(() => {
+    state_limit(2000, 2000)
+    start_many(1, 10_000, usual_words)
+    expect ask("apply soft-puff=200/30") == must_forget("1 session") and offered(10_000) == "none"
+    expect ask("forget 1") == "Forgot session 1."
+    expect ask("apply soft-puff=200/30").starts_with("New:") and offered(10_000) == lighter_words
+
+    start_many(10_001, 10_002, lighter_words)
+    send_zeros(10_002, 40_000, 40_001)
+    expect offered(10_002) == usual_words
+    start_session(10_003)
+    expect progress() == "was reverted."
+
+    power_loss()
+    start([])
+    expect is_refused_as_full(10_004, usual_words)
+    expect ask("apply soft-puff=200/30", "later") == must_forget("3 sessions")
+    expect ask("apply", "later") == "Those are your current settings, so nothing would change."
+    for id in 2..=4 {
+      expect is_refused_as_full(10_004, usual_words)
+      expect ask("forget {id}", "later") == "Forgot session {id}."
+    }
+
+    start_session(10_004)
+  })
+}
+
+test "a change that was kept in his first session can be reverted on a full server" {
+  set_time_limit(120s)
+  with_server(() => {
+    apply_lighter()
+    start_with(2, lighter_words)
+    expect ask("keep").starts_with("The new settings are kept.")
+    start_many(3, 10_000, lighter_words)
+    expect is_refused_as_full(10_001, lighter_words)
+
+    expect ask("revert") == going_back
+    start_with(10_001, lighter_words)
+    expect offered(10_001) == usual_words
+    start_session(10_002)
+    expect progress() == "was reverted." and ask("forget 5") == "Forgot session 5."
+  })
+}
+
+test "a change that's still waiting at 10,000 sessions isn't held back" {
+  set_time_limit(120s)
+  with_server(() => {
+    apply_lighter()
+    start_many(2, 10_000, usual_words)
+    expect progress() == "is waiting for your controller." and not ask("status").contains("forget")
+    expect ask("forget 5") == still_needed and offered(10_000) == lighter_words
+
+    start_with(10_001, lighter_words)
+    expect progress() == "is on trial, with 0:05:00 of play left."
+  })
+}
+
 // ## Changes against a plain model
 
 fn draw_settings(edit rng: random.Rng) -> Settings {
