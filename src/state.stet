@@ -257,6 +257,18 @@ pub fn State.record(edit self, packet: Packet, now: Moment) fails Rejection {
     identical(self, old self)
   }
 
+  // **There's room** for a session with an unused number, unless the server has 10,000 and no
+  // change is under way. Then `forget_part` refuses none, so he's never stuck.
+  claim if packet is :start(id, setup)
+      and (old self).sessions.row(id) is none
+      and not (old self).has_forgotten(id, setup) {
+    if (old self).is_changing() or (old self).sessions.size() < 10_000 {
+      succeeds and @is_latest(id)
+    } else {
+      fails :full
+    }
+  }
+
   // **A trial begins** with the first new session that has the new settings.
   claim if succeeds
       and old @change is some(was)
@@ -511,6 +523,11 @@ pub fn State.offer(self, id: SessionId) -> Settings? {
   // **The way back** is always open to the latest session.
   claim if @is_latest(id) and @change is some(change) and change.stage is :going_back {
     result == change.old_settings
+  }
+
+  // Nor are new settings ever held back from it.
+  claim if @is_latest(id) and @change is some(change) and change.stage is :waiting {
+    result == change.new_settings
   }
 
   if @latest()?.0 != id or @is_held_up() { return none }

@@ -1,3 +1,4 @@
+import random
 import ./fixtures { soft_puff, usual }
 import ./packets { Event, Mark }
 import ./tuning { PeriodMs, Pressure }
@@ -163,6 +164,117 @@ test "sessions that were saved with no turn go by their numbers, ahead of all ne
 
   for id in [25, 5, 10] { state.record(:start(id, setup_of(false)), Moment.epoch()) }
   expect state.oldest_first().map(row => Int(row.0)) == [10, 20, 30, 25, 5]
+}
+
+// ## However many sessions there are
+
+// A controller that follows README.md, and the server that it's talking to.
+data Rig {
+  state: State = State { limit: Limit { sip: 2000, puff: 2000 } },
+  session: SessionId = 0,
+  settings: Settings = usual,
+  is_acknowledged: Bool = false,
+  played: Position = 0,  // samples, at 100 ms
+}
+
+fn Rig.is_saved(edit self, packet: Packet) -> Bool {
+  @state.record(packet, Moment.epoch()) catch _ { return false }
+  true
+}
+
+fn Rig.begin(edit self, settings: Settings) {
+  if not @is_acknowledged { return }
+  @session += 1
+  @settings = settings
+  @is_acknowledged = false
+  @played = 0
+}
+
+// It sends its `start` until that's acknowledged, and then `ask`.
+fn Rig.exchange(edit self) {
+  if not @is_acknowledged {
+    @is_acknowledged = @is_saved(:start(@session, Setup { period_ms: 100, settings: @settings }))
+  } else if @state.offer(@session) is some(settings) {
+    @begin(settings)
+  }
+}
+
+fn Rig.settle(edit self) {
+  for _ in 0..6 { @exchange() }
+}
+
+fn Rig.play(edit self, seconds: Int) {
+  @played += 10 * seconds
+  _ = @is_saved(:data(@session, @played - 1, chunk_of([:rest])))
+}
+
+// It's switched off and on until the server has this many sessions.
+fn Rig.fill(edit self, sessions: Int) {
+  for _ in @state.sessions.size()..sessions {
+    @begin(@settings)
+    @exchange()
+  }
+}
+
+fn Rig.take_step(edit self, edit rng: random.Rng) {
+  match rng.below(16) {
+    0..=4 => @exchange()
+    5..=7 => @begin(@settings)
+    8 => @play(100 * (1 + rng.below(3)))
+    9 | 10 => {
+      settings = tuning.parse_settings(["soft-puff={200 + rng.below(3)}/30"], usual)
+      @state.apply(settings else panic("bad settings")) catch _ {}
+    }
+    11 | 12 => @state.keep() catch _ {}
+    13 => _ = @state.revert() catch _ { return }
+    else => {
+      id = if rng.chance(0.5) { rng.below(@session + 1) } else { max(0, @session - rng.below(3)) }
+      if id != @session {
+        _ = @state.forget_part(id, 1000) catch _ { return }
+      }
+    }
+  }
+}
+
+// Each of these tries a way out, on a copy.
+
+fn expect_not_stuck(take rig: Rig) {
+  if rig.is_saved(:start(rig.session + 1, setup_of(false))) { return }
+  (oldest, _) = rig.state.sessions.all_by(it => it.order).limit(1).to_list()[0]
+  expect rig.state.forget_part(oldest, 1000)
+}
+
+fn expect_revert_works(take rig: Rig) {
+  change = rig.state.change else return
+  rig.settle()
+  if rig.settings == change.old_settings { return }
+  expect rig.state.revert() == change.old_settings
+  rig.settle()
+  expect rig.settings == change.old_settings
+}
+
+fn expect_trial_ends(take rig: Rig) {
+  change = rig.state.change else return
+  if change.stage is :kept { return }
+  rig.settle()
+  rig.play(300)
+  rig.settle()
+  expect rig.settings == change.old_settings
+}
+
+test "at any number of sessions, he can get his old settings back, and record or forget one" (
+  seed: u32,
+) {
+  set_time_limit(120s)
+  var rng = random.new(seed), rig = Rig {}
+  fills_at = rng.below(20)
+  for i in 0..100 {
+    if i == fills_at { rig.fill(9_997 + rng.below(4)) }
+    rig.take_step(edit rng)
+    expect_not_stuck(copy rig)
+    expect_revert_works(copy rig)
+    expect_trial_ends(copy rig)
+  }
 }
 
 // ## The rules
