@@ -16,10 +16,12 @@
 10. Settings that I applied never outlast their trial unless I keep them: my controller is then offered exactly my old ones, whatever datagrams come late or twice.
 11. My controller is only ever offered my old settings, or exactly those that I applied while they're within my limit.
 12. A suggestion never changes a command that I've pinned.
+13. However many sessions are saved, a controller that follows README.md gets my old settings back after a `revert`, or a trial that I didn't keep, so long as the server can save and the link works.
+14. I can always either record a new session or forget one.
 
 ## Other rules
 - The datagrams, the firing rule, the time windows for an undo and a next try, and a change's states are README.md's. The owner has accepted them.
-- For the sake of rule 10, a forgotten session's `start` is refused while a change is under way, and a full server holds new settings back. The owner has accepted both. A session that was forgotten before the server had trials isn't recognized.
+- For the sake of rule 10, a forgotten session's `start` is refused while a change is under way. The owner has accepted that. A session that was forgotten before the server had trials isn't recognized.
 - A session needs an unused number. A `start` that repeats a saved one's is refused as a `conflict`, or taken for a repeat if it's identical, so it doesn't become the latest.
 - The latest session's settings are his current ones even if it has no samples yet.
 - Effort is the threshold of each command that he meant, averaged over his breaths. Hold times don't count toward it, and their cost is shown as added delay. One threshold may rise if the average falls. The page rounds it to whole pascals, so a very small gain can look like none.
@@ -37,4 +39,4 @@
 - Before and After divide the same recent sessions that `suggest` uses, whether they came before the `apply` or after it. So Before becomes dashes once ten later sessions have samples.
 - A `forget` that's interrupted, or overtaken by a change that needs the session, leaves the start of the session, and can be repeated. Forgotten samples can stay in the store's files until those are merged.
 - A datagram that's too long, or doesn't begin with `start`, `data`, `end` or `ask` and its numbers, gets no reply.
-- A line of more than 262,144 bytes isn't a command.
+- A line of more than 262,144 bytes isn't a command. That's enough to name any 10,000 sessions.

@@ -67,7 +67,7 @@ Each answer ends with a line that holds only a dot. A line that isn't a command 
 
 ## Settings on trial
 
-An `apply` is refused if he has no limit or no session, if any threshold would be over his limit, if nothing would change, or if a change is under way. A column is also refused if his limit, his pins or his current settings differ from that page's. Otherwise the settings that he applied are the *new* ones, and his current ones at that moment are the *old* ones.
+An `apply` is refused if he has no limit or no session, if any threshold would be over his limit, if nothing would change, or if a change is under way. One that passes all those is still refused if the server is full, and the answer says how many sessions he must forget. A column is also refused if his limit, his pins or his current settings differ from that page's. Otherwise the settings that he applied are the *new* ones, and his current ones at that moment are the *old* ones.
 
 The change begins as *waiting*, and is *under way* in these three states. The last three columns give its state once another session starts, by that session's settings.
 
@@ -84,7 +84,7 @@ Once it's *kept*, *reverted* or *dropped*, nothing is offered.
 - `revert` starts it going back, if it's under way, or if it's kept and the new settings are current. So does a `limit` that a waiting change exceeds.
 - Going back restores exactly the old settings, even if they're over his limit.
 - While a change is under way, `forget` refuses the session that was latest at `apply`, and all later ones.
-- A server that's full (10,000 sessions) couldn't record a trial, so it doesn't offer the new settings until he forgets a session. `apply` and `status` say so.
+- The server is *full* if it has 10,000 sessions or more and no change is under way. So a change can always record its sessions, and may leave more than 10,000. `revert` works on a full server.
 
 A change and its state survive a restart. His current settings are still those of the latest `start`.
 
@@ -116,9 +116,9 @@ A real device needs firmware or a bridge that follows this rule and sends these 
 
 The controller starts and ends a session only between breaths. Half a breath would be judged as a whole one.
 
-The reply repeats the first words, as in `ok data 7 4`, and except for an `ask`, `ok` means that it's on disk. Send `start` until it's acknowledged. The rest may arrive in any order, and may be sent again, unchanged, until they are. A refusal, such as `no data 7 4 conflict`, ends in `malformed`, `unknown_session`, `conflict` (with what's saved), `full` (10,000 sessions) or `try_again`.
+The reply repeats the first words, as in `ok data 7 4`, and except for an `ask`, `ok` means that it's on disk. Send `start` until it's acknowledged. The rest may arrive in any order, and may be sent again, unchanged, until they are. A refusal, such as `no data 7 4 conflict`, ends in `malformed`, `unknown_session`, `conflict` (with what's saved), `full` (a new session, on a full server) or `try_again`.
 
-The controller has each `start` acknowledged before it sends the next, since the order in which they're saved decides which settings are current. A repeated `start` doesn't change that order, but one that arrives after its session was forgotten begins a new latest session. While a change is under way, that one is refused as a `conflict` instead. If a new session's `start` gets `conflict`, give it another number.
+The controller has each `start` acknowledged before it sends the next, since the order in which they're saved decides which settings are current. A repeated `start` doesn't change that order, but one that arrives after its session was forgotten begins a new latest session. While a change is under way, that one is refused as a `conflict` instead. If a new session's `start` gets `conflict`, give it another number. If it gets `full`, keep the settings and keep sending that `start`, about once a second. It's accepted once he has forgotten enough sessions, or has typed `revert`.
 
 **Taking settings.** Send `ask` about once a second, with the number of the session that the controller is in. It changes nothing, and is refused as `end` is, with `malformed` or `unknown_session`. Only the latest session is ever given settings, as the table under "Settings on trial" says. The reply has none, or all four:
 
@@ -127,7 +127,6 @@ The controller has each `start` acknowledged before it sends the next, since the
 
 - Given settings for the session that it's in, the controller starts a new session with exactly those, between breaths. It does so even if they're the ones that it has, since that's how the server learns that a change has gone back.
 - It ignores a reply for any other session, which is a late one.
-- It keeps the settings that it was given even if their `start` is refused as `full`, since those are his old ones.
 - It keeps sending samples while he rests, since they're what times a trial.
 
 **Going back needs the server and the link to be working.** A trial only runs down as samples are saved, and the old settings only arrive in the reply to an `ask`. While the server is down or can't save, or the link is broken, the controller stays on the settings that it has.

@@ -69,7 +69,7 @@ test "a line that isn't a command closes the connection, and the lines after it 
 
 type Magnitude = Int where 0 <= it <= 19
 
-test "a line of any length is answered, and one that could name every session is run" (
+test "a line of any length is answered, and one that could name 10,000 sessions is run" (
   magnitude: Magnitude,
   extra: u8,
 ) {

@@ -253,10 +253,8 @@ pub fn applied(settings: Settings) -> Text {
     """
 }
 
-// This follows a page about a change.
-pub fn hold_up(is_held_up: Bool) -> Text {
-  if not is_held_up { return "" }
-  "\n\nThe server is full. Your controller won't get the new settings until you forget a session."
+pub fn full(to_forget: Int) -> Text {
+  "The server is full. To apply settings, first forget {count(to_forget, "session")}."
 }
 
 pub fn going_back(restored: Settings) -> Text {

@@ -7,7 +7,7 @@ import ./recordings { Run }
 import ./trials { Change }
 import ./tuning { Command, Limit, Pins, Settings }
 
-const max_sessions = 10_000
+const max_sessions = 10_000  // A change that's under way may go past this.
 
 pub data Session {
   setup: Setup,
@@ -32,7 +32,7 @@ pub fn Session.is_complete(self) -> Bool { @length is some(length) and length ==
 pub type State {
   pub readonly limit: Limit? = none,
   pub readonly sessions: store.Table<SessionId, Session, store.InMemory, SessionIndexes> =
-    store.Table(max_rows: max_sessions),
+    store.Table(),
   chunks: store.Table<(SessionId, Position), Chunk, store.OnDisk> = store.Table(),
 
   // A change that forgets part of a session says so here, since no other may remove anything.
@@ -156,7 +156,9 @@ pub spec fn State.has_current(self, settings: Settings) -> Bool {
   }
 }
 
-fn State.is_full(self) -> Bool { @sessions.size() >= max_sessions }
+// A change only ends once its sessions are saved, and they can't be forgotten until then. So the
+// limit doesn't apply while one is under way.
+fn State.is_full(self) -> Bool { @sessions.size() >= max_sessions and not @is_changing() }
 
 pub fn State.oldest_first(self) -> List<(SessionId, Session)> {
   @sessions.all_by(it => it.order).to_list()
@@ -446,6 +448,7 @@ pub type Obstacle =
   | under_way
   | over_limit
   | no_difference
+  | full(to_forget: Int)
   | not_on_trial
   | nothing_to_revert
   | needed_by_change
@@ -456,6 +459,7 @@ pub fn State.apply(edit self, settings: Settings) fails Obstacle {
   claim succeeds
     == ((old self).is_within_limit(settings)
       and not (old self).is_changing()
+      and (old self).sessions.size() < 10_000
       and any current: Settings { (old self).has_current(current) and current != settings })
 
   claim if succeeds {
@@ -472,6 +476,7 @@ pub fn State.apply(edit self, settings: Settings) fails Obstacle {
   if @is_changing() { fail :under_way }
   if not advice.is_comfortable(settings, limit) { fail :over_limit }
   if settings == latest.setup.settings { fail :no_difference }
+  if @is_full() { fail :full(@sessions.size() - max_sessions + 1) }
   @change = Change {
     old_settings: latest.setup.settings,
     new_settings: settings,
@@ -507,9 +512,6 @@ pub fn State.set_limit(edit self, limit: Limit) -> Settings? {
   change.old_settings
 }
 
-// If the start of a trial couldn't be saved, the trial would never run out.
-pub fn State.is_held_up(self) -> Bool { @change?.stage is some(:waiting) and @is_full() }
-
 // The settings for a controller that's in this session, if it should change them.
 pub fn State.offer(self, id: SessionId) -> Settings? {
   // **What's offered** is his old settings, or exactly those that he applied, within his limit.
@@ -530,6 +532,6 @@ pub fn State.offer(self, id: SessionId) -> Settings? {
     result == change.new_settings
   }
 
-  if @latest()?.0 != id or @is_held_up() { return none }
+  if @latest()?.0 != id { return none }
   (try @change).offer()
 }

@@ -236,6 +236,17 @@ fn Rig.take_step(edit self, edit rng: random.Rng) {
   }
 }
 
+// A change is dropped if the controller had neither its old settings nor its new, which can happen
+// once he has forgotten the latest session.
+fn Rig.is_back(self) -> Bool {
+  change = @state.change else return true
+  if change.stage is :dropped {
+    @settings != change.new_settings
+  } else {
+    @settings == change.old_settings
+  }
+}
+
 // Each of these tries a way out, on a copy.
 
 fn expect_not_stuck(take rig: Rig) {
@@ -245,21 +256,19 @@ fn expect_not_stuck(take rig: Rig) {
 }
 
 fn expect_revert_works(take rig: Rig) {
-  change = rig.state.change else return
   rig.settle()
-  if rig.settings == change.old_settings { return }
-  expect rig.state.revert() == change.old_settings
+  if rig.is_back() { return }
+  restored = rig.state.revert()
   rig.settle()
-  expect rig.settings == change.old_settings
+  expect rig.is_back() and rig.settings == restored
 }
 
 fn expect_trial_ends(take rig: Rig) {
-  change = rig.state.change else return
-  if change.stage is :kept { return }
+  if rig.state.change?.stage is some(:kept) { return }
   rig.settle()
   rig.play(300)
   rig.settle()
-  expect rig.settings == change.old_settings
+  expect rig.is_back()
 }
 
 test "at any number of sessions, he can get his old settings back, and record or forget one" (

@@ -16,7 +16,7 @@ import ./state { database, Obstacle, Session, State }
 import ./tradeoffs { History }
 import ./tuning { Limit, Pins, Settings }
 
-const max_line_size = 262_144  // This has room to name every session.
+const max_line_size = 262_144  // This has room to name 10,000 sessions.
 const max_recent_sessions = 10
 const chunks_forgotten_at_once = 1_000  // Datagrams wait for each batch.
 
@@ -49,12 +49,13 @@ const not_a_command = "That isn't a command. These are:\n{help}\n.\n"
 type Refusal { reason: Text }
 type UnknownCommand {}
 
-table explain(obstacle: Obstacle) -> Str {
+table explain(obstacle: Obstacle) -> Text {
   :no_limit          => "State your comfortable limit first, as in: limit 1200 1800"
   :no_session        => "Nothing has been recorded yet."
   :under_way         => "A change is already under way. To see it, type: status"
   :over_limit        => "Those settings would have a threshold over your comfortable limit."
   :no_difference     => "Those are your current settings, so nothing would change."
+  :full(to_forget)   => reports.full(to_forget)
   :not_on_trial      => "No change is on trial, so there's nothing to keep."
   :nothing_to_revert => "There's no change that can be reverted."
   :needed_by_change  => "That session can't be forgotten while your change is under way."
@@ -78,7 +79,7 @@ pub fn handle_connection(edit connection: listener.Connection) {
         // The client may be speaking another protocol, so its later lines mustn't run as commands.
         UnknownCommand(_) => return connection.send(not_a_command)
         Refusal(refusal) => refusal.reason
-        Obstacle(obstacle) => "{explain(obstacle)}"
+        Obstacle(obstacle) => explain(obstacle)
         error.Error(failure) => {
           Log.line("the store failed: {failure}")
           "The server couldn't use its saved data. Check whether a change took effect."
@@ -373,13 +374,13 @@ fn column_of(
 }
 
 fn apply(words: [Str], last_advice: Advice?) -> Text {
-  (applied, is_held_up) = database.change(rules.no_caller(), (state, _) => {
+  applied = database.change(rules.no_caller(), (state, _) => {
     settings = chosen_settings(state, words, last_advice)
     state.apply(settings)
-    (settings, state.is_held_up())
+    settings
   })
 
-  reports.applied(applied) + reports.hold_up(is_held_up)
+  reports.applied(applied)
 }
 
 fn keep(words: [Str]) -> Text {
@@ -402,14 +403,13 @@ fn revert() -> Text {
 }
 
 fn status() -> Text {
-  (change, is_held_up, before, after) = store.read_state(database.state(), state => {
+  (change, before, after) = store.read_state(database.state(), state => {
     last = state.change else fail Refusal { reason: "There has been no change yet." }
     with_old = load_played_with(state, last.old_settings)
-    (last, state.is_held_up(), with_old, load_played_with(state, last.new_settings))
+    (last, with_old, load_played_with(state, last.new_settings))
   })
 
   compute(() => reports.status(change, history_of(before), history_of(after)))
-    + reports.hold_up(is_held_up)
 }
 
 // Loads those of the recent sessions that had exactly these settings.

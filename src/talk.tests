@@ -23,26 +23,6 @@ fn record_two_sessions() {
   collect("end 7 48")
 }
 
-test "a full server holds back new settings, and says so, but still offers the old ones" {
-  ask("limit 2000 2000")
-  setup = packets.Setup { period_ms: 10, settings: fixtures.usual }
-  database.change(rules.no_caller(), (state, tx) => {
-    for id in 0..10_000 { state.record(:start(id, setup), tx.now) }
-  })
-
-  expect apply(["soft-puff=200/30"], none).ends_with("until you forget a session.")
-  expect status().ends_with("until you forget a session.")
-  expect database.state().offer(9999) is none
-
-  ask("forget 0")
-  lighter = database.state().offer(9999) else panic("nothing is offered")
-  expect lighter.puff.soft.threshold == 200 and not status().contains("full")
-
-  collect("start 10000 10 {lighter.words()}")
-  collect("data 10000 29999 0")
-  expect database.state().offer(10_000) == fixtures.usual and not status().contains("full")
-}
-
 // These tests make a change after a suggestion's basis is read, and before it's finished.
 
 const stale = Refusal { reason: "Your limit or your settings changed meanwhile. Ask again." }
