@@ -1299,6 +1299,22 @@ test "a change that's still waiting at 10,000 sessions isn't held back" {
   })
 }
 
+test "a kept change can be reverted though a full server has no session with its settings" {
+  set_time_limit(120s)
+  with_server(() => {
+    apply_lighter()
+    start_many(2, 10_000, usual_words)
+    start_with(10_001, lighter_words)
+    expect ask("keep").starts_with("The new settings are kept.")
+    expect ask("forget 10001").starts_with("Forgot session 10001.")
+    expect is_refused_as_full(10_002, lighter_words)
+
+    expect ask("revert") == going_back
+    start_with(10_002, lighter_words)
+    expect offered(10_002) == usual_words
+  })
+}
+
 // ## Changes against a plain model
 
 fn draw_settings(edit rng: random.Rng) -> Settings {
