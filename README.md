@@ -81,7 +81,8 @@ Once it's *kept*, *reverted* or *dropped*, nothing is offered.
 
 - `keep` makes a change that's on trial *kept*.
 - A change on trial starts going back once its sessions add up to five minutes. Each counts through its furthest saved sample, gaps included. The server's clock plays no part.
-- `revert` starts it going back, if it's under way, or if it's kept and the new settings are current. So does a `limit` that a waiting change exceeds.
+- `revert` starts it going back, if it's under way, or if it's kept and the new settings are current. On a full server, a kept one can also be reverted if the old settings are current, since the controller may be waiting to start a session with the new.
+- A `limit` that a waiting change exceeds acts as a `revert`.
 - Going back restores exactly the old settings, even if they're over his limit.
 - While a change is under way, `forget` refuses the session that was latest at `apply`, and all later ones.
 - The server is *full* if it has 10,000 sessions or more and no change is under way. So a change can always record its sessions, and may leave more than 10,000. `revert` works on a full server.

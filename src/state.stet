@@ -492,10 +492,27 @@ pub fn State.keep(edit self) fails Obstacle {
 
 // Returns the settings that it's going back to.
 pub fn State.revert(edit self) -> Settings fails Obstacle {
+  claim if succeeds {
+    old @change is some(was)
+      and result == was.old_settings
+      and @change == Change { ..was, stage: :going_back }
+  }
+
+  claim if old @change is some(was)
+      and (was.is_under_way()
+        or (was.stage is :kept and (old self).has_current(was.new_settings))) {
+    succeeds
+  }
+
   current = @latest()?.1.setup.settings
+  is_full = @is_full()
   edit change = @change else fail :nothing_to_revert
-  is_still_in_use = change.stage is :kept and current == change.new_settings
-  if not change.is_under_way() and not is_still_in_use { fail :nothing_to_revert }
+
+  // Forgetting the session with the new settings can make the old ones current. If the server is
+  // still full, the controller can't start another to show that it has the new.
+  may_be_in_use = current == change.new_settings or (is_full and current == change.old_settings)
+  can_revert = change.is_under_way() or (change.stage is :kept and may_be_in_use)
+  if not can_revert { fail :nothing_to_revert }
   change.stage = :going_back
   change.old_settings
 }
