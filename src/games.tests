@@ -67,9 +67,14 @@ fn breathe(edit game: Game, edit rng: random.Rng, direction: Direction) {
 
 // ## Steady breaths
 
-pub data Steady { count: Size, pressure: Pressure, is_undone: Bool = false }
+pub data Steady {
+  count: Size,
+  pressure: Pressure,
+  is_undone: Bool = false,
+  is_noisy: Bool = false,  // whether the sensor makes 25 stray breaths in the rest after each
+}
 
-// Each breath lasts 80 ms, with 5 s of rest around it. An undo comes 200 ms after it ends.
+// Each breath lasts 80 ms, with 5 s of rest around it. An undo comes 300 ms after it ends.
 pub fn steady(settings: Settings, breaths: [Steady]) -> Game {
   setup = Setup { period_ms: 10, settings }
   var game = Game { setup, samples: List.filled(500, 0), marks: [] }
@@ -77,10 +82,13 @@ pub fn steady(settings: Settings, breaths: [Steady]) -> Game {
     for _ in 0..it.count {
       game.samples.grow_by(8, it.pressure)
       if it.is_undone {
-        game.marks.push(Mark { at: game.samples.size + 20, event: :undo })
+        game.marks.push(Mark { at: game.samples.size + 30, event: :undo })
       }
 
-      game.samples.grow_by(500, 0)
+      for nth in 1..=500 {
+        is_blip = it.is_noisy and 100 <= nth <= 340 and nth % 10 == 0
+        game.samples.push(if is_blip { 55 } else { 0 })
+      }
     }
   }
 

@@ -1204,6 +1204,63 @@ test "the status counts only recent sessions with just those settings, whose rep
   })
 }
 
+// ## Misreads that could be hidden
+
+// The cells of each row of a `strength` page, from its time to its number of breaths.
+fn strength_rows(page: Str) -> List<List<Text>> {
+  page.lines().filter(it => it.starts_with("0:")).map(it => it.words().map(word => "{word}"))
+}
+
+fn misreads_by_row(page: Str) -> List<Text> { strength_rows(page).map(it => it[5..].join(" ")) }
+
+test "sensor noise doesn't make worse settings look better" {
+  with_server(() => {
+    state_limit(2000, 2000)
+    play_steady(1, usual, [
+      Steady { count: 4, pressure: 500, is_undone: true },
+      Steady { count: 36, pressure: 500 },
+    ])
+    expect ask("apply soft-puff=200/30").starts_with("New:")
+    play_steady(2, usual_with("soft-puff=200/30"), [
+      Steady { count: 20, pressure: 500, is_undone: true, is_noisy: true },
+      Steady { count: 20, pressure: 500, is_noisy: true },
+    ])
+
+    expect ask("status").lines().last_items(3) == [
+      "Counted breaths      40     40",
+      "Misread               4     20",
+      "Percent misread     10%    50%",
+    ]
+    expect ask("report").contains(" 1000 stray.\n\nMisread: 20 (50%)\n")
+  })
+}
+
+test "sensor noise adds no breaths to the rows of strength" {
+  with_server(() => {
+    play_steady(1, usual, [Steady { count: 12, pressure: 500, is_noisy: true }])
+    expect misreads_by_row(ask("strength")) == List.filled(6, "0 of 2")
+  })
+}
+
+test "stray breaths are reported and replayed, but aren't counted" {
+  with_server(() => {
+    state_limit(2000, 2000)
+    play_steady(1, usual, [Steady { count: 12, pressure: 250 }])
+    expect ask("report").ends_with("labeled: 12 stray.\n\nNone was misread.")
+    expect ask("strength") == "Session 1 has no breaths that were meant as commands."
+
+    tried = ask("try soft-puff=200/30")
+    expect tried.starts_with("Replayed 12 labeled breaths")
+    expect row_of(tried, "  fired by accident") == ["0", "12"]
+
+    expect ask("apply soft-puff=200/30").starts_with("New:")
+    page = ask("status")
+    for title in ["Percent misread", "Misread", "Counted breaths"] {
+      expect row_of(page, title) == ["-", "-"]
+    }
+  })
+}
+
 // ## Trials that might never run out
 
 test "a late copy of a forgotten session's start doesn't take a trial's place" {
