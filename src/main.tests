@@ -530,9 +530,7 @@ fn row_of(page: Str, title: Str) -> List<Text> {
 }
 
 fn labeled_in(used: [Played]) -> List<(Blow, Label)> {
-  used
-    .filter(it => not it.is_faulty)
-    .flat_map(it => it.game.labels().filter_map(((blow, label)) => (blow, try label)))
+  used.filter(it => not it.is_faulty).flat_map(it => it.game.labeled())
 }
 
 // The first column is the current settings.
@@ -1257,6 +1255,40 @@ test "stray breaths are reported and replayed, but aren't counted" {
     page = ask("status")
     for title in ["Percent misread", "Misread", "Counted breaths"] {
       expect row_of(page, title) == ["-", "-"]
+    }
+  })
+}
+
+// Judges a session's pages by the model alone, and returns what its column of `status` should be.
+fn check_real_play(id: Int, game: Game) -> List<Text> {
+  total = game.counted().size
+  wrong = model.score(game.labeled(), game.setup.settings).misreads
+  expect strength_rows(ask("strength {id}")).sum(it => it[7].to_int() else panic("{it}")) <= total
+
+  percent = wrong.mul_div(100, max(total, 1), :half_even) else panic("too many")
+  summary = if wrong == 0 { "None was misread." } else { "Misread: {wrong} ({percent}%)" }
+  expect ask("report {id}").lines().has(summary)
+  if total == 0 { ["-", "-", "-"] } else { ["{total}", "{wrong}", "{percent}%"] }
+}
+
+test "each page measures misreads against the counted breaths of the plain model" (seed: u32) {
+  with_server(() => {
+    var rng = random.new(seed)
+    played = List.filled_by(2, _ => {
+      setup = games.draw_setup(edit rng, PeriodMs(games.pick(edit rng, [25, 60, 100])))
+      games.draw(edit rng, setup, games.pick(edit rng, [1, 3, 10, 90]))
+    })
+
+    state_limit(2000, 2000)
+    send_game(edit rng, 1, played[0])
+    is_applied = ask("apply {played[1].setup.settings.words()}").starts_with("New:")
+    expect is_applied == (played[0].setup.settings != played[1].setup.settings)
+    send_game(edit rng, 2, played[1])
+
+    (before, after) = (check_real_play(1, played[0]), check_real_play(2, played[1]))
+    if not is_applied { return }
+    for i, line in ask("status").lines().last_items(3) {
+      expect line.words().list().last_items(2) == [before[i], after[i]]
     }
   })
 }

@@ -122,6 +122,14 @@ fn Facts.label(self, i: Int) -> Label? {
   Label { intent: :nothing, evidence: :stray }
 }
 
+pub fn Game.labeled(self) -> List<(Blow, Label)> {
+  @labels().filter_map(((blow, label)) => (blow, try label))
+}
+
+pub fn Game.counted(self) -> List<(Blow, Label)> {
+  @labeled().filter(((_, label)) => label.evidence is not :stray)
+}
+
 // ## What settings would do to labeled breaths
 
 pub fn is_right(blow: Blow, label: Label, settings: Settings) -> Bool {
