@@ -89,10 +89,10 @@ Once it's *kept*, *reverted* or *dropped*, nothing is offered.
 
 A change and its state survive a restart. His current settings are still those of the latest `start`.
 
-`status` shows the last change's state, its old and new settings, and any trial time left. Then it compares real play. *Before* covers the recent sessions that were played with exactly the old settings, and *After* those with exactly the new. Breaths and misreads are counted as `report` counts them, and a session whose replay doesn't match is left out, and named.
+`status` shows the last change's state, its old and new settings, and any trial time left. Then it compares real play. *Before* covers the recent sessions that were played with exactly the old settings, and *After* those with exactly the new. Breaths and misreads are counted as `report` counts them, and a session whose replay doesn't match is left out, and named. A column with no counted breaths has dashes.
 
                      Before  After
-    Labeled breaths      16     10
+    Counted breaths      16     10
     Misread               4      1
     Percent misread     25%    10%
 
@@ -148,6 +148,8 @@ A breath is *deliberate* if it reaches half of the soft threshold. The first row
 A prompt is for the breaths that start at its sample or later, until the next prompt. An undo is about the last command that fired at an earlier sample. One that comes before that breath has ended counts as coming at its end.
 
 A breath is *misread* unless it fires just what it meant. So an *undone* one is only fixed by settings under which it fires nothing. "Fired by accident" counts just the *stray* ones.
+
+A breath is *counted* if it's labeled and isn't *stray*. The percentages on `report` and `status`, and each "of N" on `strength`, are out of counted breaths, so that a noisy sensor doesn't dilute them. `suggest` and `try` replay the stray ones too.
 
 The next try is the next deliberate breath, if that's in the same direction and doesn't answer a prompt. A breath isn't labeled if lost samples could have changed its label. Nor is a deliberate one that fired nothing and answers no prompt, if its next try, within 1 s, is *undone* or isn't labeled. Outside practice, a wrong command that the player never undoes counts as what he meant, and a failed try that he takes over 1 s to repeat counts as meaning nothing.
 

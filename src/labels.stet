@@ -46,6 +46,9 @@ pub fn Labeled.is_meant_as(self, command: Command) -> Bool {
   @breath.direction == command.direction and @label.intent == :command(command.force)
 }
 
+// Misreads are shown as a share of these, so that a noisy sensor can't dilute them.
+pub fn Labeled.is_counted(self) -> Bool { @label.evidence is not :stray }
+
 // Leaves out any breath whose label could depend on something that didn't arrive.
 pub fn label(recording: Recording) -> List<Labeled> {
   claim every it in result {

@@ -310,7 +310,7 @@ test "a report lists the misread breaths" {
     expect ask("report").lines()[3..].join("\n") == """
       6 breaths, of which 6 could be labeled: 1 prompted, 1 corrected, 1 retried, 2 kept, 1 stray.
 
-      Misread: 3 (50%)
+      Misread: 3 (60%)
       Times  Meant      Read as
           2  hard-puff  soft-puff
           1  soft-sip   nothing
@@ -1168,14 +1168,14 @@ test "the status compares real play with the old settings and with the new" {
       New: {changed.words()}
 
                        Before  After
-      Labeled breaths      16      -
+      Counted breaths      16      -
       Misread               4      -
       Percent misread     25%      -
       """
 
     play_with_coughs(2, changed, 9, 1)
     expect ask("status").lines().last_items(3) == [
-      "Labeled breaths      16     10",
+      "Counted breaths      16     10",
       "Misread               4      1",
       "Percent misread     25%    10%",
     ]
@@ -1194,11 +1194,11 @@ test "the status counts only recent sessions with just those settings, whose rep
 
     page = ask("status")
     expect page.lines()[3].starts_with("Session 3 can't be used") and page.count("Session") == 1
-    expect row_of(page, "Labeled breaths") == ["6", "2"] and row_of(page, "Misread") == ["2", "1"]
+    expect row_of(page, "Counted breaths") == ["6", "2"] and row_of(page, "Misread") == ["2", "1"]
 
     for id in 6..=14 { play_with_coughs(id, usual_with("soft-puff=200/30"), 1, 0) }
     later = ask("status")
-    expect row_of(later, "Labeled breaths") == ["3", "9"] and not later.contains("Session")
+    expect row_of(later, "Counted breaths") == ["3", "9"] and not later.contains("Session")
   })
 }
 

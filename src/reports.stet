@@ -103,7 +103,7 @@ fn misreads(labeled: [Labeled], settings: Settings) -> Text {
   }
 
   """
-    Misread: {wrong.size} ({percent(wrong.size, labeled.size)}%)
+    Misread: {wrong.size} ({percent(wrong.size, labeled.count(it => it.is_counted()))}%)
     {table_of(kinds, [:right])}
 
     The latest:
@@ -136,7 +136,7 @@ pub fn strength_over_time(id: SessionId, labeled: [Labeled], settings: Settings)
   cells.push(["From"] + tuning.commands.map(command => command.name()) + ["Misread"])
   for part in parts {
     peaks = part.peaks.map(number_or_dash)
-    cells.push([clock(part.from_ms)] + peaks + ["{part.misreads} of {part.breaths}"])
+    cells.push([clock(part.from_ms)] + peaks + ["{part.misreads} of {part.counted}"])
   }
 
   cells.push(["Threshold"] + tuning.commands.map(it => "{settings.trigger(it).threshold}"))
@@ -281,7 +281,7 @@ pub fn status(change: Change, before: History, after: History) -> Text {
 
   columns = [real_play(before, change.old_settings), real_play(after, change.new_settings)]
   var cells: List<List<Text>> = [["", "Before", "After"]]
-  for i, title in ["Labeled breaths", "Misread", "Percent misread"] {
+  for i, title in ["Counted breaths", "Misread", "Percent misread"] {
     cells.push([title, columns[0][i], columns[1][i]])
   }
 
@@ -289,7 +289,7 @@ pub fn status(change: Change, before: History, after: History) -> Text {
 }
 
 fn real_play(history: History, settings: Settings) -> List<Text> {
-  total = history.labeled.size
+  total = history.labeled.count(it => it.is_counted())
   if total == 0 { return ["-", "-", "-"] }
   wrong = advice.misreads(history.labeled, settings)
   ["{total}", "{wrong}", "{percent(wrong, total)}%"]

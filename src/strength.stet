@@ -7,7 +7,7 @@ const max_parts = 6
 const min_breaths_for_trend = 3
 
 // `peaks` has an item for each of `tuning.commands`.
-pub data Part { from_ms: Int, peaks: List<Int?>, breaths: Size, misreads: Size }
+pub data Part { from_ms: Int, peaks: List<Int?>, counted: Size, misreads: Size }
 
 // A command's strength in the first and the last third of the session.
 pub data Trend { early: Int, late: Int }
@@ -22,7 +22,7 @@ pub fn parts(labeled: [Labeled], settings: Settings) -> List<Part> {
     Part {
       from_ms,
       peaks: tuning.commands.map(command => median(peaks(inside, command))),
-      breaths: inside.size,
+      counted: inside.count(it => it.is_counted()),
       misreads: inside.count(it => it.is_misread(settings)),
     }
   })

@@ -61,7 +61,7 @@ fn offered(port: net.Port, session: Int) -> Text {
 fn check_trial(port: net.Port, socket: net.Socket) {
   check_page(ask(port, "apply hard-sip=690/40 hard-puff=890/40"), "type: keep")
   status = ask(port, "status")
-  check(status.contains("is waiting") and row(status, "Labeled breaths")[0] > 10_000, status)
+  check(status.contains("is waiting") and row(status, "Counted breaths")[0] > 10_000, status)
 
   link.deliver(socket, ["start 10 10 {offered(port, 1)}", "data 10 29999 0"])
   restored = offered(port, 10)
