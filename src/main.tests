@@ -1230,6 +1230,8 @@ test "sensor noise doesn't make worse settings look better" {
       "Percent misread     10%    50%",
     ]
     expect ask("report").contains(" 1000 stray.\n\nMisread: 20 (50%)\n")
+    expect misreads_by_row(ask("strength"))
+      == ["7 of 7", "7 of 7", "6 of 7", "0 of 6", "0 of 7", "0 of 6"]
   })
 }
 
@@ -1256,6 +1258,42 @@ test "stray breaths are reported and replayed, but aren't counted" {
     for title in ["Percent misread", "Misread", "Counted breaths"] {
       expect row_of(page, title) == ["-", "-"]
     }
+  })
+}
+
+test "a session's play runs on through the misreads at its end" {
+  with_server(() => {
+    state_limit(2000, 2000)
+    play_steady(1, usual, [
+      Steady { count: 30, pressure: 1300 },
+      Steady { count: 20, pressure: 1000, is_undone: true },
+    ])
+
+    page = ask("strength")
+    expect page.lines()[1..8].join("\n") == """
+      From       soft-sip  hard-sip  soft-puff  hard-puff  Misread
+      0:00:05           -         -          -       1300   0 of 9
+      0:00:47           -         -          -       1300   0 of 8
+      0:01:29           -         -          -       1300   0 of 8
+      0:02:11           -         -          -       1300   4 of 9
+      0:02:53           -         -          -          -   8 of 8
+      0:03:35           -         -          -          -   8 of 8
+      """
+    expect page.ends_with("hard-puff: too few breaths to tell")
+
+    for compared in [ask("suggest"), ask("try hard-puff=900/20")] {
+      expect row_of(compared, "Misread")[0] == "20"
+      expect row_of(compared, "  late in a session")[0] == "17"
+    }
+  })
+}
+
+test "a session in which he undid every command has rows of strength, with no peaks" {
+  with_server(() => {
+    play_steady(1, usual, [Steady { count: 3, pressure: 500, is_undone: true }])
+    page = ask("strength")
+    expect misreads_by_row(page) == ["1 of 1", "0 of 0", "1 of 1", "0 of 0", "0 of 0", "1 of 1"]
+    expect strength_rows(page).all(it => it[1..5].join("") == "----")
   })
 }
 
