@@ -534,9 +534,13 @@ fn labeled_in(used: [Played]) -> List<(Blow, Label)> {
 }
 
 // The first column is the current settings.
-fn check_counts(page: Str, labeled: [(Blow, Label)], columns: [Settings]) {
+fn check_counts(page: Str, used: [Played], columns: [Settings]) {
+  labeled = labeled_in(used)
+  late = used.filter(it => not it.is_faulty).flat_map(it => it.game.late())
   wrong = columns.map(it => labeled.filter(((blow, label)) => not model.is_right(blow, label, it)))
   expect row_of(page, "Misread") == wrong.map(it => "{it.size}")
+  expect row_of(page, "  late in a session")
+    == columns.map(it => "{model.score(late, it).misreads}")
   expect row_of(page, "  fired by accident")
     == wrong.map(it => "{it.count(((_, label)) => label.evidence is :stray)}")
   expect row_of(page, "Misreads fixed")
@@ -579,7 +583,7 @@ fn check_promises(page: Str, used: [Played], current: Settings, limit: Limit) ->
   // The table is true too, and is about the same settings.
   columns = [current] + suggested
   scores = columns.map(it => model.score(labeled, it))
-  check_counts(page, labeled, columns)
+  check_counts(page, used, columns)
   expect row_of(page, "Average pressure needed (Pa)")
     == scores.map(it => "{it.effort.mul_div(1, it.commands, :half_even) else 0}")
   for (name, triggers) in [
@@ -607,7 +611,7 @@ fn ask_about_drawn_sessions(seed: u32) -> Int {
   expect ask("limit {limit.sip} {limit.puff}").starts_with("Your comfortable limit is")
 
   tried = games.draw_setup(edit rng, 10).settings
-  check_counts(ask("try {tried.words()}"), labeled_in(played), [current, tried])
+  check_counts(ask("try {tried.words()}"), played, [current, tried])
 
   named = played[1..]
   check_promises(ask("suggest"), played, current, limit)
@@ -1297,11 +1301,19 @@ test "a session in which he undid every command has rows of strength, with no pe
   })
 }
 
+fn number(word: Str) -> Int { word.to_int() else panic("{word} isn't a number") }
+
+// The misreads and the breaths that the rows add up to.
+fn strength_totals(id: Int) -> (Int, Int) {
+  rows = strength_rows(ask("strength {id}"))
+  (rows.sum(it => number(it[5])), rows.sum(it => number(it[7])))
+}
+
 // Judges a session's pages by the model alone, and returns what its column of `status` should be.
 fn check_real_play(id: Int, game: Game) -> List<Text> {
   total = game.counted().size
   wrong = model.score(game.labeled(), game.setup.settings).misreads
-  expect strength_rows(ask("strength {id}")).sum(it => it[7].to_int() else panic("{it}")) <= total
+  expect strength_totals(id) == (wrong, total)
 
   percent = wrong.mul_div(100, max(total, 1), :half_even) else panic("too many")
   summary = if wrong == 0 { "None was misread." } else { "Misread: {wrong} ({percent}%)" }
@@ -1328,6 +1340,28 @@ test "each page measures misreads against the counted breaths of the plain model
     for i, line in ask("status").lines().last_items(3) {
       expect line.words().list().last_items(2) == [before[i], after[i]]
     }
+  })
+}
+
+test "whatever is lost, the rows of strength add up to the report" (seed: u32) {
+  with_server(() => {
+    var rng = random.new(seed)
+    setup = games.draw_setup(edit rng, PeriodMs(games.pick(edit rng, [7, 25, 100])))
+    game = games.draw(edit rng, setup, games.pick(edit rng, [1, 3, 10, 90]))
+    expect send("start 1 {setup.period_ms} {setup.settings.words()}") == "ok start 1"
+    arrived = games.draw_arrivals(edit rng, game)
+    for datagram in games.datagrams(edit rng, 1, game, arrived, 800) {
+      expect send(datagram).starts_with("ok data")
+    }
+
+    if rng.chance(0.7) { expect send("end 1 {game.samples.size}") == "ok end 1" }
+
+    // A page leaves out a number that's 0.
+    words = ask("report").words().map(word => "{word}")
+    labeled = number(words[(words.find("could") else panic("{words}")) - 1])
+    stray = words.find("stray.").map(at => number(words[at - 1])) else 0
+    wrong = words.find("Misread:").map(at => number(words[at + 1])) else 0
+    expect strength_totals(1) == (wrong, labeled - stray)
   })
 }
 

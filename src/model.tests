@@ -130,6 +130,14 @@ pub fn Game.counted(self) -> List<(Blow, Label)> {
   @labeled().filter(((_, label)) => label.evidence is not :stray)
 }
 
+// Those in the last third of the play, which runs from the first counted breath to the last.
+pub fn Game.late(self) -> List<(Blow, Label)> {
+  times = @counted().map(((blow, _)) => blow.start * blow.period_ms)
+  from = times.min() else return []
+  to = (times.max() else return []) + 1
+  @labeled().filter(((blow, _)) => 0 < 3 * (to - blow.start * blow.period_ms) <= to - from)
+}
+
 // ## What settings would do to labeled breaths
 
 pub fn is_right(blow: Blow, label: Label, settings: Settings) -> Bool {
