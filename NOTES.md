@@ -18,6 +18,7 @@
 12. A suggestion never changes a command that I've pinned.
 13. However many sessions are saved, a controller that follows README.md gets my old settings back after a `revert`, or a trial that I didn't keep, so long as the server can save and the link works.
 14. I can always either record a new session or forget one.
+15. The rows of `strength` add up to the misreads and the counted breaths behind that session's `report`.
 
 ## Other rules
 - The datagrams, the firing rule, the time windows for an undo and a next try, and a change's states are README.md's. The owner has accepted them.
@@ -30,7 +31,7 @@
 - The rules for a seldom-used command never give way to find a suggestion. If the threshold that the limit forces on one would cost accuracy that nothing else makes up, nothing is suggested.
 - If his limit, his pins or his current settings change while a suggestion is being worked out, he's told to ask again.
 - An incomplete session is used, apart from the breaths within 3 s after a gap or 4 s before one, and those that take their meaning from them. A breath that's under way when a gap ends counts as part of the gap. The end of a session that's still going counts as a gap.
-- "Late in a session" is its last third, measured from the first command that he meant to the last. A change in strength needs three breaths in both the first third and the last.
+- A stray breath in the last third of the play is "late in a session" if other settings would fire it. A change in strength needs three breaths in both the first third and the last.
 - A `suggest` that's refused, or finds nothing, leaves that connection no column to apply.
 - A column goes by which commands are pinned at the `apply`, so a pin that was added and taken off again since the page doesn't stop it.
 - A trial's sessions are those that start with the new settings after the `apply`. An `end` adds no time to it. The time left is shown rounded up to a second.

@@ -151,6 +151,8 @@ A breath is *misread* unless it fires just what it meant. So an *undone* one is 
 
 A breath is *counted* if it's labeled and isn't *stray*. The percentages on `report` and `status`, and each "of N" on `strength`, are out of counted breaths, so that a noisy sensor doesn't dilute them. `suggest` and `try` replay the stray ones too.
 
+A session's *play* runs from its first counted breath to its last. The rows and thirds of `strength` divide that, and "late in a session" is its last third. A command's peaks and trend come only from the breaths that meant it.
+
 The next try is the next deliberate breath, if that's in the same direction and doesn't answer a prompt. A breath isn't labeled if lost samples could have changed its label. Nor is a deliberate one that fired nothing and answers no prompt, if its next try, within 1 s, is *undone* or isn't labeled. Outside practice, a wrong command that the player never undoes counts as what he meant, and a failed try that he takes over 1 s to repeat counts as meaning nothing.
 
 ## What's proved, checked and tested

@@ -45,10 +45,11 @@ pub fn last_third(labeled: [Labeled]) -> [Labeled] {
   between(labeled, start_ms + span_ms - span_ms / 3, start_ms + span_ms)
 }
 
-// The start and the length of the play. A controller that's left on after it doesn't add to it.
+// The start and the length of the play, which has every counted breath. A controller that's left on
+// after it doesn't add to it.
 fn span(labeled: [Labeled]) -> (Int, Int)? {
-  first = try labeled.first_where(it => it.label.intent is :command(_))
-  last = try labeled.last_where(it => it.label.intent is :command(_))
+  first = try labeled.first_where(it => it.is_counted())
+  last = try labeled.last_where(it => it.is_counted())
   (first.at_ms, last.at_ms + 1 - first.at_ms)
 }
 
