@@ -1030,6 +1030,28 @@ test "a limit that a waiting change exceeds sends it back, to settings that may 
   })
 }
 
+const may_be_in_it = " If your controller is still in that session, it will start a new one."
+
+test "if he forgets the session that he's in, he's told what follows, and can still revert" {
+  with_server(() => {
+    state_limit(2000, 2000)
+    start_session(1)
+    expect ask("apply soft-puff=200/30").starts_with("New:")
+    start_with(2, lighter_words)
+    send_zeros(2, 0, 1)
+    expect ask("keep").starts_with("The new settings are kept.")
+
+    has_ended = each(false, true)
+    if has_ended { expect send("end 2 1") == "ok end 2" }
+    forgot = "Forgot session 2. The settings of session 1 now count as your current ones."
+    expect ask("forget 2") == if has_ended { forgot } else { forgot + may_be_in_it }
+
+    expect send("ask 2") == "no ask 2 unknown_session"
+    start_with(3, lighter_words)
+    expect ask("revert") == going_back and offered(3) == usual_words
+  })
+}
+
 const still_needed = "That session can't be forgotten while your change is under way."
 
 test "a change that's under way holds the session that it was applied in, and all later ones" {
