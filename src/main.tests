@@ -708,7 +708,7 @@ test "after his controller's clock is reset, the session that began last is stil
 }
 
 type FewId = Int where 0 <= it <= 3
-type Happening = start(FewId) | data(FewId) | forget(FewId) | restart | clock_goes_back
+type Happening = start(FewId) | data(FewId) | end(FewId) | forget(FewId) | restart | clock_goes_back
 type Happenings = List<Happening> where it.size <= 20
 
 // Each session has settings of its own.
@@ -732,7 +732,7 @@ test "whatever happens, every page has the sessions in the order that they began
   happenings: Happenings,
 ) {
   with_server(() => {
-    var begun = List<Int>(), filled = Set<Int>(), player = "player"
+    var begun = List<Int>(), filled = Set<Int>(), ended = Set<Int>(), player = "player"
     for i, happening in happenings {
       match happening {
         :start(id) => {
@@ -740,11 +740,15 @@ test "whatever happens, every page has the sessions in the order that they began
           begun.push_unique(id)
         }
         :data(id) => if send("data {id} 0 0") == "ok data {id} 0" { filled.add(id) }
+        :end(id) => if send("end {id} 1") == "ok end {id}" { ended.add(id) }
         :forget(id) => {
-          page = ask("forget {id}", player)
+          answer = ask("forget {id}", player)
           was_latest = begun.last() == id
+          expect answer.ends_with(may_be_in_it) == (was_latest and not ended.has(id))
+          page = answer.trim_suffix(may_be_in_it)
           begun.retain(it => it != id)
           filled.swap_remove(id)
+          ended.swap_remove(id)
           if was_latest and begun.last() is some(earlier) {
             expect page.ends_with("session {earlier} now count as your current ones.")
           } else {
@@ -1635,6 +1639,7 @@ test "whatever comes late or twice, settings that he didn't keep give way to his
         5 | 6 => _ = ask("forget {1 + rng.below(device.session)}")
         7 | 8 => {
           words = offered(device.session)
+          if words.ends_with("unknown_session") { device.begin(device.settings) }
           if tuning.parse_settings(words.words().list()) is some(settings) {
             change = last else panic("he applied nothing")
             is_within = settings.sip.hard.threshold <= limit.sip

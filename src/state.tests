@@ -194,6 +194,8 @@ fn Rig.begin(edit self, settings: Settings) {
 fn Rig.exchange(edit self) {
   if not @is_acknowledged {
     @is_acknowledged = @is_saved(:start(@session, Setup { period_ms: 100, settings: @settings }))
+  } else if not @state.sessions.has(@session) {
+    @begin(@settings)
   } else if @state.offer(@session) is some(settings) {
     @begin(settings)
   }
@@ -229,9 +231,7 @@ fn Rig.take_step(edit self, edit rng: random.Rng) {
     13 => _ = @state.revert() catch _ { return }
     else => {
       id = if rng.chance(0.5) { rng.below(@session + 1) } else { max(0, @session - rng.below(3)) }
-      if id != @session {
-        _ = @state.forget_part(id, 1000) catch _ { return }
-      }
+      _ = @state.forget_part(id, 1000) catch _ { return }
     }
   }
 }
