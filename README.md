@@ -59,7 +59,7 @@ A command that he has *pinned* has exactly its current threshold and hold time i
 | `status` | See how the last change is going, and whether it helped |
 | `forget N` | Delete a session. Its number, period and settings are remembered |
 
-Sessions are in the order that the server first saved their `start`, whatever their numbers. The last is the *latest*, and its settings are the *current* ones. Forgetting it makes the one before it count. Sessions saved by a version that kept no such order come first, by number.
+Sessions are in the order that the server first saved their `start`, whatever their numbers. The last is the *latest*, and its settings are the *current* ones. Forgetting it makes the one before it count, and if it hasn't ended, he's told that a controller that's still in it will start a new one. Sessions saved by a version that kept no such order come first, by number.
 
 `pin` and `unpin` take one command, and answer with all his pins, as in `Pinned: soft-sip, hard-puff` or `Pinned: none`. If anything is pinned, the `suggest` page has that line too. Nothing is pinned at first. Pins need no limit or session, are shared by all connections, and survive a restart. They have no effect on `try`, on an `apply` of his own changes, or on a change that's under way.
 
@@ -127,6 +127,7 @@ The controller has each `start` acknowledged before it sends the next, since the
     ok ask 7 soft-sip=300/30 hard-sip=900/20 soft-puff=200/30 hard-puff=1200/20
 
 - Given settings for the session that it's in, the controller starts a new session with exactly those, between breaths. It does so even if they're the ones that it has, since that's how the server learns that a change has gone back.
+- If an `ask` for the session that it's in gets `unknown_session`, after that session's `start` was acknowledged, he has forgotten the session. It starts a new one with the settings that it has, between breaths.
 - It ignores a reply for any other session, which is a late one.
 - It keeps sending samples while he rests, since they're what times a trial.
 

@@ -837,7 +837,7 @@ test "samples that arrive while a session is forgotten aren't left behind" {
     start_session(7)
     expect send("data 7 0 1 2") == "ok data 7 0"
     (page, _) = simulate(only: [], () => tasks.all(() => ask("forget 7"), () => send("data 7 2 3")))
-    expect page == "Forgot session 7."
+    expect page == "Forgot session 7.{may_be_in_it}"
     record(7, "4 5 6 7")
   })
 }

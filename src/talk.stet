@@ -429,6 +429,7 @@ fn forget(words: [Str]) -> Text {
 
   [word] = words else fail Refusal { reason: "Give the number of one session: forget N" }
   (id, forgotten) = find_session(database.state(), word)
+  may_be_in_use = database.state().latest()?.0 == id and forgotten.length is none
   var is_gone = false
   while not is_gone {
     is_gone = database.change(rules.no_caller(), (state, tx) => {
@@ -437,10 +438,15 @@ fn forget(words: [Str]) -> Text {
     })
   }
 
+  var page = "Forgot session {id}."
   if database.state().latest() is some((earlier, session))
       and (session.turn, earlier) < (forgotten.turn, id) {
-    return "Forgot session {id}. The settings of session {earlier} now count as your current ones."
+    page.add(" The settings of session {earlier} now count as your current ones.")
   }
 
-  "Forgot session {id}."
+  if may_be_in_use {
+    page.add(" If your controller is still in that session, it will start a new one.")
+  }
+
+  page
 }
