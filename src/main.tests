@@ -1543,12 +1543,17 @@ fn take_step(edit rng: random.Rng, edit expected: trial_model.Model, player: Str
   }
 }
 
-// Returns the states that it met.
-fn follow_model(seed: u32) -> Set<Text> {
+// Returns the states that it met. The steps leave the earlier sessions alone.
+fn follow_model(seed: u32, steps: Int = 80, earlier_sessions: Int = 0) -> Set<Text> {
   var rng = random.new(seed), met = Set<Text>(), player = "player"
   var expected = trial_model.Model(Limit { sip: 2000, puff: 2000 })
   state_limit(2000, 2000)
-  for i in 0..80 {
+  for id in 100..100 + earlier_sessions {
+    start_session(id)
+    expect expected.start(id, Setup { period_ms: 10, settings: usual })
+  }
+
+  for i in 0..steps {
     take_step(edit rng, edit expected, player)
     if rng.chance(0.02) {
       power_loss()
@@ -1567,7 +1572,7 @@ fn follow_model(seed: u32) -> Set<Text> {
       expect line.contains("0:0{seconds / 60}:{(seconds % 60).zero_pad(2)}")
     }
 
-    met.add(expected.state)
+    met.add(if expected.is_full() { "full" } else { expected.state })
   }
 
   met
@@ -1582,6 +1587,14 @@ test "such runs meet every state" {
   var met = Set<Text>()
   for seed in 0..20 { with_server(() => met.add_all(follow_model(u32(seed)))) }
   expect met.size == 7
+}
+
+test "a server that's often full does as the plain model says too" {
+  set_time_limit(120s)
+  with_server(() => {
+    met = follow_model(1, steps: 400, earlier_sessions: 9_997)
+    for state in ["full", "waiting", "on trial", "going back"] { expect met.has(state) }
+  })
 }
 
 // ## He's never left with settings that he didn't keep

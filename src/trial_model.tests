@@ -23,6 +23,8 @@ pub fn Model.new(limit: Limit) -> Model { Model { limit } }
 
 fn Model.is_under_way(self) -> Bool { @state is "waiting" | "on trial" | "going back" }
 
+pub fn Model.is_full(self) -> Bool { not @is_under_way() and @sessions.size >= 10_000 }
+
 fn Model.current(self) -> Settings? { @sessions.values().last()?.setup.settings }
 
 fn Model.allows(self, settings: Settings) -> Bool {
@@ -65,6 +67,7 @@ table after_start(state: Str, is_new: Bool, is_old: Bool) -> Str {
 
 pub fn Model.start(edit self, id: Int, setup: Setup) -> Bool {
   if @sessions.get(id) is some(saved) { return saved.setup == setup }
+  if @is_full() { return false }
   if @is_under_way() {
     if @forgotten.has((id, setup)) { return false }
     @state = after_start(@state, setup.settings == @new_settings, setup.settings == @old_settings)
@@ -84,9 +87,10 @@ pub fn Model.sample(edit self, id: Int, position: Int) -> Bool {
 pub fn Model.apply(edit self, settings: Settings) -> Bool {
   current = @current() else return false
   if @is_under_way() or settings == current or not @allows(settings) { return false }
+  if @is_full() { return false }
+  latest = @sessions.keys().last()
   for id in @sessions.keys() {
-    is_held = @sessions.keys().last() == id
-    @sessions[id] = Recorded { ..@sessions[id], is_held, is_trial: false }
+    @sessions[id] = Recorded { ..@sessions[id], is_held: latest == id, is_trial: false }
   }
 
   @state = "waiting"
@@ -102,7 +106,8 @@ pub fn Model.keep(edit self) -> Bool {
 }
 
 pub fn Model.revert(edit self) -> Bool {
-  if not @is_under_way() and not (@state == "kept" and @current() == @new_settings) { return false }
+  may_be_in_use = @current() == @new_settings or (@is_full() and @current() == @old_settings)
+  if not @is_under_way() and not (@state == "kept" and may_be_in_use) { return false }
   @state = "going back"
   true
 }
