@@ -1,7 +1,8 @@
 # Notes
 
 ## Open questions
-- **Is it right to suggest nothing when a pin and the limit can't both be met?** That happens if a pinned threshold is over the limit, or if the limit leaves a pinned soft command no hard threshold above it, or leaves a seldom-used one less than its room. Rules 1, 9 and 12 all hold, so nothing is suggested, even for the other direction, until he unpins it or raises the limit. The page shows his pins, and says that his current settings are over the limit.
+- **Is it right that a full server also accepts `revert` for a kept change while the old settings are current?** If he forgets the session with the new settings and the server is still full, the controller's next `start` is refused, so the old ones count as current while he plays on the new. Rule 13 needs `revert` to work then. If the controller does have the old ones, it just starts another session with them.
+- **Should a late copy of a forgotten `start` be refused at all times?** While no change is under way it becomes the latest session, as the owner chose (question 4 of REVIEWS.md). If he then reverts a kept change, the controller isn't offered his old settings until it next starts a session. Rule 13 only holds if such a copy counts as a fault of the link.
 
 ## Rules that must always hold
 1. A suggestion never asks for more pressure than the limit that I stated. Until I state one, nothing is suggested.
@@ -29,6 +30,7 @@
 - The recent sessions are the latest ten that have samples, or as many of those as fit in 5,000,000 samples. Sessions that he names have to fit in that too.
 - For a command that isn't pinned and has ten examples or more, the search tries thresholds from 50% to 120% of the current one, or of the limit if that's lower, kept between 50 Pa and the limit, and hold times two steps either way. A step is a quarter of the hold time, rounded up to 10 ms. So "nothing was found" doesn't mean that nothing exists.
 - The rules for a seldom-used command never give way to find a suggestion. If the threshold that the limit forces on one would cost accuracy that nothing else makes up, nothing is suggested.
+- If a pin and the limit can't both be met, nothing is suggested, even for the other direction. The owner has accepted that.
 - If his limit, his pins or his current settings change while a suggestion is being worked out, he's told to ask again.
 - An incomplete session is used, apart from the breaths within 3 s after a gap or 4 s before one, and those that take their meaning from them. A breath that's under way when a gap ends counts as part of the gap. The end of a session that's still going counts as a gap.
 - A stray breath in the last third of the play is "late in a session" if other settings would fire it. A change in strength needs three breaths in both the first third and the last.
@@ -38,6 +40,7 @@
 - `keep` followed by other words is refused, since "keep old" would do the opposite of what it says. Words after `revert` or `status` are ignored.
 - A `limit` leaves a change that's already on trial as it is, and he may still keep it.
 - Before and After divide the same recent sessions that `suggest` uses, whether they came before the `apply` or after it. So Before becomes dashes once ten later sessions have samples.
+- Once he forgets the session that the controller is in, `revert` goes by the session before it until the controller has started another, so it may be refused for a moment.
 - A `forget` that's interrupted, or overtaken by a change that needs the session, leaves the start of the session, and can be repeated. Forgotten samples can stay in the store's files until those are merged.
 - A datagram that's too long, or doesn't begin with `start`, `data`, `end` or `ask` and its numbers, gets no reply.
 - A line of more than 262,144 bytes isn't a command. That's enough to name any 10,000 sessions.

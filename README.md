@@ -170,26 +170,29 @@ The next try is the next deliberate breath, if that's in the same direction and 
 - **Joining.** Reading a session back gives every saved sample and event at its own position, and nothing else. Consecutive datagrams are joined into one run.
 - **Whether a replay matches.** A recording with no gaps is said to match if, and only if, the controller reported exactly the commands of its rule. A session that doesn't match isn't used for advice. Matching a recording with gaps, and the time that's given for a difference, are only tested.
 - **Lost datagrams.** Whatever is lost, each labeled breath is a whole one that the player took, at the time that's given. A session's own start and end count as the edges of a breath. That it gets the label which it would have had with nothing lost is only tested.
-- **Applying.** Settings are accepted if, and only if, they're within his limit, differ from his current ones, and no change is under way. They're then the new settings, and his current ones are the old. A refusal changes nothing. That a column stands for the settings shown under it is only tested.
-- **What's offered.** Only the latest session is offered settings. They're his old ones, or exactly those that he applied while they're within his limit. A change that's going back always offers that session the old ones. An `ask` changes nothing. What's offered in each of the other states is only tested.
+- **Applying.** Settings are accepted if, and only if, they're within his limit, differ from his current ones, no change is under way, and there are fewer than 10,000 sessions. They're then the new settings, and his current ones are the old. A refusal changes nothing. That a column stands for the settings shown under it, and how many sessions he's told to forget, are only tested.
+- **Room.** A `start` with a number that has never been used is refused as `full` if there are 10,000 sessions or more and no change is under way. Otherwise it's accepted, and becomes the latest. While no change is under way, no session is barred from `forget`. That the store itself takes more than 10,000, and that forgetting makes room, are only tested.
+- **What's offered.** Only the latest session is offered settings. They're his old ones, or exactly those that he applied while they're within his limit. A change that's waiting always offers that session the new ones, and one that's going back the old ones. An `ask` changes nothing. What's offered in each of the other states is only tested.
 - **A trial's time.** A waiting change gets five minutes when a session starts with the new settings. Samples saved in the trial's sessions use that time up, gaps included, and at zero the change is going back. That a whole trial adds up to five minutes is only tested.
-- **A change that's under way.** Its settings stay the same, and it never gains time. A repeated `start` changes nothing, even if its session has been forgotten (unless that was before the server had trials). While the new settings are current, the change can only end as kept, and only during its trial. That nothing but his `keep` keeps it is only tested. So are `revert`, the rest of the table of states, and that `forget` refuses the right sessions.
+- **A change that's under way.** Its settings stay the same, and it never gains time. A repeated `start` changes nothing, even if its session has been forgotten (unless that was before the server had trials). While the new settings are current, the change can only end as kept, and only during its trial. That nothing but his `keep` keeps it is only tested. So are the rest of the table of states, and that `forget` refuses the right sessions.
+- **Reverting.** `revert` is accepted if a change is under way, or if it's kept and the new settings are current. The change is then going back. What it does at other times is only tested.
 - **Saving.** Except for an `ask`, the reply is `ok` only once the datagram has been recorded, just as it was read, and the store has confirmed it. Saved samples, events, starts and ends are never altered. Only `forget` removes them, and only from the session that he named. Once he has stated a limit, he always has one. A session's samples never overlap or run past its end. That valid datagrams are accepted, that "complete" means nothing is missing, and what a `forget` leaves are only tested.
 
-**It isn't proved that his controller gets its old settings back.** That needs the session that it's in to be saved, and to be the latest. If a full server refuses a session during a trial, the trial's time stops, and `revert` can't reach the controller until he forgets a session. REVIEWS.md has the case.
+**It isn't proved that his controller gets its old settings back.** The server's steps are proved one by one, above, and the whole way back is only tested. It needs the session that the controller is in to be the latest. A late copy of a forgotten `start` can take that place while no change is under way, and then `revert` doesn't reach the controller until it next starts a session.
 
 The proofs about saved data assume that Stet's store does what it says, such as having a change on disk before it confirms it.
 
 **Checked as it runs.** Each session's replay is compared with the commands that the controller reported, since no proof can cover a real device. Two proved rules are checked again anyway. Each suggestion's limit, misreads and pressure are checked before it's shown, and the store refuses to alter a recording, or to remove one without a `forget`.
 
 **Only tested:**
-- Against a plain model of this page (src/model.tests), on drawn sessions: the labels, with and without gaps, the three promises, the pins and the rules for seldom-used commands as the `suggest` page shows them, and the counts of misreads on it and on the `try` page, over several sessions with different settings. That covers which sessions, limit, pins and settings a suggestion is worked out from.
+- Against a plain model of this page (src/model.tests), on drawn sessions: the labels, with and without gaps, the three promises, the pins and the rules for seldom-used commands as the `suggest` page shows them, and the counts of misreads on it and on the `try` page, over several sessions with different settings. That covers which sessions, limit, pins and settings a suggestion is worked out from. Also the percentage on `report`, the table on `status`, and that the rows of `strength` add up to the report, even with gaps.
 - On drawn input: that datagrams and lines get their answers, and that the search has settings to try under any limit over 50 Pa if nothing is pinned, and under any pins if his current settings are within the limit.
 - Against a plain model of the store: which datagrams are accepted, and what a `forget` leaves.
-- On drawn runs of starts, forgets, power failures and changes of the server's clock: the order of the sessions on each page.
-- Against a plain model of a change (src/trial_model.tests), on drawn runs with power failures: its states, the time left, each reply to an `ask`, and which commands are refused.
+- On drawn runs of starts, forgets, power failures and changes of the server's clock: the order of the sessions on each page, and what `forget` says.
+- Against a plain model of a change (src/trial_model.tests), on drawn runs with power failures: its states, the time left, each reply to an `ask`, and which commands are refused. One run is on a server that's often full.
 - With a made-up controller whose datagrams and replies come late or twice: that it's offered his old settings after any that he didn't keep.
+- With a made-up controller, on drawn runs that go past 10,000 sessions: that a `revert` or the end of a trial brings his old settings back, and that he can always record a session or forget one.
 - In simulation: crashes, power failures, disk faults and races.
-- By examples: that the search finds good settings, the other tradeoffs, strength, applying a column, Before and After, and the other pages.
+- By examples: that the search finds good settings, the other tradeoffs, the peaks and trends of `strength`, applying a column, which sessions are Before and After, and the other pages.
 
 No real controller or player has been tried, only made-up ones.
