@@ -7,7 +7,7 @@ A server for a player who uses a sip-and-puff controller. It records the control
     stet build
     tmp/main --controller 127.0.0.1:7000 --port 7001 --data data
 
-The controller sends datagrams to the first address. The player connects to the second port by TCP, from the same machine. There's one player, with one controller, and no sign-in, so only put `--controller` on a network that you trust.
+The controller sends datagrams to the first address. The player connects to the second port by TCP, from the same machine. There's one player, with one controller.
 
 To try it without a controller, send it half an hour of a made-up player who tires:
 
@@ -36,7 +36,7 @@ A command with fewer than ten examples in the replayed sessions is *seldom used*
 - A soft one has its *room*: the hard threshold is at least 1.5 times the soft one, or as many times as it is now, if that's less.
 - No threshold goes under 50 Pa. Where only that stands in the way of the room, soft is 50 and hard is the limit.
 
-A command that he has *pinned* has exactly its current threshold and hold time in every suggestion, and the others are tuned around it. The pin is on the command, so when his current settings change, it holds the new numbers. His limit and the rules above still apply. So nothing is suggested if a pinned threshold is over the limit, or if the limit leaves a pinned soft command that's seldom used less than its room.
+A command that he has *pinned* has exactly its current threshold and hold time in every suggestion, and the others are tuned around it. The pin is on the command, so when his current settings change, it holds the new numbers. His limit and the rules above still apply.
 
 `try` shows any settings, whether or not they follow those rules.
 
@@ -67,7 +67,7 @@ Each answer ends with a line that holds only a dot. A line that isn't a command 
 
 ## Settings on trial
 
-An `apply` is refused if he has no limit or no session, if any threshold would be over his limit, if nothing would change, or if a change is under way. One that passes all those is still refused if the server is full, and the answer says how many sessions he must forget. A column is also refused if his limit, his pins or his current settings differ from that page's. Otherwise the settings that he applied are the *new* ones, and his current ones at that moment are the *old* ones.
+An `apply` is refused if he has no limit or no session, if any threshold would be over his limit, if nothing would change, or if a change is under way. One that passes all those is still refused if the server is full, and the answer says how many sessions he must forget. A column is also refused if his limit, his pins or his current settings differ, at that moment, from that page's. Otherwise the settings that he applied are the *new* ones, and his current ones at that moment are the *old* ones.
 
 The change begins as *waiting*, and is *under way* in these three states. The last three columns give its state once another session starts, by that session's settings.
 
@@ -112,14 +112,14 @@ A real device needs firmware or a bridge that follows this rule and sends these 
 
 - `start SESSION PERIOD SETTINGS` begins a session, with a sample every PERIOD ms (1 to 100). Each session needs an unused number, such as the time in seconds. It may be lower than the last. Start a new one whenever the settings change.
 - `data SESSION FIRST …` has consecutive samples, of which the first is number FIRST, counting from 0. A sample may be followed by up to three events: `prompt:COMMAND` when the player is asked to practice one, `fired:COMMAND` when that sample fires one, and `undo`.
-- `end SESSION COUNT` says how many samples there were. A session can have 5,000,000, which is 83 minutes at 1 ms, and the controller has to start a new one by then. Later samples are refused as `malformed`, and the player isn't told.
+- `end SESSION COUNT` says how many samples there were. A session can have 5,000,000, which is 83 minutes at 1 ms, and the controller has to start a new one by then. Later samples are refused as `malformed`.
 - `ask SESSION` asks whether to change settings. See below.
 
 The controller starts and ends a session only between breaths. Half a breath would be judged as a whole one.
 
 The reply repeats the first words, as in `ok data 7 4`, and except for an `ask`, `ok` means that it's on disk. Send `start` until it's acknowledged. The rest may arrive in any order, and may be sent again, unchanged, until they are. A refusal, such as `no data 7 4 conflict`, ends in `malformed`, `unknown_session`, `conflict` (with what's saved), `full` (a new session, on a full server) or `try_again`.
 
-The controller has each `start` acknowledged before it sends the next, since the order in which they're saved decides which settings are current. A repeated `start` doesn't change that order, but one that arrives after its session was forgotten begins a new latest session. While a change is under way, that one is refused as a `conflict` instead. If a new session's `start` gets `conflict`, give it another number. If it gets `full`, keep the settings and keep sending that `start`, about once a second. It's accepted once he has forgotten enough sessions, or has typed `revert`.
+The controller has each `start` acknowledged before it sends the next, since the order in which they're saved decides which settings are current. A `start` with a saved session's number never changes that order. It's taken for a repeat if it's identical, and is refused as a `conflict` otherwise. While a change is under way, a copy of a forgotten session's `start` is a `conflict` too. If a new session's `start` gets `conflict`, give it another number. If it gets `full`, keep the settings and keep sending that `start`, about once a second. It's accepted once he has forgotten enough sessions, or has typed `revert`.
 
 **Taking settings.** Send `ask` about once a second, with the number of the session that the controller is in. It changes nothing, and is refused as `end` is, with `malformed` or `unknown_session`. Only the latest session is ever given settings, as the table under "Settings on trial" says. The reply has none, or all four:
 
@@ -130,8 +130,6 @@ The controller has each `start` acknowledged before it sends the next, since the
 - If an `ask` for the session that it's in gets `unknown_session`, after that session's `start` was acknowledged, he has forgotten the session. It starts a new one with the settings that it has, between breaths.
 - It ignores a reply for any other session, which is a late one.
 - It keeps sending samples while he rests, since they're what times a trial.
-
-**Going back needs the server and the link to be working.** A trial only runs down as samples are saved, and the old settings only arrive in the reply to an `ask`. While the server is down or can't save, or the link is broken, the controller stays on the settings that it has.
 
 ## How a breath is labeled
 
@@ -154,7 +152,32 @@ A breath is *counted* if it's labeled and isn't *stray*. The percentages on `rep
 
 A session's *play* runs from its first counted breath to its last. The rows and thirds of `strength` divide that, and "late in a session" is its last third. A command's peaks and trend come only from the breaths that meant it.
 
-The next try is the next deliberate breath, if that's in the same direction and doesn't answer a prompt. A breath isn't labeled if lost samples could have changed its label. Nor is a deliberate one that fired nothing and answers no prompt, if its next try, within 1 s, is *undone* or isn't labeled. Outside practice, a wrong command that the player never undoes counts as what he meant, and a failed try that he takes over 1 s to repeat counts as meaning nothing.
+The next try is the next deliberate breath, if that's in the same direction and doesn't answer a prompt. A breath isn't labeled if lost samples could have changed its label. Nor is a deliberate one that fired nothing and answers no prompt, if its next try, within 1 s, is *undone* or isn't labeled.
+
+## Limits
+
+**On getting his old settings back**
+- Going back needs a server that's running and can save, and a link that works. A server that can't save still offers waiting settings, so the controller may take them. He then plays on them untimed, and can't `revert`, until saving works again.
+- There's no sign-in, so only put `--controller` on a network that you trust. A session from any other sender, including the demo, becomes the latest. It can drop a change, which leaves his controller on the new settings with no way to `revert`.
+- While no change is under way, a late copy of a forgotten session's `start` begins a new latest session, whose settings count as current. A `revert` then doesn't reach the controller until it next starts a session.
+
+**On suggestions**
+- A soft command that he uses often gets no room, so the hard threshold may come down to just above it.
+- A hard command that's pinned or seldom used isn't protected from its soft one. With a lighter soft command, a hard breath that rises slowly may fire that instead.
+- The same breaths can justify one suggestion after another. Each round of `suggest`, `apply` and `keep` may halve a threshold again, with no new play.
+
+**On working out what he meant**
+- Outside practice, a wrong command that he never undoes counts as what he meant.
+- Outside practice, tries that never succeed count as meaning nothing, and so does one that he takes over 1 s to repeat. They aren't shown as misread, and settings that would fire them are marked down.
+- An undo only reaches the last command, so undoing twice leaves the one before it as *kept*.
+- An undo doesn't reach into the session before, and a trial changes sessions during play.
+
+**On what he's told**
+- He isn't told when play goes unrecorded because the server is full, or because a session has passed 5,000,000 samples.
+- If he lowers his limit below settings that are already on trial, the trial goes on. He isn't warned, and may still keep them.
+- If a pinned threshold is over his limit, or the limit leaves a pinned soft command that's seldom used less than its room, nothing is suggested for sips or for puffs. The page doesn't say that the pin is why.
+- Later play, even the trial's own, can push the sessions with his old settings out of the recent ones. *Before* then has dashes, with no word of why.
+- If an `apply` overtakes a `forget`, he's told that the session can't be forgotten, though its later samples may be gone already.
 
 ## What's proved, checked and tested
 
@@ -178,7 +201,7 @@ The next try is the next deliberate breath, if that's in the same direction and 
 - **Reverting.** `revert` is accepted if a change is under way, or if it's kept and the new settings are current. The change is then going back. What it does at other times is only tested.
 - **Saving.** Except for an `ask`, the reply is `ok` only once the datagram has been recorded, just as it was read, and the store has confirmed it. Saved samples, events, starts and ends are never altered. Only `forget` removes them, and only from the session that he named. Once he has stated a limit, he always has one. A session's samples never overlap or run past its end. That valid datagrams are accepted, that "complete" means nothing is missing, and what a `forget` leaves are only tested.
 
-**It isn't proved that his controller gets its old settings back.** The server's steps are proved one by one, above, and the whole way back is only tested. It needs the session that the controller is in to be the latest. A late copy of a forgotten `start` can take that place while no change is under way, and then `revert` doesn't reach the controller until it next starts a session.
+**It isn't proved that his controller gets its old settings back.** The server's steps are proved one by one, above, and the whole way back is only tested.
 
 The proofs about saved data assume that Stet's store does what it says, such as having a change on disk before it confirms it.
 
