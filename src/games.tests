@@ -70,6 +70,7 @@ fn breathe(edit game: Game, edit rng: random.Rng, direction: Direction) {
 pub data Steady {
   count: Size,
   pressure: Pressure,
+  prompt: Command? = none,  // on the sample before each
   is_undone: Bool = false,
   is_noisy: Bool = false,  // whether the sensor makes 25 stray breaths in the rest after each
 }
@@ -80,6 +81,7 @@ pub fn steady(settings: Settings, breaths: [Steady]) -> Game {
   var game = Game { setup, samples: List.filled(500, 0), marks: [] }
   for it in breaths {
     for _ in 0..it.count {
+      if it.prompt is some(command) { signal(edit game, :prompt(command)) }
       game.samples.grow_by(8, it.pressure)
       if it.is_undone {
         game.marks.push(Mark { at: game.samples.size + 30, event: :undo })

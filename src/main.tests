@@ -327,6 +327,27 @@ test "a report lists the misread breaths" {
   })
 }
 
+test "a report counts every misread, and lists just the latest ten" {
+  with_server(() => {
+    play_steady(1, usual, [Steady { count: 12, pressure: 500, is_undone: true }])
+    page = ask("report")
+    expect page.lines().has("Misread: 12 (100%)")
+
+    listed = (page.cut_text("The latest:\n").1 else "").lines()[1..]
+    expect listed.size == 10
+    expect listed[0].starts_with("0:00:15") and listed[9].starts_with("0:01:00")
+    expect listed.all(it => it.ends_with("  not soft-puff  soft-puff  500 Pa   80 ms  undone"))
+  })
+}
+
+test "an undo doesn't reach into the session before" {
+  with_server(() => {
+    record(1, "{"0 ".repeat(500)}500 500 500 fired:soft-puff 500 500 500 500 500{" 0".repeat(20)}")
+    record(2, "{"0 ".repeat(31)}undo{" 0".repeat(469)}")
+    expect ask("report 1").ends_with("labeled: 1 kept.\n\nNone was misread.")
+  })
+}
+
 test "strength is shown through the session, and counts the breaths that fell short" {
   with_server(() => {
     // A prompted hard puff each second, and each is weaker than the last.
@@ -359,6 +380,16 @@ test "strength is shown through the session, and counts the breaths that fell sh
     expect ask("strength") == "Session 8 has no breaths that were meant as commands."
     record(9, "0 500 500 500 0")
     expect ask("strength").starts_with("Session 9 can't be used")
+  })
+}
+
+test "strength can also rise, or stay steady" {
+  with_server(() => {
+    play_steady(1, usual, [Steady { count: 6, pressure: 500 }, Steady { count: 6, pressure: 600 }])
+    expect ask("strength").lines().has("soft-puff: 20% stronger (500 to 600 Pa)")
+
+    play_steady(2, usual, [Steady { count: 12, pressure: 500 }])
+    expect ask("strength").lines().has("soft-puff: steady (500 to 500 Pa)")
   })
 }
 
@@ -832,6 +863,18 @@ test "a forgotten session stays gone, and its neighbors are kept" {
   })
 }
 
+test "a forget says whose settings now count, and whether the controller may have to start again" {
+  with_server(() => {
+    for id in 1..=3 { start_session(id) }
+    expect ask("forget 2") == "Forgot session 2."
+    expect ask("forget 3")
+      == "Forgot session 3. The settings of session 1 now count as your current ones.{may_be_in_it}"
+    expect ask("forget 1") == "Forgot session 1.{may_be_in_it}"
+    expect ask("sessions") == "Session  Started (UTC)  Recorded  State"
+    expect ask("report") == "Nothing has been recorded yet."
+  })
+}
+
 test "samples that arrive while a session is forgotten aren't left behind" {
   with_server(() => {
     start_session(7)
@@ -1034,6 +1077,21 @@ test "a limit that a waiting change exceeds sends it back, to settings that may 
   })
 }
 
+test "a lower limit leaves a change on trial, and he can still keep it and revert it" {
+  with_server(() => {
+    state_limit(2000, 2000)
+    start_session(1)
+    expect ask("apply hard-puff=1900/20").starts_with("New:")
+    start_with(2, usual_with("hard-puff=1900/20").words())
+    expect ask("limit 1500 1500")
+      == "Your comfortable limit is 1500 Pa for sips and 1500 Pa for puffs."
+
+    expect ask("status now").lines()[0] == "The last change is on trial, with 0:05:00 of play left."
+    expect ask("keep").starts_with("The new settings are kept.")
+    expect ask("revert please") == going_back and offered(2) == usual_words
+  })
+}
+
 const may_be_in_it = " If your controller is still in that session, it will start a new one."
 
 test "if he forgets the session that he's in, he's told what follows, and can still revert" {
@@ -1157,6 +1215,34 @@ test "each column is applied as it was shown, even if more play would now give a
   })
 }
 
+test "of three columns, he can apply the balanced one" {
+  with_server(() => {
+    state_limit(2000, 2000)
+    play_steady(1, usual, [
+      Steady { count: 20, pressure: 1500 },
+      Steady { count: 20, pressure: 500 },
+      Steady { count: 2, pressure: 850 },
+      Steady { count: 2, pressure: 700 },
+      Steady { count: 4, pressure: 1000, prompt: fixtures.hard_puff },
+      Steady { count: 9, pressure: 250 },
+    ])
+
+    expect row_of(ask("suggest"), "Misread") == ["4", "0", "2", "4"]
+    expect ask("apply balanced").starts_with("New:")
+    expect offered(1) == "soft-sip=300/30 hard-sip=900/20 soft-puff=260/30 hard-puff=720/20"
+  })
+}
+
+test "a column needs a session first, then a limit, and then a suggestion" {
+  with_server(() => {
+    expect ask("apply accurate") == "Nothing has been recorded yet."
+    start_session(1)
+    expect ask("apply accurate").starts_with("State your comfortable limit first")
+    state_limit(2000, 2000)
+    expect ask("apply accurate") == no_suggestion
+  })
+}
+
 test "a suggestion is only for its own connection, limit and settings, and until the next" {
   with_server(() => {
     stale = "Your limit or your settings have changed since then. Type: suggest"
@@ -1229,6 +1315,23 @@ test "the status counts only recent sessions with just those settings, whose rep
     for id in 6..=14 { play_with_coughs(id, usual_with("soft-puff=200/30"), 1, 0) }
     later = ask("status")
     expect row_of(later, "Counted breaths") == ["3", "9"] and not later.contains("Session")
+  })
+}
+
+test "the status names the sessions that it can't use, those with the new settings first" {
+  with_server(() => {
+    state_limit(2000, 2000)
+    record(1, "0 500 500 500 0")
+    expect ask("apply soft-puff=200/30").starts_with("New:")
+    start_with(2, lighter_words)
+    expect send("data 2 0 0 500 500 500 0") == "ok data 2 0" and send("end 2 5") == "ok end 2"
+
+    page = ask("status")
+    expect page.lines()[3].starts_with("Session 2 can't be used")
+    expect page.lines()[4].starts_with("Session 1 can't be used")
+    for title in ["Counted breaths", "Misread", "Percent misread"] {
+      expect row_of(page, title) == ["-", "-"]
+    }
   })
 }
 

@@ -55,6 +55,13 @@ test "a suggestion is withheld if a forget brings back other settings meanwhile"
   expect suggest(basis) fails Refusal { reason: "Nothing has been recorded yet." }
 }
 
+test "he's told of a new limit first, even if his pins and his sessions have changed too" {
+  record_two_sessions()
+  basis = load_basis([])
+  for line in ["limit 900 900", "pin soft-sip", "forget 6", "forget 7"] { ask(line) }
+  expect suggest(basis) fails stale
+}
+
 test "a suggestion is still given if the changes leave his limit and settings as they were" {
   record_two_sessions()
   basis = load_basis([])
