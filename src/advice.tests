@@ -1,4 +1,4 @@
-import ./fixtures { example, no_pins, random_examples, usual }
+import ./fixtures { example, no_pins, random_examples, usual, usual_with }
 import ./labels { Intent }
 
 const roomy = Limit { sip: 3000, puff: 3000 }
@@ -61,8 +61,7 @@ test "the check rejects settings that break any one promise" {
     ("soft-puff=300/30", roomy, false),
     ("soft-puff=400/20", roomy, false),
   ] {
-    settings = tuning.parse_settings([word], usual) else panic("bad settings")
-    expect keeps_promises(settings, labeled, usual, limit) == is_kept
+    expect keeps_promises(usual_with(word), labeled, usual, limit) == is_kept
   }
 }
 

@@ -24,6 +24,11 @@ pub const usual = Settings {
   },
 }
 
+// The usual settings with changes, such as "soft-puff=200/30".
+pub fn usual_with(changes: Str) -> Settings {
+  tuning.parse_settings(changes.words().list(), usual) else panic("bad settings")
+}
+
 // A breath at 10 ms, from its strengths.
 pub fn example(direction: Direction, intent: Intent, strengths: [Int]) -> Labeled {
   samples = strengths.map(it => Pressure(if direction is :sip { -it } else { it }))

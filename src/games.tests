@@ -2,6 +2,7 @@
 import random
 import ./model { Game }
 import ./packets { Chunk, Event, Mark, Position, Setup }
+import ./recordings { Run }
 import ./tuning { Command, Direction, PeriodMs, Pressure, Settings, Trigger, Triggers }
 
 pub fn pick<T: Copy>(edit rng: random.Rng, choices: [T]) -> T { choices[rng.below(choices.size)] }
@@ -102,12 +103,15 @@ pub fn steady(settings: Settings, breaths: [Steady]) -> Game {
 // The samples from one position up to another, with their events.
 pub data Span { from: Position, to: Position }
 
-pub fn chunk(game: Game, span: Span) -> Chunk {
+// What arrives if just that span does.
+pub fn run(game: Game, span: Span) -> Run {
   marks = game.marks.filter(mark => span.from <= mark.at < span.to)
-  Chunk {
+  chunk = Chunk {
     samples: copy game.samples[span.from..span.to],
     marks: marks.map(mark => Mark { ..mark, at: mark.at - span.from }),
   }
+
+  Run { first: span.from, chunk }
 }
 
 // What's left after a few gaps, which begin or end near an edge of a breath or near an event. The
@@ -130,9 +134,9 @@ pub fn draw_arrivals(edit rng: random.Rng, game: Game) -> List<Span> {
   }
 
   var spans = List<Span>(), from = 0
-  for run in is_lost.chunks_by(it => it) {
-    if not run[0] { spans.push(Span { from, to: from + run.size }) }
-    from += run.size
+  for alike in is_lost.chunks_by(it => it) {
+    if not alike[0] { spans.push(Span { from, to: from + alike.size }) }
+    from += alike.size
   }
 
   spans
@@ -153,7 +157,7 @@ pub fn datagrams(
     var from = span.from
     while from < span.to {
       to = Position(min(span.to, from + 1 + rng.below(max_samples)))
-      all.push("data {id} {from} {words(chunk(game, Span { from, to }))}")
+      all.push("data {id} {from} {words(run(game, Span { from, to }).chunk)}")
       from = to
     }
   }

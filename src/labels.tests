@@ -11,16 +11,18 @@ const setup = Setup { period_ms: 100, settings: usual }
 
 fn rest(samples: Int) -> Text { " 0".repeat(samples) }
 
-fn chunk_of(text: Str) -> Chunk {
-  packets.parse_chunk(text.words().list()) else panic("a bad chunk")
+fn game_of(text: Str) -> Game {
+  chunk = packets.parse_chunk(text.words().list()) else panic("a bad chunk")
+  Game { setup, samples: chunk.samples, marks: chunk.marks }
 }
 
-fn label_whole(chunk: Chunk) -> List<Labeled> {
-  label(Recording(setup, Position(chunk.samples.size), [Run { first: 0, chunk }]))
+fn label_whole(game: Game) -> List<Labeled> {
+  whole = Run { first: 0, chunk: Chunk { samples: game.samples, marks: game.marks } }
+  label(Recording(game.setup, Position(game.samples.size), [whole]))
 }
 
 fn labels(text: Str) -> Text {
-  label_whole(chunk_of(text))
+  label_whole(game_of(text))
     .map(it => match it.label.intent {
       :command(force) => "{it.label.evidence.name} {force.name}"
       :unwanted(force) => "{it.label.evidence.name} not {force.name}"
@@ -90,21 +92,8 @@ test "each label counts just the outcomes that he didn't mean as misread" {
 test "the labels are those of README.md's table" (seed: u32, period_ms: PeriodMs) {
   var rng = random.new(seed)
   game = games.draw(edit rng, games.draw_setup(edit rng, period_ms), 120)
-  whole = Run { first: 0, chunk: Chunk { samples: game.samples, marks: game.marks } }
-  found = label(Recording(game.setup, Position(game.samples.size), [whole]))
-  expect found.map(it => (it.at_ms, it.label))
+  expect label_whole(game).map(it => (it.at_ms, it.label))
     == game.labels().filter_map(((blow, meaning)) => (blow.start * period_ms, try meaning))
-}
-
-fn part(chunk: Chunk, from: Int, to: Int) -> Run {
-  marks = chunk.marks.filter(mark => from <= mark.at < to)
-  Run {
-    first: from,
-    chunk: Chunk {
-      samples: copy chunk.samples[from..to],
-      marks: marks.map(mark => Mark { ..mark, at: mark.at - from }),
-    },
-  }
 }
 
 const moves: List<Text> = [
@@ -126,12 +115,13 @@ test "wherever samples are lost, each label that's left is one that the whole re
   lost: u8,
 ) {
   var rng = random.new(seed)
-  chunk = chunk_of(List.filled_by(60, _ => moves[rng.below(moves.size)]).join(" "))
-  whole = label_whole(chunk)
-  length = chunk.samples.size
+  game = game_of(List.filled_by(60, _ => moves[rng.below(moves.size)]).join(" "))
+  whole = label_whole(game)
+  length = game.samples.size
   gap = 1 + lost % 20
   for gap_start in 1..length - gap {
-    runs = [part(chunk, 0, gap_start), part(chunk, gap_start + gap, length)]
+    arrived = [Span { from: 0, to: gap_start }, Span { from: gap_start + gap, to: length }]
+    runs = arrived.map(span => games.run(game, span))
     for labeled in label(Recording(setup, Position(length), runs)) {
       same = whole.first_where(it => it.at_ms == labeled.at_ms)
       expect same?.label == labeled.label and same?.breath.samples == labeled.breath.samples
@@ -140,8 +130,8 @@ test "wherever samples are lost, each label that's left is one that the whole re
 }
 
 test "only the breaths near a gap go unlabeled" {
-  chunk = chunk_of("500 {rest(9)} ".repeat(20))
-  runs = [part(chunk, 0, 95), part(chunk, 96, 200)]
+  game = game_of("500 {rest(9)} ".repeat(20))
+  runs = [Span { from: 0, to: 95 }, Span { from: 96, to: 200 }].map(span => games.run(game, span))
   seconds = label(Recording(setup, 200, runs)).map(it => it.at_ms / 1000)
   expect seconds == [0, 1, 2, 3, 4, 5, 13, 14, 15, 16, 17, 18, 19]
 }
@@ -149,8 +139,8 @@ test "only the breaths near a gap go unlabeled" {
 test "a faint breath that a gap cuts short may have been the next try" {
   text = "500 {rest(21)} undo {rest(19)} 100 1500"
   expect labels(text) == "corrected hard, kept hard"
-  expect label(Recording(setup, each(none, some(Position(43))), [part(chunk_of(text), 0, 42)]))
-    .is_empty()
+  cut_short = games.run(game_of(text), Span { from: 0, to: 42 })
+  expect label(Recording(setup, each(none, some(Position(43))), [cut_short])).is_empty()
 }
 
 // ## Any gaps, at any period
@@ -162,7 +152,7 @@ fn damaged(seed: u32, period_ms: PeriodMs, has_ended: Bool) -> Damaged {
   var rng = random.new(seed)
   game = games.draw(edit rng, games.draw_setup(edit rng, period_ms), 150)
   arrived = games.draw_arrivals(edit rng, game)
-  runs = arrived.map(span => Run { first: span.from, chunk: games.chunk(game, span) })
+  runs = arrived.map(span => games.run(game, span))
   length: Position? = if has_ended { Position(game.samples.size) } else { none }
   Damaged { game, arrived, has_ended, labeled: label(Recording(game.setup, length, runs)) }
 }

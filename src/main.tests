@@ -5,7 +5,7 @@ import server/scenarios {
   checkpoint, move_clock, power_loss, send_sigterm, set_disk_fault, start, udp_connect_to,
   write_bytes,
 }
-import ./fixtures { usual, usual_words }
+import ./fixtures { usual, usual_with, usual_words }
 import ./games { Span, Steady }
 import ./labels { Label }
 import ./model { Blow, Game }
@@ -96,8 +96,8 @@ test "a shutdown doesn't wait for an idle client" {
 
 // ## Collecting
 
-fn start_session(id: Int) {
-  expect send("start {id} 10 {usual_words}") == "ok start {id}"
+fn start_session(id: Int, words: Str = usual_words, period_ms: PeriodMs = 10) {
+  expect send("start {id} {period_ms} {words}") == "ok start {id}"
 }
 
 test "datagrams may come late or twice, and a session is complete once they've all come" {
@@ -458,7 +458,7 @@ test "a suggestion is measured against the latest settings, even on an older ses
     expect ask("limit 1200 1800") == usual_limit
     record(7, tiring_puffs())
     lighter = "soft-sip=300/30 hard-sip=900/20 soft-puff=260/30 hard-puff=550/20"
-    expect send("start 8 10 {lighter}") == "ok start 8"
+    start_session(8, lighter)
     page = ask(each("suggest", "suggest 7", "suggest 7 7"))
     expect page.starts_with("Replayed 25 labeled breaths from session 7.")
     expect page.lines().has("Misread                             0         0")
@@ -527,7 +527,7 @@ data Played { id: Int, game: Game, is_faulty: Bool }
 
 fn send_game(edit rng: random.Rng, id: Int, game: Game) {
   size = game.samples.size
-  expect send("start {id} {game.setup.period_ms} {game.setup.settings.words()}") == "ok start {id}"
+  start_session(id, game.setup.settings.words(), game.setup.period_ms)
   for datagram in games.datagrams(edit rng, id, game, [Span { from: 0, to: size }], 800) {
     expect send(datagram).starts_with("ok data")
   }
@@ -633,13 +633,32 @@ fn draw_limit(edit rng: random.Rng, current: Triggers) -> Threshold {
   max(50, current.hard.threshold + games.pick(edit rng, [-200, -1, 0, 30, 2000]))
 }
 
-// Asks about the recent sessions and about some named ones, and counts the suggestions.
-fn ask_about_drawn_sessions(seed: u32) -> Int {
-  var rng = random.new(seed)
+// Drawn sessions that the server has recorded, and a limit that it has been told.
+data Drawn { played: List<Played>, current: Settings, limit: Limit }
+
+fn play_and_state_limit(edit rng: random.Rng) -> Drawn {
   played = play_sessions(edit rng)
   current = (played.last() else panic("no sessions")).game.setup.settings
   limit = Limit { sip: draw_limit(edit rng, current.sip), puff: draw_limit(edit rng, current.puff) }
-  expect ask("limit {limit.sip} {limit.puff}").starts_with("Your comfortable limit is")
+  state_limit(limit.sip, limit.puff)
+  Drawn { played, current, limit }
+}
+
+// Out of twenty seeds, how many get a suggestion. `check` returns how many suggestions it saw.
+fn seeds_helped(check: fn(u32) -> Int) -> Int {
+  var helped = 0
+  for seed in 0..20 {
+    if check(u32(seed)) > 0 { helped += 1 }
+    for id in session_ids { _ = ask("forget {id}") }
+  }
+
+  helped
+}
+
+// Checks the pages for the recent sessions and for some named ones, and counts the suggestions.
+fn check_drawn_sessions(seed: u32) -> Int {
+  var rng = random.new(seed)
+  Drawn { played, current, limit } = play_and_state_limit(edit rng)
 
   tried = games.draw_setup(edit rng, 10).settings
   check_counts(ask("try {tried.words()}"), played, [current, tried])
@@ -652,27 +671,15 @@ fn ask_about_drawn_sessions(seed: u32) -> Int {
 test "each suggestion on the page keeps the promises, over sessions with different settings" (
   seed: u32,
 ) {
-  with_server(() => { _ = ask_about_drawn_sessions(seed) })
+  with_server(() => { _ = check_drawn_sessions(seed) })
 }
 
 // A server that never suggested anything would pass the test above.
 test "most such sessions do get suggestions" {
-  with_server(() => {
-    var helped = 0
-    for seed in 0..20 {
-      if ask_about_drawn_sessions(u32(seed)) > 0 { helped += 1 }
-      for id in session_ids { _ = ask("forget {id}") }
-    }
-
-    expect helped > 10
-  })
+  with_server(() => { expect seeds_helped(check_drawn_sessions) > 10 })
 }
 
 // ## Advice that would look safe, and not be
-
-fn usual_with(changes: Str) -> Settings {
-  tuning.parse_settings(changes.words().list(), usual) else panic("bad settings")
-}
 
 fn play_steady(id: Int, settings: Settings, breaths: [Steady]) {
   var rng = random.new(0)
@@ -767,7 +774,7 @@ test "whatever happens, every page has the sessions in the order that they began
     for i, happening in happenings {
       match happening {
         :start(id) => {
-          expect send("start {id} 10 {settings_of(id).words()}") == "ok start {id}"
+          start_session(id, settings_of(id).words())
           begun.push_unique(id)
         }
         :data(id) => if send("data {id} 0 0") == "ok data {id} 0" { filled.add(id) }
@@ -918,8 +925,6 @@ test "an ask is refused as an end would be, and needs nothing saved" {
 
 const lighter_words = "soft-sip=300/30 hard-sip=900/20 soft-puff=200/30 hard-puff=1200/20"
 
-fn start_with(id: Int, words: Str) { expect send("start {id} 10 {words}") == "ok start {id}" }
-
 fn offered(id: Int) -> Text {
   reply = send("ask {id}")
   reply.strip_prefix("ok ask {id} ") else reply
@@ -991,7 +996,7 @@ test "only the latest session is given settings, and one with others drops the c
     start_session(2)
     expect offered(2) == lighter_words and offered(1) == "none"
 
-    start_with(3, usual_with("hard-puff=1000/20").words())
+    start_session(3, usual_with("hard-puff=1000/20").words())
     expect progress().starts_with("was dropped") and offered(3) == "none"
     expect ask("revert") == nothing_to_revert
     expect ask("forget 1") == "Forgot session 1."
@@ -1001,13 +1006,13 @@ test "only the latest session is given settings, and one with others drops the c
 test "a change goes on trial with its first session, and is reverted by one with the old settings" {
   with_server(() => {
     apply_lighter()
-    start_with(2, lighter_words)
+    start_session(2, lighter_words)
     expect progress() == "is on trial, with 0:05:00 of play left."
     expect offered(1) == "none" and offered(2) == "none"
 
     start_session(3)
     expect progress() == "was reverted." and offered(3) == "none"
-    start_with(4, lighter_words)
+    start_session(4, lighter_words)
     expect progress() == "was reverted."
   })
 }
@@ -1022,7 +1027,7 @@ test "only a change that's on trial can be kept, and he can still revert it" {
     apply_lighter()
     expect ask("keep") == not_on_trial
 
-    start_with(2, lighter_words)
+    start_session(2, lighter_words)
     expect ask("keep old") == "To keep the new settings, type just: keep"
     expect ask("keep").starts_with("The new settings are kept.") and progress() == "was kept."
     send_zeros(2, 0, 40_000)
@@ -1038,12 +1043,12 @@ test "only a change that's on trial can be kept, and he can still revert it" {
 test "a kept change can be reverted only while its settings are current" {
   with_server(() => {
     apply_lighter()
-    start_with(2, lighter_words)
+    start_session(2, lighter_words)
     expect ask("keep").starts_with("The new settings are kept.")
     start_session(3)
     expect ask("revert") == nothing_to_revert and progress() == "was kept."
 
-    start_with(4, lighter_words)
+    start_session(4, lighter_words)
     expect ask("revert") == going_back and offered(4) == usual_words
   })
 }
@@ -1052,7 +1057,7 @@ test "a change goes back even if the controller had already taken it" {
   with_server(() => {
     apply_lighter()
     expect ask("revert") == going_back and offered(1) == usual_words
-    start_with(2, lighter_words)
+    start_session(2, lighter_words)
     expect offered(2) == usual_words
 
     start_session(1)
@@ -1082,7 +1087,7 @@ test "a lower limit leaves a change on trial, and he can still keep it and rever
     state_limit(2000, 2000)
     start_session(1)
     expect ask("apply hard-puff=1900/20").starts_with("New:")
-    start_with(2, usual_with("hard-puff=1900/20").words())
+    start_session(2, usual_with("hard-puff=1900/20").words())
     expect ask("limit 1500 1500")
       == "Your comfortable limit is 1500 Pa for sips and 1500 Pa for puffs."
 
@@ -1099,7 +1104,7 @@ test "if he forgets the session that he's in, he's told what follows, and can st
     state_limit(2000, 2000)
     start_session(1)
     expect ask("apply soft-puff=200/30").starts_with("New:")
-    start_with(2, lighter_words)
+    start_session(2, lighter_words)
     send_zeros(2, 0, 1)
     expect ask("keep").starts_with("The new settings are kept.")
 
@@ -1109,7 +1114,7 @@ test "if he forgets the session that he's in, he's told what follows, and can st
     expect ask("forget 2") == if has_ended { forgot } else { forgot + may_be_in_it }
 
     expect send("ask 2") == "no ask 2 unknown_session"
-    start_with(3, lighter_words)
+    start_session(3, lighter_words)
     expect ask("revert") == going_back and offered(3) == usual_words
   })
 }
@@ -1121,7 +1126,7 @@ test "a change that's under way holds the session that it was applied in, and al
     start_session(9)
     apply_lighter()
     expect ask("forget 1") == still_needed
-    start_with(0, lighter_words)
+    start_session(0, lighter_words)
     expect ask("forget 1") == still_needed and ask("forget 0") == still_needed
     expect ask("forget 9") == "Forgot session 9."
     expect listed_sessions() == [1, 0] and ask("report 1").contains("complete")
@@ -1132,11 +1137,11 @@ test "a later session is held even if those before it were forgotten while the c
   with_server(() => {
     for id in 7..=9 { start_session(id) }
     apply_lighter()
-    start_with(2, lighter_words)
+    start_session(2, lighter_words)
     expect ask("keep").starts_with("The new settings are kept.")
     for id in [1, 2, 8, 9] { expect ask("forget {id}").starts_with("Forgot") }
 
-    start_with(3, lighter_words)
+    start_session(3, lighter_words)
     expect ask("revert") == going_back
     expect ask("forget 3") == still_needed and ask("forget 7") == "Forgot session 7."
   })
@@ -1145,9 +1150,9 @@ test "a later session is held even if those before it were forgotten while the c
 test "a trial runs out once its sessions add up to five minutes, gaps included" {
   with_server(() => {
     apply_lighter()
-    start_with(2, lighter_words)
+    start_session(2, lighter_words)
     send_zeros(2, 0, 20_000)
-    start_with(3, lighter_words)
+    start_session(3, lighter_words)
     send_zeros(3, 9998, 9999)
     expect offered(3) == "none" and progress() == "is on trial, with 0:00:01 of play left."
 
@@ -1162,13 +1167,13 @@ test "a trial runs out once its sessions add up to five minutes, gaps included" 
 
 test "only its own sessions' furthest samples use up a trial, however late they come" {
   with_server(() => {
-    start_with(8, lighter_words)
+    start_session(8, lighter_words)
     start_session(9)
     state_limit(2000, 2000)
     expect ask("apply soft-puff=200/30").starts_with("New:")
     start_session(1)
-    expect send("start 2 100 {lighter_words}") == "ok start 2"
-    start_with(3, lighter_words)
+    start_session(2, lighter_words, period_ms: 100)
+    start_session(3, lighter_words)
 
     for id in [8, 9, 1] { send_zeros(id, 50_000, 50_001) }
     for first in [599, 599, 0, 598] { send_zeros(2, first, first + 1) }
@@ -1253,7 +1258,7 @@ test "a suggestion is only for its own connection, limit and settings, and until
     state_limit(2000, 1900)
     expect ask("apply accurate") == stale
     state_limit(2000, 2000)
-    start_with(2, usual_with("hard-sip=900/21").words())
+    start_session(2, usual_with("hard-sip=900/21").words())
     expect ask("apply accurate") == stale
 
     start_session(3)
@@ -1323,7 +1328,7 @@ test "the status names the sessions that it can't use, those with the new settin
     state_limit(2000, 2000)
     record(1, "0 500 500 500 0")
     expect ask("apply soft-puff=200/30").starts_with("New:")
-    start_with(2, lighter_words)
+    start_session(2, lighter_words)
     expect send("data 2 0 0 500 500 500 0") == "ok data 2 0" and send("end 2 5") == "ok end 2"
 
     page = ask("status")
@@ -1477,7 +1482,7 @@ test "whatever is lost, the rows of strength add up to the report" (seed: u32) {
     var rng = random.new(seed)
     setup = games.draw_setup(edit rng, PeriodMs(games.pick(edit rng, [7, 25, 100])))
     game = games.draw(edit rng, setup, games.pick(edit rng, [1, 3, 10, 90]))
-    expect send("start 1 {setup.period_ms} {setup.settings.words()}") == "ok start 1"
+    start_session(1, setup.settings.words(), setup.period_ms)
     arrived = games.draw_arrivals(edit rng, game)
     for datagram in games.datagrams(edit rng, 1, game, arrived, 800) {
       expect send(datagram).starts_with("ok data")
@@ -1499,10 +1504,10 @@ test "whatever is lost, the rows of strength add up to the report" (seed: u32) {
 test "a late copy of a forgotten session's start doesn't take a trial's place" {
   with_server(() => {
     earlier = each(usual, usual_with("soft-puff=200/30"), usual_with("soft-puff=350/30")).words()
-    start_with(0, earlier)
+    start_session(0, earlier)
     apply_lighter()
     expect ask("forget 0") == "Forgot session 0."
-    start_with(2, lighter_words)
+    start_session(2, lighter_words)
 
     late = send("start 0 10 {earlier}")
     send_zeros(2, 29_999, 30_000)
@@ -1512,14 +1517,14 @@ test "a late copy of a forgotten session's start doesn't take a trial's place" {
     // over.
     expect send("start 0 20 {usual_words}") == "ok start 0" and progress() == "was reverted."
     expect ask("forget 0").starts_with("Forgot session 0.")
-    start_with(0, earlier)
+    start_session(0, earlier)
   })
 }
 
 // ## A full server
 
 fn start_many(first: Int, last: Int, words: Str) {
-  for id in first..=last { start_with(id, words) }
+  for id in first..=last { start_session(id, words) }
 }
 
 fn is_refused_as_full(id: Int, words: Str) -> Bool {
@@ -1563,13 +1568,13 @@ test "a change that was kept in his first session can be reverted on a full serv
   set_time_limit(120s)
   with_server(() => {
     apply_lighter()
-    start_with(2, lighter_words)
+    start_session(2, lighter_words)
     expect ask("keep").starts_with("The new settings are kept.")
     start_many(3, 10_000, lighter_words)
     expect is_refused_as_full(10_001, lighter_words)
 
     expect ask("revert") == going_back
-    start_with(10_001, lighter_words)
+    start_session(10_001, lighter_words)
     expect offered(10_001) == usual_words
     start_session(10_002)
     expect progress() == "was reverted." and ask("forget 5") == "Forgot session 5."
@@ -1584,7 +1589,7 @@ test "a change that's still waiting at 10,000 sessions isn't held back" {
     expect progress() == "is waiting for your controller." and not ask("status").contains("forget")
     expect ask("forget 5") == still_needed and offered(10_000) == lighter_words
 
-    start_with(10_001, lighter_words)
+    start_session(10_001, lighter_words)
     expect progress() == "is on trial, with 0:05:00 of play left."
   })
 }
@@ -1594,13 +1599,13 @@ test "a kept change can be reverted though a full server has no session with its
   with_server(() => {
     apply_lighter()
     start_many(2, 10_000, usual_words)
-    start_with(10_001, lighter_words)
+    start_session(10_001, lighter_words)
     expect ask("keep").starts_with("The new settings are kept.")
     expect ask("forget 10001").starts_with("Forgot session 10001.")
     expect is_refused_as_full(10_002, lighter_words)
 
     expect ask("revert") == going_back
-    start_with(10_002, lighter_words)
+    start_session(10_002, lighter_words)
     expect offered(10_002) == usual_words
   })
 }
@@ -1833,7 +1838,7 @@ test "an apply that races a lower limit or a forget leaves no change that they r
 test "a keep that races the end of a trial is either accepted or refused whole" {
   with_server(() => {
     apply_lighter()
-    start_with(2, lighter_words)
+    start_session(2, lighter_words)
     (page, _) = simulate(only: [], () => tasks.all(() => ask("keep"), () => send("data 2 29999 0")))
     expect offered(2) == if page == not_on_trial { usual_words } else { "none" }
   })
@@ -1848,7 +1853,7 @@ test "whatever fails, a trial's time is counted once, and an acknowledged revert
     _ = simulate(() => [send("start 2 10 {lighter_words}", "a"), send("data 2 5999 0", "b")])
     power_loss()
     start([])
-    start_with(2, lighter_words)
+    start_session(2, lighter_words)
     send_zeros(2, 5999, 6000)
     expect progress("later") == "is on trial, with 0:04:00 of play left."
 
@@ -1983,7 +1988,7 @@ test "a pin holds the new numbers once his current settings change" {
   with_server(() => {
     play_every_command()
     pin("soft-puff")
-    start_with(2, usual_with("soft-puff=450/40").words())
+    start_session(2, usual_with("soft-puff=450/40").words())
     expect offers(ask("suggest"))
       == "Accurate: soft-sip=150/30 hard-sip=450/20 soft-puff=450/40 hard-puff=600/20"
   })
@@ -2034,19 +2039,16 @@ test "pins have no effect on a try, on his own changes or on a change that's und
     changed = "soft-sip=300/30 hard-sip=900/20 soft-puff=300/30 hard-puff=1200/20"
     expect progress() == "is waiting for your controller." and offered(1) == changed
 
-    start_with(2, changed)
+    start_session(2, changed)
     send_zeros(2, 29_999, 30_000)
     expect offered(2) == usual_words
   })
 }
 
 // Pins some commands, frees the rest, and counts the suggestions that he gets with any pinned.
-fn ask_around_drawn_pins(seed: u32) -> Int {
+fn check_drawn_pins(seed: u32) -> Int {
   var rng = random.new(seed), pinned = List<Text>()
-  played = play_sessions(edit rng)
-  current = (played.last() else panic("no sessions")).game.setup.settings
-  limit = Limit { sip: draw_limit(edit rng, current.sip), puff: draw_limit(edit rng, current.puff) }
-  state_limit(limit.sip, limit.puff)
+  Drawn { played, current, limit } = play_and_state_limit(edit rng)
   for name in ["soft-sip", "hard-sip", "soft-puff", "hard-puff"] {
     if rng.chance(0.35) { pinned.push(name) }
     _ = ask(if pinned.has(name) { "pin {name}" } else { "unpin {name}" })
@@ -2066,20 +2068,12 @@ fn ask_around_drawn_pins(seed: u32) -> Int {
 }
 
 test "each suggestion on the page keeps his pins, and all the other promises too" (seed: u32) {
-  with_server(() => { _ = ask_around_drawn_pins(seed) })
+  with_server(() => { _ = check_drawn_pins(seed) })
 }
 
 // A server that suggested nothing while there's a pin would pass the test above.
 test "many such sessions do get suggestions around their pins" {
-  with_server(() => {
-    var helped = 0
-    for seed in 0..20 {
-      if ask_around_drawn_pins(u32(seed)) > 0 { helped += 1 }
-      for id in session_ids { _ = ask("forget {id}") }
-    }
-
-    expect helped > 5
-  })
+  with_server(() => { expect seeds_helped(check_drawn_pins) > 5 })
 }
 
 const other_pins = "Your pins have changed since then. Type: suggest"

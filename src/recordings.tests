@@ -64,7 +64,7 @@ test "however a session is split and sent, each sample and event is put back in 
   game = games.draw(edit rng, games.draw_setup(edit rng, period_ms), 40)
   arrived = games.draw_arrivals(edit rng, game)
   runs = deliver(edit rng, game, arrived)
-  expect runs == arrived.map(span => Run { first: span.from, chunk: games.chunk(game, span) })
+  expect runs == arrived.map(span => games.run(game, span))
 
   // Nor do the gaps make a sound controller look faulty.
   blows = game.blows()

@@ -1,5 +1,5 @@
 import random
-import ./fixtures { soft_puff, usual }
+import ./fixtures { soft_puff, usual, usual_with }
 import ./packets { Event, Mark }
 import ./tuning { PeriodMs, Pressure }
 
@@ -223,10 +223,7 @@ fn Rig.take_step(edit self, edit rng: random.Rng) {
     0..=4 => @exchange()
     5..=7 => @begin(@settings)
     8 => @play(100 * (1 + rng.below(3)))
-    9 | 10 => {
-      settings = tuning.parse_settings(["soft-puff={200 + rng.below(3)}/30"], usual)
-      @state.apply(settings else panic("bad settings")) catch _ {}
-    }
+    9 | 10 => @state.apply(usual_with("soft-puff={200 + rng.below(3)}/30")) catch _ {}
     11 | 12 => @state.keep() catch _ {}
     13 => _ = @state.revert() catch _ { return }
     else => {

@@ -1,4 +1,4 @@
-import ./fixtures { example, usual }
+import ./fixtures { example, usual, usual_with }
 
 test "each gain and each cost of lighter settings is counted" {
   weak = example(:puff, :command(:hard), [1000; 8])
@@ -15,9 +15,7 @@ test "each gain and each cost of lighter settings is counted" {
     tired: [weak],
   }
 
-  lighter = tuning.parse_settings(["soft-puff=300/70", "hard-puff=900/20"], usual)
-    else panic("bad settings")
-
+  lighter = usual_with("soft-puff=300/70 hard-puff=900/20")
   expect measure(history, lighter, usual) == Tradeoffs {
     average_pressure: 700,
     misreads: 2,
