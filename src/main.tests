@@ -25,8 +25,8 @@ fn send(datagram: Str, socket: Str = "controller") -> Text {
   write_bytes(socket, datagram, 5s).bytes().utf8_lossy().trim_end()
 }
 
-// Sends a line as the player, and returns the page without its closing dot.
-fn ask(line: Str, connection: Str = "player") -> Text {
+// Types a line as the player, and returns the page without its closing dot.
+fn enter(line: Str, connection: Str = "player") -> Text {
   reply = write_bytes(connection, "{line}\n", 10s).bytes().utf8_lossy()
   reply.strip_suffix("\n.\n") else "no whole page: {reply}"
 }
@@ -37,25 +37,25 @@ const usual_limit = "Your comfortable limit is 1200 Pa for sips and 1800 Pa for 
 
 test "a stated limit survives a power failure" {
   with_server(() => {
-    expect ask("limit").starts_with("State your comfortable limit first")
-    expect ask("Limit 1200 1800") == usual_limit
+    expect enter("limit").starts_with("State your comfortable limit first")
+    expect enter("Limit 1200 1800") == usual_limit
 
     power_loss()
     start([])
-    expect ask("limit", "later") == usual_limit
+    expect enter("limit", "later") == usual_limit
   })
 }
 
 test "a limit that's mistyped or can't be saved leaves the old one" {
   with_server(() => {
-    expect ask("limit 1200 1800") == usual_limit
+    expect enter("limit 1200 1800") == usual_limit
     for line in ["limit 900", "limit 49 900", "limit 900 30001", "limit a b", "limit 90 90 90"] {
-      expect ask(line) == "Give two pressures from 50 to 30000: limit SIP PUFF"
+      expect enter(line) == "Give two pressures from 50 to 30000: limit SIP PUFF"
     }
 
     set_disk_fault(:full)
-    expect ask("limit 900 900").starts_with("The server couldn't use its saved data.")
-    expect ask("limit") == usual_limit
+    expect enter("limit 900 900").starts_with("The server couldn't use its saved data.")
+    expect enter("limit") == usual_limit
   })
 }
 
@@ -63,7 +63,7 @@ test "a line that isn't a command closes the connection, and the lines after it 
   with_server(() => {
     reply = write_bytes("stranger", "HELLO\nlimit 900 900\n", 1s)
     expect reply.bytes().starts_with("That isn't a command.") and reply.is_closed()
-    expect ask("limit").starts_with("State your comfortable limit first")
+    expect enter("limit").starts_with("State your comfortable limit first")
   })
 }
 
@@ -76,18 +76,18 @@ test "a line of any length is answered, and one that could name 10,000 sessions 
   longest_needed = "suggest".size + 10_000 * " {Int.max_value()}".size
   with_server(() => {
     for size in [(1 << magnitude) + 5 + Int(extra), longest_needed] {
-      page = ask("limit".pad_end(size), "player-{size}")
+      page = enter("limit".pad_end(size), "player-{size}")
       expect page.starts_with("State your comfortable limit first")
         or (size > longest_needed and page.starts_with("That isn't a command."))
     }
 
-    expect ask("x".repeat(1 << magnitude)).starts_with("That isn't a command.")
+    expect enter("x".repeat(1 << magnitude)).starts_with("That isn't a command.")
   })
 }
 
 test "a shutdown doesn't wait for an idle client" {
   with_server(() => {
-    expect ask("help").contains("limit SIP PUFF")
+    expect enter("help").contains("limit SIP PUFF")
     since = checkpoint()
     send_sigterm()
     expect since.exit_codes() == [0] and checkpoint().at - since.at < 1000
@@ -105,15 +105,15 @@ test "datagrams may come late or twice, and a session is complete once they've a
     expect send("data 7 0 1 2") == "no data 7 0 unknown_session"
     start_session(7)
     expect send("data 7 2 3 4 5") == "ok data 7 2"
-    expect ask("sessions").ends_with("not ended")
+    expect enter("sessions").ends_with("not ended")
     expect send("end 7 5") == "ok end 7"
-    expect ask("sessions").ends_with("2 samples missing")
+    expect enter("sessions").ends_with("2 samples missing")
 
     for _ in 0..2 {
       expect send("data 7 0 1 2") == "ok data 7 0"
       start_session(7)
       expect send("end 7 5") == "ok end 7"
-      expect ask("sessions").ends_with("0:00:00  complete")
+      expect enter("sessions").ends_with("0:00:00  complete")
     }
   })
 }
@@ -135,7 +135,7 @@ test "a datagram that disagrees with what's saved is rejected" {
     expect send("end 7 6") == "ok end 7"
     expect send("end 7 7") == "no end 7 conflict"
     expect send("data 7 5 6 7") == "no data 7 5 conflict"
-    expect ask("sessions").lines()[2].ends_with("3 samples missing")
+    expect enter("sessions").lines()[2].ends_with("3 samples missing")
   })
 }
 
@@ -218,7 +218,7 @@ test "of overlapping datagrams that arrive at once, only one is saved" {
     expect replies.count(reply => reply.starts_with("ok")) == 1
     expect replies.count(reply => reply.ends_with("conflict")) == 2
     expect send("end 7 5") == "ok end 7"
-    expect ask("sessions").ends_with("2 samples missing")
+    expect enter("sessions").ends_with("2 samples missing")
   })
 }
 
@@ -234,7 +234,7 @@ test "sessions that start at once get one order, which a power failure doesn't c
     power_loss()
     start([])
     expect listed_sessions("later") == order
-    expect ask("report", "later").starts_with("Session {order[3]}:")
+    expect enter("report", "later").starts_with("Session {order[3]}:")
   })
 }
 
@@ -249,7 +249,7 @@ test "whatever fails, acknowledged samples are kept, and sending the rest again 
 
     power_loss()
     start([])
-    expect ask("sessions").ends_with("complete")
+    expect enter("sessions").ends_with("complete")
     expect send("data 7 0 1 2 4") == "no data 7 0 conflict"
   })
 }
@@ -269,7 +269,7 @@ test "whatever fails, an acknowledged start, end or event is kept" {
       expect send(datagrams[i]).starts_with("ok")
     }
 
-    expect ask("sessions").ends_with("complete")
+    expect enter("sessions").ends_with("complete")
   })
 }
 
@@ -285,18 +285,18 @@ fn record(id: Int, words: Str) {
 
 test "a report says whether the replay matches the controller" {
   with_server(() => {
-    expect ask("report") == "Nothing has been recorded yet."
+    expect enter("report") == "Nothing has been recorded yet."
     record(7, "0 500 500 500 fired:hard-puff 0")
     record(8, "0 500 500 500 fired:soft-puff 0")
 
-    expect ask("report").lines()[..3].join("\n") == """
+    expect enter("report").lines()[..3].join("\n") == """
       Session 8: 0:00:00 recorded, complete.
       Played with {usual_words}
       The replay matches the controller exactly: 1 command.
       """
-    expect ask("report 7").ends_with("its replay differs from the controller at 0:00:00.")
-    expect ask("report 9").starts_with("There's no such session.")
-    expect ask("report 7 8").starts_with("Give one session's number")
+    expect enter("report 7").ends_with("its replay differs from the controller at 0:00:00.")
+    expect enter("report 9").starts_with("There's no such session.")
+    expect enter("report 7 8").starts_with("Give one session's number")
   })
 }
 
@@ -307,7 +307,7 @@ test "a report lists the misread breaths" {
       0 prompt:hard-puff {slow_puff} {slow_puff} undo 1300 1300 fired:hard-puff 0
       -250 -250 -250 0 -350 -350 -350 fired:soft-sip 0 60 0
       """)
-    expect ask("report").lines()[3..].join("\n") == """
+    expect enter("report").lines()[3..].join("\n") == """
       6 breaths, of which 6 could be labeled: 1 prompted, 1 corrected, 1 retried, 2 kept, 1 stray.
 
       Misread: 3 (60%)
@@ -323,14 +323,14 @@ test "a report lists the misread breaths" {
       """
 
     start_session(8)
-    expect ask("report").ends_with("0 breaths, of which 0 could be labeled.\n\nNone was misread.")
+    expect enter("report").ends_with("0 breaths, of which 0 could be labeled.\n\nNone was misread.")
   })
 }
 
 test "a report counts every misread, and lists just the latest ten" {
   with_server(() => {
     play_steady(1, usual, [Steady { count: 12, pressure: 500, is_undone: true }])
-    page = ask("report")
+    page = enter("report")
     expect page.lines().has("Misread: 12 (100%)")
 
     listed = (page.cut_text("The latest:\n").1 else "").lines()[1..]
@@ -344,7 +344,7 @@ test "an undo doesn't reach into the session before" {
   with_server(() => {
     record(1, "{"0 ".repeat(500)}500 500 500 fired:soft-puff 500 500 500 500 500{" 0".repeat(20)}")
     record(2, "{"0 ".repeat(31)}undo{" 0".repeat(469)}")
-    expect ask("report 1").ends_with("labeled: 1 kept.\n\nNone was misread.")
+    expect enter("report 1").ends_with("labeled: 1 kept.\n\nNone was misread.")
   })
 }
 
@@ -358,7 +358,7 @@ test "strength is shown through the session, and counts the breaths that fell sh
     })
 
     record(7, seconds.join(" "))
-    expect ask("strength") == """
+    expect enter("strength") == """
       Session 7: your median peak pressure, in pascals.
       From       soft-sip  hard-sip  soft-puff  hard-puff  Misread
       0:00:00           -         -          -       1950   0 of 2
@@ -377,19 +377,19 @@ test "strength is shown through the session, and counts the breaths that fell sh
       """
 
     record(8, "0 60 0")
-    expect ask("strength") == "Session 8 has no breaths that were meant as commands."
+    expect enter("strength") == "Session 8 has no breaths that were meant as commands."
     record(9, "0 500 500 500 0")
-    expect ask("strength").starts_with("Session 9 can't be used")
+    expect enter("strength").starts_with("Session 9 can't be used")
   })
 }
 
 test "strength can also rise, or stay steady" {
   with_server(() => {
     play_steady(1, usual, [Steady { count: 6, pressure: 500 }, Steady { count: 6, pressure: 600 }])
-    expect ask("strength").lines().has("soft-puff: 20% stronger (500 to 600 Pa)")
+    expect enter("strength").lines().has("soft-puff: 20% stronger (500 to 600 Pa)")
 
     play_steady(2, usual, [Steady { count: 12, pressure: 500 }])
-    expect ask("strength").lines().has("soft-puff: steady (500 to 500 Pa)")
+    expect enter("strength").lines().has("soft-puff: steady (500 to 500 Pa)")
   })
 }
 
@@ -405,12 +405,12 @@ fn tiring_puffs() -> Text {
 
 test "a suggestion needs a limit and a recording, and shows its tradeoffs" {
   with_server(() => {
-    expect ask("suggest").starts_with("State your comfortable limit first")
-    expect ask("limit 1200 1100").ends_with("1100 Pa for puffs.")
-    expect ask("suggest") == "Nothing has been recorded yet."
+    expect enter("suggest").starts_with("State your comfortable limit first")
+    expect enter("limit 1200 1100").ends_with("1100 Pa for puffs.")
+    expect enter("suggest") == "Nothing has been recorded yet."
 
     record(7, tiring_puffs())
-    expect ask("suggest") == """
+    expect enter("suggest") == """
       Replayed 25 labeled breaths from session 7.
       Your comfortable limit is 1200 Pa for sips and 1100 Pa for puffs.
       Your current settings ask for more than that.
@@ -434,18 +434,18 @@ test "a suggestion needs a limit and a recording, and shows its tradeoffs" {
       Lightest: soft-sip=300/30 hard-sip=900/20 soft-puff=200/30 hard-puff=550/20
       """
 
-    expect ask("limit 1200 500").ends_with("500 Pa for puffs.")
-    expect ask("suggest").ends_with("within your limit and as accurate.")
+    expect enter("limit 1200 500").ends_with("500 Pa for puffs.")
+    expect enter("suggest").ends_with("within your limit and as accurate.")
   })
 }
 
 // If it did, he could lower his limit meanwhile, and then get advice for the old one.
 test "a finished suggestion doesn't wait for a slow command that was sent after it" {
   with_server(() => {
-    expect ask("limit 1200 1800") == usual_limit
+    expect enter("limit 1200 1800") == usual_limit
     record(6, "0")
     record(7, tiring_puffs())
-    page = ask("suggest")
+    page = enter("suggest")
 
     set_disk_fault(:slow(2s))
     expect write_bytes("player", "suggest\nforget 6\n", 1s).bytes().utf8_lossy() == "{page}\n.\n"
@@ -455,11 +455,11 @@ test "a finished suggestion doesn't wait for a slow command that was sent after 
 
 test "a suggestion is measured against the latest settings, even on an older session" {
   with_server(() => {
-    expect ask("limit 1200 1800") == usual_limit
+    expect enter("limit 1200 1800") == usual_limit
     record(7, tiring_puffs())
     lighter = "soft-sip=300/30 hard-sip=900/20 soft-puff=260/30 hard-puff=550/20"
     start_session(8, lighter)
-    page = ask(each("suggest", "suggest 7", "suggest 7 7"))
+    page = enter(each("suggest", "suggest 7", "suggest 7 7"))
     expect page.starts_with("Replayed 25 labeled breaths from session 7.")
     expect page.lines().has("Misread                             0         0")
     expect page.ends_with("soft-puff=260/30 hard-puff=522/20")
@@ -468,34 +468,34 @@ test "a suggestion is measured against the latest settings, even on an older ses
 
 test "the ten latest sessions are used, apart from any whose replay differs" {
   with_server(() => {
-    expect ask("limit 1200 1800") == usual_limit
+    expect enter("limit 1200 1800") == usual_limit
     for id in 1..=11 {
       record(id, "0 500 500 500 {if id == 5 { "" } else { "fired:soft-puff" }}")
     }
 
-    expect ask("suggest").lines()[..2] == [
+    expect enter("suggest").lines()[..2] == [
       "Session 5 can't be used: its replay differs from the controller at 0:00:00.",
       "Replayed 9 labeled breaths from sessions 11, 10, 9, 8, 7, 6, 4, 3, 2.",
     ]
-    expect ask("suggest 5").lines()[1] == "There's no usable recording."
-    expect ask("suggest 1 12").starts_with("There's no such session.")
+    expect enter("suggest 5").lines()[1] == "There's no usable recording."
+    expect enter("suggest 1 12").starts_with("There's no such session.")
   })
 }
 
 test "he can name a hundred sessions that are numbered by the time" {
   with_server(() => {
-    expect ask("limit 1200 1800") == usual_limit
+    expect enter("limit 1200 1800") == usual_limit
     ids = List.filled_by(100, i => 1_800_000_000 + i)
     for id in ids { start_session(id) }
     names = ids.map(id => "{id}")
-    expect ask("suggest {names.join(" ")}").lines()[0].ends_with("sessions {names.join(", ")}.")
+    expect enter("suggest {names.join(" ")}").lines()[0].ends_with("sessions {names.join(", ")}.")
   })
 }
 
 test "the player can try his own settings, and is warned if they're over his limit" {
   with_server(() => {
     record(7, tiring_puffs())
-    expect ask("try hard-puff=1000/30 soft-puff=400/40") == """
+    expect enter("try hard-puff=1000/30 soft-puff=400/40") == """
       Replayed 25 labeled breaths from session 7.
 
                                     Current    Tried
@@ -512,10 +512,10 @@ test "the player can try his own settings, and is warned if they're over his lim
       New misreads                        0       12
       """
 
-    expect ask("limit 1200 1800") == usual_limit
-    expect not ask("try hard-puff=1800/20").contains("more than your comfortable limit")
-    expect ask("try hard-puff=1801/20").contains("more than your comfortable limit")
-    expect ask("try hard-puff=400/20").starts_with("Write each change as in")
+    expect enter("limit 1200 1800") == usual_limit
+    expect not enter("try hard-puff=1800/20").contains("more than your comfortable limit")
+    expect enter("try hard-puff=1801/20").contains("more than your comfortable limit")
+    expect enter("try hard-puff=400/20").starts_with("Write each change as in")
   })
 }
 
@@ -649,7 +649,7 @@ fn seeds_helped(check: fn(u32) -> Int) -> Int {
   var helped = 0
   for seed in 0..20 {
     if check(u32(seed)) > 0 { helped += 1 }
-    for id in session_ids { _ = ask("forget {id}") }
+    for id in session_ids { _ = enter("forget {id}") }
   }
 
   helped
@@ -661,11 +661,11 @@ fn check_drawn_sessions(seed: u32) -> Int {
   Drawn { played, current, limit } = play_and_state_limit(edit rng)
 
   tried = games.draw_setup(edit rng, 10).settings
-  check_counts(ask("try {tried.words()}"), played, [current, tried])
+  check_counts(enter("try {tried.words()}"), played, [current, tried])
 
   named = played[1..]
-  check_promises(ask("suggest"), played, current, limit)
-    + check_promises(ask("suggest {named.map(it => "{it.id}").join(" ")}"), named, current, limit)
+  check_promises(enter("suggest"), played, current, limit)
+    + check_promises(enter("suggest {named.map(it => "{it.id}").join(" ")}"), named, current, limit)
 }
 
 test "each suggestion on the page keeps the promises, over sessions with different settings" (
@@ -687,7 +687,7 @@ fn play_steady(id: Int, settings: Settings, breaths: [Steady]) {
 }
 
 fn state_limit(sip: Int, puff: Int) {
-  expect ask("limit {sip} {puff}").starts_with("Your comfortable limit is")
+  expect enter("limit {sip} {puff}").starts_with("Your comfortable limit is")
 }
 
 test "a cough that he undid is only fixed by settings under which it fires nothing" {
@@ -699,17 +699,17 @@ test "a cough that he undid is only fixed by settings under which it fires nothi
       Steady { count: 8, pressure: 800, is_undone: true },
     ])
 
-    as_hard = ask("try hard-puff=600/20")
+    as_hard = enter("try hard-puff=600/20")
     expect row_of(as_hard, "Misread") == ["8", "8"]
     expect row_of(as_hard, "  fired by accident") == ["0", "0"]
     expect row_of(as_hard, "Misreads fixed") == ["0", "0"]
     expect row_of(as_hard, "New misreads") == ["0", "0"]
 
-    page = ask("suggest")
+    page = enter("suggest")
     expect row_of(page, "Misread") == ["8", "8"]
     expect row_of(page, "Misreads fixed") == ["0", "0"]
 
-    silenced = ask("try soft-puff=850/30")
+    silenced = enter("try soft-puff=850/30")
     expect row_of(silenced, "Misread") == ["8", "12"]
     expect row_of(silenced, "Misreads fixed") == ["0", "8"]
     expect row_of(silenced, "New misreads") == ["0", "12"]
@@ -717,11 +717,11 @@ test "a cough that he undid is only fixed by settings under which it fires nothi
 }
 
 fn listed_sessions(connection: Str = "player") -> List<Int> {
-  ask("sessions", connection).lines().filter_map(line => (try line.words().first()).to_int())
+  enter("sessions", connection).lines().filter_map(line => (try line.words().first()).to_int())
 }
 
-// The lines after the table.
-fn offers(page: Str) -> Text { page.split_text("\n\n").last() else "" }
+// The lines at the end of a `suggest` page, which give each suggestion or say that there's none.
+fn after_table(page: Str) -> Text { page.split_text("\n\n").last() else "" }
 
 test "after his controller's clock is reset, the session that began last is still the latest" {
   with_server(() => {
@@ -729,19 +729,19 @@ test "after his controller's clock is reset, the session that began last is stil
     play_steady(1000, usual, [Steady { count: 12, pressure: 500 }])
     play_steady(5, usual_with("soft-puff=120/30"), [Steady { count: 12, pressure: 150 }])
 
-    page = ask("suggest")
+    page = enter("suggest")
     expect row_of(page, "soft-puff (Pa/ms)") == ["120/30", "60/30"]
     expect row_of(page, "Misread") == ["0", "0"]
-    expect offers(page) == "Accurate: {usual_with("soft-puff=60/30").words()}"
+    expect after_table(page) == "Accurate: {usual_with("soft-puff=60/30").words()}"
     expect listed_sessions() == [1000, 5]
-    expect ask("report").starts_with("Session 5:") and ask("strength").starts_with("Session 5:")
+    expect enter("report").starts_with("Session 5:") and enter("strength").starts_with("Session 5:")
 
     start_session(1000)
     send_sigterm()
     start([])
-    expect ask("suggest", "later") == page
-    expect ask("forget 5", "later").ends_with("session 1000 now count as your current ones.")
-    expect row_of(ask("suggest", "later"), "soft-puff (Pa/ms)")[0] == "400/30"
+    expect enter("suggest", "later") == page
+    expect enter("forget 5", "later").ends_with("session 1000 now count as your current ones.")
+    expect row_of(enter("suggest", "later"), "soft-puff (Pa/ms)")[0] == "400/30"
   })
 }
 
@@ -756,10 +756,10 @@ fn settings_of(id: Int) -> Settings { usual_with("soft-puff={400 + id}/30") }
 fn check_order(begun: [Int], filled: Set<Int>, player: Str) {
   expect listed_sessions(player) == begun
   latest = begun.last() else return
-  expect ask("report", player).starts_with("Session {latest}:")
-  expect ask("strength", player).starts_with("Session {latest} ")
+  expect enter("report", player).starts_with("Session {latest}:")
+  expect enter("strength", player).starts_with("Session {latest} ")
 
-  page = ask("try", player)
+  page = enter("try", player)
   expect row_of(page, "soft-puff (Pa/ms)")[0] == "{settings_of(latest).puff.soft.threshold}/30"
   used = page.lines()[0].cut_text(" from ").1 else ""
   expect used.words().filter_map(word => word.trim_chars(ascii_set(",.")).to_int())
@@ -780,7 +780,7 @@ test "whatever happens, every page has the sessions in the order that they began
         :data(id) => if send("data {id} 0 0") == "ok data {id} 0" { filled.add(id) }
         :end(id) => if send("end {id} 1") == "ok end {id}" { ended.add(id) }
         :forget(id) => {
-          answer = ask("forget {id}", player)
+          answer = enter("forget {id}", player)
           was_latest = begun.last() == id
           expect answer.ends_with(may_be_in_it) == (was_latest and not ended.has(id))
           page = answer.trim_suffix(may_be_in_it)
@@ -810,17 +810,17 @@ test "a soft command that he has seldom used is left its room, under any limit" 
   with_server(() => {
     state_limit(2000, 2000)
     play_steady(1, usual_with("hard-puff=810/20"), [Steady { count: 12, pressure: 900 }])
-    expect offers(ask("suggest")) == "Accurate: {usual_with("hard-puff=607/20").words()}"
+    expect after_table(enter("suggest")) == "Accurate: {usual_with("hard-puff=607/20").words()}"
 
     state_limit(300, 510)
-    expect offers(ask("suggest"))
+    expect after_table(enter("suggest"))
       == "Accurate: soft-sip=200/30 hard-sip=300/20 soft-puff=340/30 hard-puff=510/20"
 
     state_limit(60, 510)
-    expect offers(ask("suggest"))
+    expect after_table(enter("suggest"))
       == "Accurate: soft-sip=50/30 hard-sip=60/20 soft-puff=340/30 hard-puff=510/20"
 
-    expect row_of(ask("try hard-puff=405/20"), "hard-puff (Pa/ms)") == ["810/20", "405/20"]
+    expect row_of(enter("try hard-puff=405/20"), "hard-puff (Pa/ms)") == ["810/20", "405/20"]
   })
 }
 
@@ -831,7 +831,7 @@ test "a hard command that he has seldom used only comes down to his limit" {
       Steady { count: 12, pressure: 500 },
       Steady { count: 1, pressure: 1300 },
     ])
-    expect offers(ask("suggest"))
+    expect after_table(enter("suggest"))
       == "Accurate: soft-sip=300/30 hard-sip=900/20 soft-puff=200/30 hard-puff=1190/20"
   })
 }
@@ -844,7 +844,7 @@ test "a seldom-used soft command that has little room already loses none of it" 
       Steady { count: 12, pressure: -400 },
     ])
 
-    expect offers(ask("suggest"))
+    expect after_table(enter("suggest"))
       == "Accurate: soft-sip=150/30 hard-sip=900/20 soft-puff=400/30 hard-puff=500/20"
   })
 }
@@ -854,17 +854,17 @@ test "a seldom-used soft command that has little room already loses none of it" 
 test "a forgotten session stays gone, and its neighbors are kept" {
   with_server(() => {
     for id in 6..=8 { record(id, "0 500 500 500 fired:soft-puff") }
-    expect ask("forget") == "Give the number of one session: forget N"
-    expect ask("forget 7") == "Forgot session 7."
-    expect ask("forget 7").starts_with("There's no such session.")
+    expect enter("forget") == "Give the number of one session: forget N"
+    expect enter("forget 7") == "Forgot session 7."
+    expect enter("forget 7").starts_with("There's no such session.")
 
     power_loss()
     start([])
     for id in [6, 8] {
-      expect ask("report {id}", "later").contains("exactly: 1 command.")
+      expect enter("report {id}", "later").contains("exactly: 1 command.")
     }
 
-    expect ask("forget 8", "later").ends_with("session 6 now count as your current ones.")
+    expect enter("forget 8", "later").ends_with("session 6 now count as your current ones.")
     expect send("data 7 0 1") == "no data 7 0 unknown_session"
     record(7, "1 2 3")
   })
@@ -873,12 +873,12 @@ test "a forgotten session stays gone, and its neighbors are kept" {
 test "a forget says whose settings now count, and whether the controller may have to start again" {
   with_server(() => {
     for id in 1..=3 { start_session(id) }
-    expect ask("forget 2") == "Forgot session 2."
-    expect ask("forget 3")
+    expect enter("forget 2") == "Forgot session 2."
+    expect enter("forget 3")
       == "Forgot session 3. The settings of session 1 now count as your current ones.{may_be_in_it}"
-    expect ask("forget 1") == "Forgot session 1.{may_be_in_it}"
-    expect ask("sessions") == "Session  Started (UTC)  Recorded  State"
-    expect ask("report") == "Nothing has been recorded yet."
+    expect enter("forget 1") == "Forgot session 1.{may_be_in_it}"
+    expect enter("sessions") == "Session  Started (UTC)  Recorded  State"
+    expect enter("report") == "Nothing has been recorded yet."
   })
 }
 
@@ -886,7 +886,8 @@ test "samples that arrive while a session is forgotten aren't left behind" {
   with_server(() => {
     start_session(7)
     expect send("data 7 0 1 2") == "ok data 7 0"
-    (page, _) = simulate(only: [], () => tasks.all(() => ask("forget 7"), () => send("data 7 2 3")))
+    (page, _) =
+      simulate(only: [], () => tasks.all(() => enter("forget 7"), () => send("data 7 2 3")))
     expect page == "Forgot session 7.{may_be_in_it}"
     record(7, "4 5 6 7")
   })
@@ -895,15 +896,15 @@ test "samples that arrive while a session is forgotten aren't left behind" {
 test "whatever fails, a forget can be repeated, and other sessions are untouched" {
   with_server(() => {
     for id in 6..=8 { record(id, "0 500 500 500 fired:soft-puff") }
-    neighbors = [ask("report 6"), ask("report 8")]
-    page = simulate(() => ask("forget 7"))
+    neighbors = [enter("report 6"), enter("report 8")]
+    page = simulate(() => enter("forget 7"))
 
     power_loss()
     start([])
-    again = ask("forget 7", "later")
+    again = enter("forget 7", "later")
     was_gone = again.starts_with("There's no such session.")
     expect was_gone or (page != "Forgot session 7." and again == "Forgot session 7.")
-    expect [ask("report 6", "later"), ask("report 8", "later")] == neighbors
+    expect [enter("report 6", "later"), enter("report 8", "later")] == neighbors
     record(7, "1 2 3")
   })
 }
@@ -925,13 +926,14 @@ test "an ask is refused as an end would be, and needs nothing saved" {
 
 const lighter_words = "soft-sip=300/30 hard-sip=900/20 soft-puff=200/30 hard-puff=1200/20"
 
+// Sends an `ask` as the controller, and returns the settings, "none", or else the whole reply.
 fn offered(id: Int) -> Text {
   reply = send("ask {id}")
   reply.strip_prefix("ok ask {id} ") else reply
 }
 
 fn progress(connection: Str = "player") -> Text {
-  ask("status", connection).lines()[0].trim_prefix("The last change ")
+  enter("status", connection).lines()[0].trim_prefix("The last change ")
 }
 
 fn send_zeros(id: Int, from: Int, to: Int) {
@@ -948,45 +950,45 @@ fn play_first_session() {
 
 fn apply_lighter() {
   play_first_session()
-  expect ask("apply soft-puff=200/30").starts_with("New: {lighter_words}\n")
+  expect enter("apply soft-puff=200/30").starts_with("New: {lighter_words}\n")
 }
 
 test "his own changes wait for the controller, even through a power failure" {
   with_server(() => {
     apply_lighter()
     expect offered(1) == lighter_words and offered(1) == lighter_words
-    expect ask("apply hard-puff=1000/20").starts_with("A change is already under way.")
+    expect enter("apply hard-puff=1000/20").starts_with("A change is already under way.")
 
     power_loss()
     start([])
     expect offered(1) == lighter_words
-    expect ask("status", "later").lines()[..3] == [
+    expect enter("status", "later").lines()[..3] == [
       "The last change is waiting for your controller.",
       "Old: {usual_words}",
       "New: {lighter_words}",
     ]
-    expect row_of(ask("suggest", "later"), "soft-puff (Pa/ms)")[0] == "400/30"
+    expect row_of(enter("suggest", "later"), "soft-puff (Pa/ms)")[0] == "400/30"
   })
 }
 
 test "an apply that's refused says why, and changes nothing" {
   with_server(() => {
-    expect ask("apply hard-puff=1000/20") == "Nothing has been recorded yet."
+    expect enter("apply hard-puff=1000/20") == "Nothing has been recorded yet."
     start_session(1)
-    expect ask("apply hard-puff=1000/20").starts_with("State your comfortable limit first")
+    expect enter("apply hard-puff=1000/20").starts_with("State your comfortable limit first")
 
     state_limit(900, 1000)
     for line in ["apply soft-puff=300/30", "apply hard-puff=1000/20 hard-sip=901/20"] {
-      expect ask(line) == "Those settings would have a threshold over your comfortable limit."
+      expect enter(line) == "Those settings would have a threshold over your comfortable limit."
     }
 
     state_limit(2000, 1900)
     for line in ["apply hard-puff=1200/20", "apply"] {
-      expect ask(line) == "Those are your current settings, so nothing would change."
+      expect enter(line) == "Those are your current settings, so nothing would change."
     }
 
-    expect ask("apply soft-puff=1200/30").starts_with("Write each change as in")
-    expect ask("status") == "There has been no change yet." and offered(1) == "none"
+    expect enter("apply soft-puff=1200/30").starts_with("Write each change as in")
+    expect enter("status") == "There has been no change yet." and offered(1) == "none"
   })
 }
 
@@ -998,8 +1000,8 @@ test "only the latest session is given settings, and one with others drops the c
 
     start_session(3, usual_with("hard-puff=1000/20").words())
     expect progress().starts_with("was dropped") and offered(3) == "none"
-    expect ask("revert") == nothing_to_revert
-    expect ask("forget 1") == "Forgot session 1."
+    expect enter("revert") == nothing_to_revert
+    expect enter("forget 1") == "Forgot session 1."
   })
 }
 
@@ -1023,20 +1025,20 @@ const going_back = "Your controller is going back to {usual_words}"
 
 test "only a change that's on trial can be kept, and he can still revert it" {
   with_server(() => {
-    expect ask("keep") == not_on_trial and ask("revert") == nothing_to_revert
+    expect enter("keep") == not_on_trial and enter("revert") == nothing_to_revert
     apply_lighter()
-    expect ask("keep") == not_on_trial
+    expect enter("keep") == not_on_trial
 
     start_session(2, lighter_words)
-    expect ask("keep old") == "To keep the new settings, type just: keep"
-    expect ask("keep").starts_with("The new settings are kept.") and progress() == "was kept."
+    expect enter("keep old") == "To keep the new settings, type just: keep"
+    expect enter("keep").starts_with("The new settings are kept.") and progress() == "was kept."
     send_zeros(2, 0, 40_000)
-    expect ask("keep") == not_on_trial and offered(2) == "none"
+    expect enter("keep") == not_on_trial and offered(2) == "none"
 
-    expect ask("revert") == going_back and offered(2) == usual_words
+    expect enter("revert") == going_back and offered(2) == usual_words
     start_session(3)
     expect progress() == "was reverted." and offered(3) == "none"
-    expect ask("revert") == nothing_to_revert
+    expect enter("revert") == nothing_to_revert
   })
 }
 
@@ -1044,19 +1046,19 @@ test "a kept change can be reverted only while its settings are current" {
   with_server(() => {
     apply_lighter()
     start_session(2, lighter_words)
-    expect ask("keep").starts_with("The new settings are kept.")
+    expect enter("keep").starts_with("The new settings are kept.")
     start_session(3)
-    expect ask("revert") == nothing_to_revert and progress() == "was kept."
+    expect enter("revert") == nothing_to_revert and progress() == "was kept."
 
     start_session(4, lighter_words)
-    expect ask("revert") == going_back and offered(4) == usual_words
+    expect enter("revert") == going_back and offered(4) == usual_words
   })
 }
 
 test "a change goes back even if the controller had already taken it" {
   with_server(() => {
     apply_lighter()
-    expect ask("revert") == going_back and offered(1) == usual_words
+    expect enter("revert") == going_back and offered(1) == usual_words
     start_session(2, lighter_words)
     expect offered(2) == usual_words
 
@@ -1071,12 +1073,12 @@ test "a limit that a waiting change exceeds sends it back, to settings that may 
   with_server(() => {
     play_first_session()
     state_limit(2000, 1000)
-    expect ask("apply soft-puff=300/30").ends_with("over your comfortable limit.")
-    expect ask("apply hard-puff=1000/20").ends_with("type: keep")
-    expect ask("limit 900 1000").lines().size == 1
+    expect enter("apply soft-puff=300/30").ends_with("over your comfortable limit.")
+    expect enter("apply hard-puff=1000/20").ends_with("type: keep")
+    expect enter("limit 900 1000").lines().size == 1
     expect offered(1) == usual_with("hard-puff=1000/20").words()
 
-    expect ask(each("limit 2000 999", "limit 899 2000")).lines()[1..]
+    expect enter(each("limit 2000 999", "limit 899 2000")).lines()[1..]
       == ["The settings that you applied are over that, so this acts as a revert.", going_back]
     expect progress() == "is going back." and offered(1) == usual_words
   })
@@ -1086,14 +1088,15 @@ test "a lower limit leaves a change on trial, and he can still keep it and rever
   with_server(() => {
     state_limit(2000, 2000)
     start_session(1)
-    expect ask("apply hard-puff=1900/20").starts_with("New:")
+    expect enter("apply hard-puff=1900/20").starts_with("New:")
     start_session(2, usual_with("hard-puff=1900/20").words())
-    expect ask("limit 1500 1500")
+    expect enter("limit 1500 1500")
       == "Your comfortable limit is 1500 Pa for sips and 1500 Pa for puffs."
 
-    expect ask("status now").lines()[0] == "The last change is on trial, with 0:05:00 of play left."
-    expect ask("keep").starts_with("The new settings are kept.")
-    expect ask("revert please") == going_back and offered(2) == usual_words
+    expect enter("status now").lines()[0]
+      == "The last change is on trial, with 0:05:00 of play left."
+    expect enter("keep").starts_with("The new settings are kept.")
+    expect enter("revert please") == going_back and offered(2) == usual_words
   })
 }
 
@@ -1103,19 +1106,19 @@ test "if he forgets the session that he's in, he's told what follows, and can st
   with_server(() => {
     state_limit(2000, 2000)
     start_session(1)
-    expect ask("apply soft-puff=200/30").starts_with("New:")
+    expect enter("apply soft-puff=200/30").starts_with("New:")
     start_session(2, lighter_words)
     send_zeros(2, 0, 1)
-    expect ask("keep").starts_with("The new settings are kept.")
+    expect enter("keep").starts_with("The new settings are kept.")
 
     has_ended = each(false, true)
     if has_ended { expect send("end 2 1") == "ok end 2" }
     forgot = "Forgot session 2. The settings of session 1 now count as your current ones."
-    expect ask("forget 2") == if has_ended { forgot } else { forgot + may_be_in_it }
+    expect enter("forget 2") == if has_ended { forgot } else { forgot + may_be_in_it }
 
     expect send("ask 2") == "no ask 2 unknown_session"
     start_session(3, lighter_words)
-    expect ask("revert") == going_back and offered(3) == usual_words
+    expect enter("revert") == going_back and offered(3) == usual_words
   })
 }
 
@@ -1125,11 +1128,11 @@ test "a change that's under way holds the session that it was applied in, and al
   with_server(() => {
     start_session(9)
     apply_lighter()
-    expect ask("forget 1") == still_needed
+    expect enter("forget 1") == still_needed
     start_session(0, lighter_words)
-    expect ask("forget 1") == still_needed and ask("forget 0") == still_needed
-    expect ask("forget 9") == "Forgot session 9."
-    expect listed_sessions() == [1, 0] and ask("report 1").contains("complete")
+    expect enter("forget 1") == still_needed and enter("forget 0") == still_needed
+    expect enter("forget 9") == "Forgot session 9."
+    expect listed_sessions() == [1, 0] and enter("report 1").contains("complete")
   })
 }
 
@@ -1138,12 +1141,12 @@ test "a later session is held even if those before it were forgotten while the c
     for id in 7..=9 { start_session(id) }
     apply_lighter()
     start_session(2, lighter_words)
-    expect ask("keep").starts_with("The new settings are kept.")
-    for id in [1, 2, 8, 9] { expect ask("forget {id}").starts_with("Forgot") }
+    expect enter("keep").starts_with("The new settings are kept.")
+    for id in [1, 2, 8, 9] { expect enter("forget {id}").starts_with("Forgot") }
 
     start_session(3, lighter_words)
-    expect ask("revert") == going_back
-    expect ask("forget 3") == still_needed and ask("forget 7") == "Forgot session 7."
+    expect enter("revert") == going_back
+    expect enter("forget 3") == still_needed and enter("forget 7") == "Forgot session 7."
   })
 }
 
@@ -1161,7 +1164,7 @@ test "a trial runs out once its sessions add up to five minutes, gaps included" 
     power_loss()
     start([])
     expect offered(3) == usual_words and progress("later") == "is going back."
-    expect ask("keep", "later") == not_on_trial
+    expect enter("keep", "later") == not_on_trial
   })
 }
 
@@ -1170,7 +1173,7 @@ test "only its own sessions' furthest samples use up a trial, however late they 
     start_session(8, lighter_words)
     start_session(9)
     state_limit(2000, 2000)
-    expect ask("apply soft-puff=200/30").starts_with("New:")
+    expect enter("apply soft-puff=200/30").starts_with("New:")
     start_session(1)
     start_session(2, lighter_words, period_ms: 100)
     start_session(3, lighter_words)
@@ -1193,11 +1196,11 @@ test "he can apply a suggestion that he has been shown" {
   with_server(() => {
     play_first_session()
     expect offered(1) == "none" and send("ask 9") == "no ask 9 unknown_session"
-    expect ask("apply accurate") == no_suggestion
+    expect enter("apply accurate") == no_suggestion
 
-    expect offers(ask("suggest")) == "Accurate: {lighter_words}"
-    expect ask("apply lightest") == "Your last suggestions had no such column."
-    expect ask("apply accurate") == """
+    expect after_table(enter("suggest")) == "Accurate: {lighter_words}"
+    expect enter("apply lightest") == "Your last suggestions had no such column."
+    expect enter("apply accurate") == """
       New: {lighter_words}
       Your controller gets them the next time that it asks, for a trial of 5 minutes.
       Your old settings come back after that. To keep the new ones, during the trial type: keep
@@ -1210,13 +1213,13 @@ test "each column is applied as it was shown, even if more play would now give a
   with_server(() => {
     state_limit(1200, 1100)
     record(7, tiring_puffs())
-    shown = offers(ask("suggest"))
+    shown = after_table(enter("suggest"))
     play_steady(8, usual, [Steady { count: 12, pressure: -400 }])
-    expect offers(ask("suggest", "other")) != shown
+    expect after_table(enter("suggest", "other")) != shown
 
     line = shown.lines()[each(0, 1)]
     (title, words) = line.cut_text(": ")
-    expect ask("apply {title}").starts_with("New:") and words == offered(8)
+    expect enter("apply {title}").starts_with("New:") and words == offered(8)
   })
 }
 
@@ -1232,19 +1235,19 @@ test "of three columns, he can apply the balanced one" {
       Steady { count: 9, pressure: 250 },
     ])
 
-    expect row_of(ask("suggest"), "Misread") == ["4", "0", "2", "4"]
-    expect ask("apply balanced").starts_with("New:")
+    expect row_of(enter("suggest"), "Misread") == ["4", "0", "2", "4"]
+    expect enter("apply balanced").starts_with("New:")
     expect offered(1) == "soft-sip=300/30 hard-sip=900/20 soft-puff=260/30 hard-puff=720/20"
   })
 }
 
 test "a column needs a session first, then a limit, and then a suggestion" {
   with_server(() => {
-    expect ask("apply accurate") == "Nothing has been recorded yet."
+    expect enter("apply accurate") == "Nothing has been recorded yet."
     start_session(1)
-    expect ask("apply accurate").starts_with("State your comfortable limit first")
+    expect enter("apply accurate").starts_with("State your comfortable limit first")
     state_limit(2000, 2000)
-    expect ask("apply accurate") == no_suggestion
+    expect enter("apply accurate") == no_suggestion
   })
 }
 
@@ -1252,19 +1255,19 @@ test "a suggestion is only for its own connection, limit and settings, and until
   with_server(() => {
     stale = "Your limit or your settings have changed since then. Type: suggest"
     play_first_session()
-    _ = ask("suggest")
-    expect ask("apply accurate", "other") == no_suggestion
+    _ = enter("suggest")
+    expect enter("apply accurate", "other") == no_suggestion
 
     state_limit(2000, 1900)
-    expect ask("apply accurate") == stale
+    expect enter("apply accurate") == stale
     state_limit(2000, 2000)
     start_session(2, usual_with("hard-sip=900/21").words())
-    expect ask("apply accurate") == stale
+    expect enter("apply accurate") == stale
 
     start_session(3)
-    expect ask("suggest 9").starts_with("There's no such session.")
-    expect ask("apply accurate") == no_suggestion
-    expect ask("status") == "There has been no change yet." and offered(3) == "none"
+    expect enter("suggest 9").starts_with("There's no such session.")
+    expect enter("apply accurate") == no_suggestion
+    expect enter("status") == "There has been no change yet." and offered(3) == "none"
   })
 }
 
@@ -1282,8 +1285,8 @@ test "the status compares real play with the old settings and with the new" {
     changed = usual_with("hard-puff=1000/20")
     state_limit(2000, 2000)
     play_with_coughs(1, usual, 12, 4)
-    expect ask("apply hard-puff=1000/20").starts_with("New:")
-    expect ask("status") == """
+    expect enter("apply hard-puff=1000/20").starts_with("New:")
+    expect enter("status") == """
       The last change is waiting for your controller.
       Old: {usual_words}
       New: {changed.words()}
@@ -1295,7 +1298,7 @@ test "the status compares real play with the old settings and with the new" {
       """
 
     play_with_coughs(2, changed, 9, 1)
-    expect ask("status").lines().last_items(3) == [
+    expect enter("status").lines().last_items(3) == [
       "Counted breaths      16     10",
       "Misread               4      1",
       "Percent misread     25%    10%",
@@ -1311,14 +1314,14 @@ test "the status counts only recent sessions with just those settings, whose rep
     record(3, "0 500 500 500 0")
     play_with_coughs(4, usual, 3, 0)
     play_with_coughs(5, usual, 1, 2)
-    expect ask("apply soft-puff=200/30").starts_with("New:")
+    expect enter("apply soft-puff=200/30").starts_with("New:")
 
-    page = ask("status")
+    page = enter("status")
     expect page.lines()[3].starts_with("Session 3 can't be used") and page.count("Session") == 1
     expect row_of(page, "Counted breaths") == ["6", "2"] and row_of(page, "Misread") == ["2", "1"]
 
     for id in 6..=14 { play_with_coughs(id, usual_with("soft-puff=200/30"), 1, 0) }
-    later = ask("status")
+    later = enter("status")
     expect row_of(later, "Counted breaths") == ["3", "9"] and not later.contains("Session")
   })
 }
@@ -1327,11 +1330,11 @@ test "the status names the sessions that it can't use, those with the new settin
   with_server(() => {
     state_limit(2000, 2000)
     record(1, "0 500 500 500 0")
-    expect ask("apply soft-puff=200/30").starts_with("New:")
+    expect enter("apply soft-puff=200/30").starts_with("New:")
     start_session(2, lighter_words)
     expect send("data 2 0 0 500 500 500 0") == "ok data 2 0" and send("end 2 5") == "ok end 2"
 
-    page = ask("status")
+    page = enter("status")
     expect page.lines()[3].starts_with("Session 2 can't be used")
     expect page.lines()[4].starts_with("Session 1 can't be used")
     for title in ["Counted breaths", "Misread", "Percent misread"] {
@@ -1356,19 +1359,19 @@ test "sensor noise doesn't make worse settings look better" {
       Steady { count: 4, pressure: 500, is_undone: true },
       Steady { count: 36, pressure: 500 },
     ])
-    expect ask("apply soft-puff=200/30").starts_with("New:")
+    expect enter("apply soft-puff=200/30").starts_with("New:")
     play_steady(2, usual_with("soft-puff=200/30"), [
       Steady { count: 20, pressure: 500, is_undone: true, is_noisy: true },
       Steady { count: 20, pressure: 500, is_noisy: true },
     ])
 
-    expect ask("status").lines().last_items(3) == [
+    expect enter("status").lines().last_items(3) == [
       "Counted breaths      40     40",
       "Misread               4     20",
       "Percent misread     10%    50%",
     ]
-    expect ask("report").contains(" 1000 stray.\n\nMisread: 20 (50%)\n")
-    expect misreads_by_row(ask("strength"))
+    expect enter("report").contains(" 1000 stray.\n\nMisread: 20 (50%)\n")
+    expect misreads_by_row(enter("strength"))
       == ["7 of 7", "7 of 7", "6 of 7", "0 of 6", "0 of 7", "0 of 6"]
   })
 }
@@ -1376,7 +1379,7 @@ test "sensor noise doesn't make worse settings look better" {
 test "sensor noise adds no breaths to the rows of strength" {
   with_server(() => {
     play_steady(1, usual, [Steady { count: 12, pressure: 500, is_noisy: true }])
-    expect misreads_by_row(ask("strength")) == List.filled(6, "0 of 2")
+    expect misreads_by_row(enter("strength")) == List.filled(6, "0 of 2")
   })
 }
 
@@ -1384,15 +1387,15 @@ test "stray breaths are reported and replayed, but aren't counted" {
   with_server(() => {
     state_limit(2000, 2000)
     play_steady(1, usual, [Steady { count: 12, pressure: 250 }])
-    expect ask("report").ends_with("labeled: 12 stray.\n\nNone was misread.")
-    expect ask("strength") == "Session 1 has no breaths that were meant as commands."
+    expect enter("report").ends_with("labeled: 12 stray.\n\nNone was misread.")
+    expect enter("strength") == "Session 1 has no breaths that were meant as commands."
 
-    tried = ask("try soft-puff=200/30")
+    tried = enter("try soft-puff=200/30")
     expect tried.starts_with("Replayed 12 labeled breaths")
     expect row_of(tried, "  fired by accident") == ["0", "12"]
 
-    expect ask("apply soft-puff=200/30").starts_with("New:")
-    page = ask("status")
+    expect enter("apply soft-puff=200/30").starts_with("New:")
+    page = enter("status")
     for title in ["Percent misread", "Misread", "Counted breaths"] {
       expect row_of(page, title) == ["-", "-"]
     }
@@ -1407,7 +1410,7 @@ test "a session's play runs on through the misreads at its end" {
       Steady { count: 20, pressure: 1000, is_undone: true },
     ])
 
-    page = ask("strength")
+    page = enter("strength")
     expect page.lines()[1..8].join("\n") == """
       From       soft-sip  hard-sip  soft-puff  hard-puff  Misread
       0:00:05           -         -          -       1300   0 of 9
@@ -1419,7 +1422,7 @@ test "a session's play runs on through the misreads at its end" {
       """
     expect page.ends_with("hard-puff: too few breaths to tell")
 
-    for compared in [ask("suggest"), ask("try hard-puff=900/20")] {
+    for compared in [enter("suggest"), enter("try hard-puff=900/20")] {
       expect row_of(compared, "Misread")[0] == "20"
       expect row_of(compared, "  late in a session")[0] == "17"
     }
@@ -1429,7 +1432,7 @@ test "a session's play runs on through the misreads at its end" {
 test "a session in which he undid every command has rows of strength, with no peaks" {
   with_server(() => {
     play_steady(1, usual, [Steady { count: 3, pressure: 500, is_undone: true }])
-    page = ask("strength")
+    page = enter("strength")
     expect misreads_by_row(page) == ["1 of 1", "0 of 0", "1 of 1", "0 of 0", "0 of 0", "1 of 1"]
     expect strength_rows(page).all(it => it[1..5].join("") == "----")
   })
@@ -1439,7 +1442,7 @@ fn number(word: Str) -> Int { word.to_int() else panic("{word} isn't a number") 
 
 // The misreads and the breaths that the rows add up to.
 fn strength_totals(id: Int) -> (Int, Int) {
-  rows = strength_rows(ask("strength {id}"))
+  rows = strength_rows(enter("strength {id}"))
   (rows.sum(it => number(it[5])), rows.sum(it => number(it[7])))
 }
 
@@ -1451,7 +1454,7 @@ fn check_real_play(id: Int, game: Game) -> List<Text> {
 
   percent = wrong.mul_div(100, max(total, 1), :half_even) else panic("too many")
   summary = if wrong == 0 { "None was misread." } else { "Misread: {wrong} ({percent}%)" }
-  expect ask("report {id}").lines().has(summary)
+  expect enter("report {id}").lines().has(summary)
   if total == 0 { ["-", "-", "-"] } else { ["{total}", "{wrong}", "{percent}%"] }
 }
 
@@ -1465,13 +1468,13 @@ test "each page measures misreads against the counted breaths of the plain model
 
     state_limit(2000, 2000)
     send_game(edit rng, 1, played[0])
-    is_applied = ask("apply {played[1].setup.settings.words()}").starts_with("New:")
+    is_applied = enter("apply {played[1].setup.settings.words()}").starts_with("New:")
     expect is_applied == (played[0].setup.settings != played[1].setup.settings)
     send_game(edit rng, 2, played[1])
 
     (before, after) = (check_real_play(1, played[0]), check_real_play(2, played[1]))
     if not is_applied { return }
-    for i, line in ask("status").lines().last_items(3) {
+    for i, line in enter("status").lines().last_items(3) {
       expect line.words().list().last_items(2) == [before[i], after[i]]
     }
   })
@@ -1491,7 +1494,7 @@ test "whatever is lost, the rows of strength add up to the report" (seed: u32) {
     if rng.chance(0.7) { expect send("end 1 {game.samples.size}") == "ok end 1" }
 
     // A page leaves out a number that's 0.
-    words = ask("report").words().map(word => "{word}")
+    words = enter("report").words().map(word => "{word}")
     labeled = number(words[(words.find("could") else panic("{words}")) - 1])
     stray = words.find("stray.").map(at => number(words[at - 1])) else 0
     wrong = words.find("Misread:").map(at => number(words[at + 1])) else 0
@@ -1506,7 +1509,7 @@ test "a late copy of a forgotten session's start doesn't take a trial's place" {
     earlier = each(usual, usual_with("soft-puff=200/30"), usual_with("soft-puff=350/30")).words()
     start_session(0, earlier)
     apply_lighter()
-    expect ask("forget 0") == "Forgot session 0."
+    expect enter("forget 0") == "Forgot session 0."
     start_session(2, lighter_words)
 
     late = send("start 0 10 {earlier}")
@@ -1516,7 +1519,7 @@ test "a late copy of a forgotten session's start doesn't take a trial's place" {
     // Any other start with that number is a new session, and so is this one once the change is
     // over.
     expect send("start 0 20 {usual_words}") == "ok start 0" and progress() == "was reverted."
-    expect ask("forget 0").starts_with("Forgot session 0.")
+    expect enter("forget 0").starts_with("Forgot session 0.")
     start_session(0, earlier)
   })
 }
@@ -1540,9 +1543,9 @@ test "a trial that fills the server still runs out, and a full one refuses the n
   with_server(() => {
     state_limit(2000, 2000)
     start_many(1, 10_000, usual_words)
-    expect ask("apply soft-puff=200/30") == must_forget("1 session") and offered(10_000) == "none"
-    expect ask("forget 1") == "Forgot session 1."
-    expect ask("apply soft-puff=200/30").starts_with("New:") and offered(10_000) == lighter_words
+    expect enter("apply soft-puff=200/30") == must_forget("1 session") and offered(10_000) == "none"
+    expect enter("forget 1") == "Forgot session 1."
+    expect enter("apply soft-puff=200/30").starts_with("New:") and offered(10_000) == lighter_words
 
     start_many(10_001, 10_002, lighter_words)
     send_zeros(10_002, 40_000, 40_001)
@@ -1553,11 +1556,11 @@ test "a trial that fills the server still runs out, and a full one refuses the n
     power_loss()
     start([])
     expect is_refused_as_full(10_004, usual_words)
-    expect ask("apply soft-puff=200/30", "later") == must_forget("3 sessions")
-    expect ask("apply", "later") == "Those are your current settings, so nothing would change."
+    expect enter("apply soft-puff=200/30", "later") == must_forget("3 sessions")
+    expect enter("apply", "later") == "Those are your current settings, so nothing would change."
     for id in 2..=4 {
       expect is_refused_as_full(10_004, usual_words)
-      expect ask("forget {id}", "later") == "Forgot session {id}."
+      expect enter("forget {id}", "later") == "Forgot session {id}."
     }
 
     start_session(10_004)
@@ -1569,15 +1572,15 @@ test "a change that was kept in his first session can be reverted on a full serv
   with_server(() => {
     apply_lighter()
     start_session(2, lighter_words)
-    expect ask("keep").starts_with("The new settings are kept.")
+    expect enter("keep").starts_with("The new settings are kept.")
     start_many(3, 10_000, lighter_words)
     expect is_refused_as_full(10_001, lighter_words)
 
-    expect ask("revert") == going_back
+    expect enter("revert") == going_back
     start_session(10_001, lighter_words)
     expect offered(10_001) == usual_words
     start_session(10_002)
-    expect progress() == "was reverted." and ask("forget 5") == "Forgot session 5."
+    expect progress() == "was reverted." and enter("forget 5") == "Forgot session 5."
   })
 }
 
@@ -1586,8 +1589,9 @@ test "a change that's still waiting at 10,000 sessions isn't held back" {
   with_server(() => {
     apply_lighter()
     start_many(2, 10_000, usual_words)
-    expect progress() == "is waiting for your controller." and not ask("status").contains("forget")
-    expect ask("forget 5") == still_needed and offered(10_000) == lighter_words
+    expect progress() == "is waiting for your controller."
+      and not enter("status").contains("forget")
+    expect enter("forget 5") == still_needed and offered(10_000) == lighter_words
 
     start_session(10_001, lighter_words)
     expect progress() == "is on trial, with 0:05:00 of play left."
@@ -1600,11 +1604,11 @@ test "a kept change can be reverted though a full server has no session with its
     apply_lighter()
     start_many(2, 10_000, usual_words)
     start_session(10_001, lighter_words)
-    expect ask("keep").starts_with("The new settings are kept.")
-    expect ask("forget 10001").starts_with("Forgot session 10001.")
+    expect enter("keep").starts_with("The new settings are kept.")
+    expect enter("forget 10001").starts_with("Forgot session 10001.")
     expect is_refused_as_full(10_002, lighter_words)
 
-    expect ask("revert") == going_back
+    expect enter("revert") == going_back
     start_session(10_002, lighter_words)
     expect offered(10_002) == usual_words
   })
@@ -1638,16 +1642,16 @@ fn take_step(edit rng: random.Rng, edit expected: trial_model.Model, player: Str
       at = games.pick(edit rng, [0, 999, 1499, 1998, 1999, 2998, 2999, 9999, 29_999])
       expect send("data {id} {at} 0").starts_with("ok") == expected.sample(id, at)
     }
-    10..=12 =>
-      expect ask("apply {settings.words()}", player).starts_with("New:") == expected.apply(settings)
-    13 => expect (ask("keep", player) != not_on_trial) == expected.keep()
-    14 => expect (ask("revert", player) != nothing_to_revert) == expected.revert()
+    10..=12 => expect enter("apply {settings.words()}", player).starts_with("New:")
+      == expected.apply(settings)
+    13 => expect (enter("keep", player) != not_on_trial) == expected.keep()
+    14 => expect (enter("revert", player) != nothing_to_revert) == expected.revert()
     15 => {
       limit = draw_nearby_limit(edit rng)
-      page = ask("limit {limit.sip} {limit.puff}", player)
+      page = enter("limit {limit.sip} {limit.puff}", player)
       expect page.contains("acts as a revert") == expected.set_limit(limit)
     }
-    else => expect ask("forget {id}", player).starts_with("Forgot") == expected.forget(id)
+    else => expect enter("forget {id}", player).starts_with("Forgot") == expected.forget(id)
   }
 }
 
@@ -1757,7 +1761,7 @@ test "whatever comes late or twice, settings that he didn't keep give way to his
         0 => device.begin(device.settings)
         1 => device.play(games.pick(edit rng, [1, 100]))
         2..=4 => _ = send(games.pick(edit rng, device.sent))
-        5 | 6 => _ = ask("forget {1 + rng.below(device.session)}")
+        5 | 6 => _ = enter("forget {1 + rng.below(device.session)}")
         7 | 8 => {
           words = offered(device.session)
           if words.ends_with("unknown_session") { device.begin(device.settings) }
@@ -1778,14 +1782,16 @@ test "whatever comes late or twice, settings that he didn't keep give way to his
         }
         11 | 12 => {
           after = draw_settings(edit rng)
-          if ask("apply {after.words()}").starts_with("New:") {
+          if enter("apply {after.words()}").starts_with("New:") {
             expect last is not some(Applied { was_taken: true, is_kept: false, .. })
-            words = ask("status").lines()[1].words().list()
+            words = enter("status").lines()[1].words().list()
             last = Applied { before: tuning.parse_settings(words[1..]) else panic("no old"), after }
           }
         }
-        13 => if ask("keep") != not_on_trial and edit last is some(change) { change.is_kept = true }
-        14 => _ = ask("revert")
+        13 => if enter("keep") != not_on_trial and edit last is some(change) {
+          change.is_kept = true
+        }
+        14 => _ = enter("revert")
         else => {
           limit = draw_nearby_limit(edit rng)
           state_limit(limit.sip, limit.puff)
@@ -1806,7 +1812,7 @@ test "of two applies at once, one is accepted, and its settings are the ones off
   with_server(() => {
     play_first_session()
     pages = simulate(only: [], () => {
-      tasks.map_index(2, i => ask("apply soft-puff={200 + i}/30", "player-{i}"))
+      tasks.map_index(2, i => enter("apply soft-puff={200 + i}/30", "player-{i}"))
     })
 
     [accepted] = pages.filter(page => page.starts_with("New:")) else panic("{pages}")
@@ -1821,9 +1827,9 @@ test "an apply that races a lower limit or a forget leaves no change that they r
     (_, _, forgot) = simulate(
       only: [],
       () => tasks.all(
-        () => ask("apply soft-puff=200/30", "a"),
-        () => ask("limit 2000 1199", "b"),
-        () => ask("forget 1", "c"),
+        () => enter("apply soft-puff=200/30", "a"),
+        () => enter("limit 2000 1199", "b"),
+        () => enter("forget 1", "c"),
       ),
     )
 
@@ -1839,7 +1845,8 @@ test "a keep that races the end of a trial is either accepted or refused whole" 
   with_server(() => {
     apply_lighter()
     start_session(2, lighter_words)
-    (page, _) = simulate(only: [], () => tasks.all(() => ask("keep"), () => send("data 2 29999 0")))
+    (page, _) =
+      simulate(only: [], () => tasks.all(() => enter("keep"), () => send("data 2 29999 0")))
     expect offered(2) == if page == not_on_trial { usual_words } else { "none" }
   })
 }
@@ -1849,7 +1856,7 @@ test "whatever fails, a trial's time is counted once, and an acknowledged revert
   with_server(() => {
     state_limit(2000, 2000)
     start_session(1)
-    expect ask("apply soft-puff=200/30").starts_with("New:")
+    expect enter("apply soft-puff=200/30").starts_with("New:")
     _ = simulate(() => [send("start 2 10 {lighter_words}", "a"), send("data 2 5999 0", "b")])
     power_loss()
     start([])
@@ -1857,7 +1864,7 @@ test "whatever fails, a trial's time is counted once, and an acknowledged revert
     send_zeros(2, 5999, 6000)
     expect progress("later") == "is on trial, with 0:04:00 of play left."
 
-    page = simulate(() => ask("revert", "later"))
+    page = simulate(() => enter("revert", "later"))
     power_loss()
     start([])
     expect offered(2) == usual_words or (page != going_back and offered(2) == "none")
@@ -1870,45 +1877,45 @@ const all_pinned = "Pinned: soft-sip, hard-sip, soft-puff, hard-puff"
 
 test "pins need no limit or session, are shared, and survive a restart" {
   with_server(() => {
-    expect ask("pin") == "Pinned: none"
-    expect ask("pin hard-puff") == "Pinned: hard-puff"
+    expect enter("pin") == "Pinned: none"
+    expect enter("pin hard-puff") == "Pinned: hard-puff"
     for line in ["pin soft-sip", "pin soft-sip", "unpin hard-sip"] {
-      expect ask(line) == "Pinned: soft-sip, hard-puff"
+      expect enter(line) == "Pinned: soft-sip, hard-puff"
     }
 
-    expect ask("pin", "other") == "Pinned: soft-sip, hard-puff"
+    expect enter("pin", "other") == "Pinned: soft-sip, hard-puff"
     if each(true, false) { power_loss() } else { send_sigterm() }
     start([])
-    expect ask("pin", "later") == "Pinned: soft-sip, hard-puff"
-    expect ask("unpin soft-sip", "later") == "Pinned: hard-puff"
-    expect ask("Unpin Hard-Puff", "later") == "Pinned: none"
+    expect enter("pin", "later") == "Pinned: soft-sip, hard-puff"
+    expect enter("unpin soft-sip", "later") == "Pinned: hard-puff"
+    expect enter("Unpin Hard-Puff", "later") == "Pinned: none"
   })
 }
 
 test "a pin or an unpin that's mistyped or can't be saved changes nothing" {
   with_server(() => {
     advice = "Give one of soft-sip, hard-sip, soft-puff and hard-puff, as in:"
-    _ = ask("pin hard-puff")
-    _ = ask("pin soft-sip")
+    _ = enter("pin hard-puff")
+    _ = enter("pin soft-sip")
     for rest in ["sip", "hard-sip soft-puff", "hard-sip hard-sip", "hard-sip=900/20", "none"] {
-      expect ask("pin {rest}") == "{advice} pin soft-sip"
+      expect enter("pin {rest}") == "{advice} pin soft-sip"
     }
 
     for rest in ["", "all", "soft-sip hard-puff", "soft-sip,", "soft-sip-"] {
-      expect ask("unpin {rest}") == "{advice} unpin soft-sip"
+      expect enter("unpin {rest}") == "{advice} unpin soft-sip"
     }
 
-    expect ask("unpin soft-sip") == "Pinned: hard-puff"
+    expect enter("unpin soft-sip") == "Pinned: hard-puff"
 
     set_disk_fault(:full)
-    expect ask(each("pin soft-sip", "unpin hard-puff")).starts_with("The server couldn't use")
-    expect ask("pin") == "Pinned: hard-puff"
+    expect enter(each("pin soft-sip", "unpin hard-puff")).starts_with("The server couldn't use")
+    expect enter("pin") == "Pinned: hard-puff"
   })
 }
 
 test "the list of commands has pin and unpin" {
   with_server(() => {
-    lines = ask("help").lines()
+    lines = enter("help").lines()
     for usage in ["pin COMMAND", "unpin COMMAND"] { expect lines.any(it => it.starts_with(usage)) }
   })
 }
@@ -1916,20 +1923,20 @@ test "the list of commands has pin and unpin" {
 test "of pins that are set at once, none is lost" {
   with_server(() => {
     names = tuning.commands.map(it => it.name())
-    _ = simulate(only: [], () => tasks.map(names, name => ask("pin {name}", name)))
-    expect ask("pin") == all_pinned
+    _ = simulate(only: [], () => tasks.map(names, name => enter("pin {name}", name)))
+    expect enter("pin") == all_pinned
   })
 }
 
 test "whatever fails, an acknowledged pin holds, and so do the others" {
   with_server(() => {
-    expect ask("pin hard-puff") == "Pinned: hard-puff"
-    page = simulate(() => ask("pin soft-sip"))
+    expect enter("pin hard-puff") == "Pinned: hard-puff"
+    page = simulate(() => enter("pin soft-sip"))
 
     power_loss()
     start([])
     both = "Pinned: soft-sip, hard-puff"
-    now = ask("pin", "later")
+    now = enter("pin", "later")
     expect now == both or (page != both and now == "Pinned: hard-puff")
   })
 }
@@ -1947,7 +1954,7 @@ fn play_every_command() {
 }
 
 fn pin(name: Str, connection: Str = "player") {
-  expect ask("pin {name}", connection).contains(name)
+  expect enter("pin {name}", connection).contains(name)
 }
 
 const around_soft_puff = "soft-sip=150/30 hard-sip=450/20 soft-puff=400/30 hard-puff=600/20"
@@ -1957,15 +1964,15 @@ test "a suggestion leaves a pinned command alone, until he unpins it" {
   with_server(() => {
     play_every_command()
     pin("soft-puff")
-    pinned = ask("suggest")
+    pinned = enter("suggest")
     expect pinned.lines().has("Pinned: soft-puff")
-    expect offers(pinned) == "Accurate: {around_soft_puff}"
+    expect after_table(pinned) == "Accurate: {around_soft_puff}"
     expect row_of(pinned, "Average pressure needed (Pa)") == ["700", "400"]
 
-    expect ask("unpin soft-puff") == "Pinned: none"
-    free = ask("suggest")
+    expect enter("unpin soft-puff") == "Pinned: none"
+    free = enter("suggest")
     expect not free.contains("Pinned")
-    expect offers(free) == "Accurate: {around_soft_puff.replace("400/30", "200/30")}"
+    expect after_table(free) == "Accurate: {around_soft_puff.replace("400/30", "200/30")}"
     expect row_of(free, "Average pressure needed (Pa)") == ["700", "350"]
   })
 }
@@ -1975,12 +1982,12 @@ test "soft commands are tuned under pinned hard ones, and nothing is suggested i
     play_every_command()
     pin("hard-sip")
     pin("hard-puff")
-    expect offers(ask("suggest"))
+    expect after_table(enter("suggest"))
       == "Accurate: soft-sip=150/30 hard-sip=900/20 soft-puff=200/30 hard-puff=1200/20"
 
     pin("soft-puff")
     pin("soft-sip")
-    expect ask("suggest").lines()[2..] == [all_pinned, "", nothing_found]
+    expect enter("suggest").lines()[2..] == [all_pinned, "", nothing_found]
   })
 }
 
@@ -1989,7 +1996,7 @@ test "a pin holds the new numbers once his current settings change" {
     play_every_command()
     pin("soft-puff")
     start_session(2, usual_with("soft-puff=450/40").words())
-    expect offers(ask("suggest"))
+    expect after_table(enter("suggest"))
       == "Accurate: soft-sip=150/30 hard-sip=450/20 soft-puff=450/40 hard-puff=600/20"
   })
 }
@@ -1998,12 +2005,12 @@ test "he isn't told that a pinned command needs more examples" {
   with_server(() => {
     play_first_session()
     pin("soft-sip")
-    page = ask("suggest")
+    page = enter("suggest")
     expect page.lines().filter(line => line.starts_with("Tuning")) == [
       "Tuning hard-sip takes at least 10 examples of it.",
       "Tuning hard-puff takes at least 10 examples of it.",
     ]
-    expect offers(page) == "Accurate: {lighter_words}"
+    expect after_table(page) == "Accurate: {lighter_words}"
   })
 }
 
@@ -2013,27 +2020,27 @@ test "nothing is suggested if his limit would move a pinned command, or take its
     (name, lowest_limit) = each(("hard-sip", 900), ("soft-sip", 450))
     pin(name)
     state_limit(lowest_limit, 2000)
-    expect offers(ask("suggest"))
+    expect after_table(enter("suggest"))
       == "Accurate: soft-sip=300/30 hard-sip={lowest_limit}/20 soft-puff=200/30 hard-puff=1200/20"
 
     state_limit(lowest_limit - 1, 2000)
-    page = ask("suggest")
+    page = enter("suggest")
     expect page.contains("Your current settings ask for more than that.\nPinned: {name}\n")
-    expect offers(page) == nothing_found
+    expect after_table(page) == nothing_found
 
-    expect ask("unpin {name}") == "Pinned: none"
-    expect offers(ask("suggest")).starts_with("Accurate:")
+    expect enter("unpin {name}") == "Pinned: none"
+    expect after_table(enter("suggest")).starts_with("Accurate:")
   })
 }
 
 test "pins have no effect on a try, on his own changes or on a change that's under way" {
   with_server(() => {
     play_every_command()
-    tried = ask("try soft-puff=300/30")
+    tried = enter("try soft-puff=300/30")
     pin("soft-puff")
-    expect ask("try soft-puff=300/30") == tried
+    expect enter("try soft-puff=300/30") == tried
     expect row_of(tried, "soft-puff (Pa/ms)") == ["400/30", "300/30"]
-    expect ask("apply soft-puff=300/30").starts_with("New:")
+    expect enter("apply soft-puff=300/30").starts_with("New:")
 
     pin("hard-sip")
     changed = "soft-sip=300/30 hard-sip=900/20 soft-puff=300/30 hard-puff=1200/20"
@@ -2051,10 +2058,10 @@ fn check_drawn_pins(seed: u32) -> Int {
   Drawn { played, current, limit } = play_and_state_limit(edit rng)
   for name in ["soft-sip", "hard-sip", "soft-puff", "hard-puff"] {
     if rng.chance(0.35) { pinned.push(name) }
-    _ = ask(if pinned.has(name) { "pin {name}" } else { "unpin {name}" })
+    _ = enter(if pinned.has(name) { "pin {name}" } else { "unpin {name}" })
   }
 
-  page = ask("suggest")
+  page = enter("suggest")
   found = check_promises(page, played, current, limit)
   if pinned.is_empty() {
     expect not page.contains("Pinned")
@@ -2081,12 +2088,12 @@ const other_pins = "Your pins have changed since then. Type: suggest"
 test "a column can't be applied once another connection has pinned a command" {
   with_server(() => {
     play_every_command()
-    _ = ask("suggest")
+    _ = enter("suggest")
     pin("soft-puff", "other")
-    expect ask("apply accurate") == other_pins and offered(1) == "none"
+    expect enter("apply accurate") == other_pins and offered(1) == "none"
 
-    _ = ask("suggest")
-    expect ask("apply accurate").starts_with("New:") and offered(1) == around_soft_puff
+    _ = enter("suggest")
+    expect enter("apply accurate").starts_with("New:") and offered(1) == around_soft_puff
   })
 }
 
@@ -2095,27 +2102,27 @@ test "a column needs just the pins of its page, however he came by them" {
     play_every_command()
     pin("hard-sip")
     pin("soft-puff")
-    shown = offers(ask("suggest"))
-    expect ask("unpin hard-sip") == "Pinned: soft-puff"
-    expect ask("apply accurate") == other_pins
+    shown = after_table(enter("suggest"))
+    expect enter("unpin hard-sip") == "Pinned: soft-puff"
+    expect enter("apply accurate") == other_pins
     pin("soft-sip")
-    expect ask("apply accurate") == other_pins
+    expect enter("apply accurate") == other_pins
 
     pin("hard-sip")
-    expect ask("unpin soft-sip") == "Pinned: hard-sip, soft-puff"
-    expect ask("apply accurate").starts_with("New:") and shown == "Accurate: {offered(1)}"
+    expect enter("unpin soft-sip") == "Pinned: hard-sip, soft-puff"
+    expect enter("apply accurate").starts_with("New:") and shown == "Accurate: {offered(1)}"
   })
 }
 
 test "an apply that races a pin is either accepted or refused whole" {
   with_server(() => {
     play_first_session()
-    _ = ask("suggest")
+    _ = enter("suggest")
     (page, _) = simulate(
       only: [],
-      () => tasks.all(() => ask("apply accurate"), () => ask("pin soft-puff", "other")),
+      () => tasks.all(() => enter("apply accurate"), () => enter("pin soft-puff", "other")),
     )
     expect offered(1) == if page == other_pins { "none" } else { lighter_words }
-    expect ask("pin") == "Pinned: soft-puff"
+    expect enter("pin") == "Pinned: soft-puff"
   })
 }

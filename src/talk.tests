@@ -10,13 +10,13 @@ fn collect(datagram: Str) {
   database.change(rules.no_caller(), (state, tx) => state.record(packet, tx.now))
 }
 
-fn ask(line: Str) {
+fn enter(line: Str) {
   var last_advice: Advice? = none
   _ = respond(line.words().list(), edit last_advice)
 }
 
 fn record_two_sessions() {
-  ask("limit 1200 1800")
+  enter("limit 1200 1800")
   collect("start 6 10 {usual_words.replace("400/30", "500/30")}")
   collect("start 7 10 {usual_words}")
   collect("data 7 0{" 0 500 500 500 fired:soft-puff".repeat(12)}")
@@ -30,7 +30,7 @@ const stale = Refusal { reason: "Your limit or your settings changed meanwhile. 
 test "a suggestion is withheld if either limit changes meanwhile" {
   record_two_sessions()
   basis = load_basis([])
-  ask(each("limit 1199 1800", "limit 1200 1799", "limit 1200 1801"))
+  enter(each("limit 1199 1800", "limit 1200 1799", "limit 1200 1801"))
   expect suggest(basis) fails stale
   expect suggest(load_basis([])).page.contains("Accurate:")
 }
@@ -48,17 +48,17 @@ test "a suggestion is withheld if any threshold or hold time changes meanwhile" 
 test "a suggestion is withheld if a forget brings back other settings meanwhile" {
   record_two_sessions()
   basis = load_basis([])
-  ask("forget 7")
+  enter("forget 7")
   expect suggest(basis) fails stale
 
-  ask("forget 6")
+  enter("forget 6")
   expect suggest(basis) fails Refusal { reason: "Nothing has been recorded yet." }
 }
 
 test "he's told of a new limit first, even if his pins and his sessions have changed too" {
   record_two_sessions()
   basis = load_basis([])
-  for line in ["limit 900 900", "pin soft-sip", "forget 6", "forget 7"] { ask(line) }
+  for line in ["limit 900 900", "pin soft-sip", "forget 6", "forget 7"] { enter(line) }
   expect suggest(basis) fails stale
 }
 
@@ -66,9 +66,9 @@ test "a suggestion is still given if the changes leave his limit and settings as
   record_two_sessions()
   basis = load_basis([])
   page = suggest(basis).page
-  ask("limit 900 900")
-  ask("limit 1200 1800")
-  ask("forget 6")
+  enter("limit 900 900")
+  enter("limit 1200 1800")
+  enter("forget 6")
   collect("start 5 10 {usual_words.replace("400/30", "600/30")}")
   collect("start 8 20 {usual_words}")
   collect("data 8 0 1 2 3")
@@ -77,10 +77,10 @@ test "a suggestion is still given if the changes leave his limit and settings as
 
 test "a suggestion is withheld if his pins change meanwhile" {
   record_two_sessions()
-  ask("pin hard-sip")
+  enter("pin hard-sip")
   basis = load_basis([])
   for line in each("pin soft-puff", "unpin hard-sip", "unpin hard-sip\npin soft-sip").lines() {
-    ask(line)
+    enter(line)
   }
 
   expect suggest(basis) fails Refusal { reason: "Your pins changed meanwhile. Ask again." }
@@ -89,8 +89,8 @@ test "a suggestion is withheld if his pins change meanwhile" {
 
 test "a suggestion is still given if he ends up with the same pins, in any order" {
   record_two_sessions()
-  for line in ["pin soft-sip", "pin hard-sip"] { ask(line) }
+  for line in ["pin soft-sip", "pin hard-sip"] { enter(line) }
   basis = load_basis([])
-  for line in ["unpin soft-sip", "pin soft-sip", "pin hard-sip"] { ask(line) }
+  for line in ["unpin soft-sip", "pin soft-sip", "pin hard-sip"] { enter(line) }
   expect suggest(basis).page.contains("Accurate:")
 }

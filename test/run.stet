@@ -20,7 +20,7 @@ fn start_server(port: net.Port) -> exec.Child {
   server
 }
 
-fn ask(port: net.Port, line: Str) -> Text {
+fn enter(port: net.Port, line: Str) -> Text {
   connection = net.connect("127.0.0.1", port)
   connection.add("{line}\n".bytes)
   var page = List<u8>()
@@ -59,25 +59,25 @@ fn offered(port: net.Port, session: Int) -> Text {
 
 // He puts settings on trial after session 1, and doesn't keep them.
 fn check_trial(port: net.Port, socket: net.Socket) {
-  check_page(ask(port, "apply hard-sip=690/40 hard-puff=890/40"), "type: keep")
-  status = ask(port, "status")
+  check_page(enter(port, "apply hard-sip=690/40 hard-puff=890/40"), "type: keep")
+  status = enter(port, "status")
   check(status.contains("is waiting") and row(status, "Counted breaths")[0] > 10_000, status)
 
   link.deliver(socket, ["start 10 10 {offered(port, 1)}", "data 10 29999 0"])
   restored = offered(port, 10)
-  check_page(ask(port, "report 1"), "Played with {restored}\n")
+  check_page(enter(port, "report 1"), "Played with {restored}\n")
   link.deliver(socket, ["start 11 10 {restored}"])
-  check_page(ask(port, "status"), "was reverted")
-  for id in [10, 11] { check_page(ask(port, "forget {id}"), "Forgot") }
+  check_page(enter(port, "status"), "was reverted")
+  for id in [10, 11] { check_page(enter(port, "forget {id}"), "Forgot") }
 }
 
 // He pinned soft-sip before the server was killed.
 fn check_pin(port: net.Port) {
-  page = ask(port, "suggest")
+  page = enter(port, "suggest")
   check_page(page, "\nPinned: soft-sip\n")
   thresholds = row(page, "soft-sip")
   check(thresholds.size > 1 and thresholds.all(it => it == thresholds[0]), page)
-  check_page(ask(port, "unpin soft-sip"), "Pinned: none")
+  check_page(enter(port, "unpin soft-sip"), "Pinned: none")
 }
 
 fn main() {
@@ -85,26 +85,26 @@ fn main() {
   var server = start_server(port)
   :ok(socket) = Udp.connect("127.0.0.1", port) else panic("can't open a socket")
   link.deliver(socket, player.session(1, longest_session, 1))
-  check_page(ask(port, "limit 700 900"), "700 Pa for sips")
-  check_page(ask(port, "pin soft-sip"), "Pinned: soft-sip")
+  check_page(enter(port, "limit 700 900"), "700 Pa for sips")
+  check_page(enter(port, "pin soft-sip"), "Pinned: soft-sip")
 
   _ = exec.stop(server, :kill, 10s)
   server = start_server(port)
-  report = ask(port, "report")
+  report = enter(port, "report")
   check_page(report, "13:53:20 recorded, complete.")
   check_page(report, "The replay matches the controller exactly:")
-  check(ask(port, "strength").count("% weaker") == 4, "not every command is weaker")
+  check(enter(port, "strength").count("% weaker") == 4, "not every command is weaker")
   check_pin(port)
-  advice = ask(port, "suggest")
+  advice = enter(port, "suggest")
   check_promises(advice)
 
   // He lowers his limit while a suggestion is being worked out. Once that's confirmed, he gets no
   // answer for the old one.
   ((late, answered_at), lowered_at) = tasks.all(
-    () => (ask(port, "suggest"), Clock.monotonic()),
+    () => (enter(port, "suggest"), Clock.monotonic()),
     () => {
       _ = tasks.sleep(20ms)
-      check_page(ask(port, "limit 690 890"), "690 Pa for sips")
+      check_page(enter(port, "limit 690 890"), "690 Pa for sips")
       Clock.monotonic()
     },
   )
@@ -115,13 +115,13 @@ fn main() {
 
   // The advice also helps in a session that it wasn't worked out from.
   link.deliver(socket, player.session(2, 360_000, 2))
-  check_page(ask(port, "suggest 1 2"), "too long to replay together")
+  check_page(enter(port, "suggest 1 2"), "too long to replay together")
   accurate = advice.lines().filter_map(line => line.strip_prefix("Accurate:"))[0]
-  trial = ask(port, "try {accurate}")
+  trial = enter(port, "try {accurate}")
   check_page(trial, "from session 2.")
   check(2 * row(trial, "Misread ")[1] < row(trial, "Misread ")[0], trial)
 
-  check_page(ask(port, "forget 1"), "Forgot session 1.")
-  check(ask(port, "sessions").count("complete") == 1, "session 1 is still listed")
+  check_page(enter(port, "forget 1"), "Forgot session 1.")
+  check(enter(port, "sessions").count("complete") == 1, "session 1 is still listed")
   if exec.stop(server, :term, 10s) is not :exited(0) { panic("the server didn't stop cleanly") }
 }
