@@ -6,12 +6,17 @@ import server/scenarios {
   write_bytes,
 }
 import ./fixtures { usual, usual_with, usual_words }
-import ./games { Span, Steady }
+import ./games { Steady }
 import ./labels { Label }
 import ./model { Blow, Game }
 import ./packets { Mark, Setup }
 import ./trial_model
 import ./tuning { Limit, PeriodMs, Settings, Threshold, Triggers }
+import ./scenes/steps {
+  after_table, apply_lighter, enter, going_back, lighter_words, listed_sessions, may_be_in_it,
+  not_on_trial, nothing_to_revert, offered, play_first_session, play_steady, progress, record,
+  row_of, send, send_game, send_zeros, start_session, state_limit, tiring_puffs, usual_limit,
+}
 
 with scenarios
 
@@ -19,21 +24,7 @@ fn with_server(scenario: fn()) {
   scenarios.run(main, settings: ["--controller", "127.0.0.1:8091", "--port", "8090"], scenario)
 }
 
-// Sends a datagram as the controller, and returns the reply, which is empty if there wasn't one.
-fn send(datagram: Str, socket: Str = "controller") -> Text {
-  udp_connect_to(socket, 8091)
-  write_bytes(socket, datagram, 5s).bytes().utf8_lossy().trim_end()
-}
-
-// Types a line as the player, and returns the page without its closing dot.
-fn enter(line: Str, connection: Str = "player") -> Text {
-  reply = write_bytes(connection, "{line}\n", 10s).bytes().utf8_lossy()
-  reply.strip_suffix("\n.\n") else "no whole page: {reply}"
-}
-
 // ## The player's connection
-
-const usual_limit = "Your comfortable limit is 1200 Pa for sips and 1800 Pa for puffs."
 
 test "a stated limit survives a power failure" {
   with_server(() => {
@@ -95,10 +86,6 @@ test "a shutdown doesn't wait for an idle client" {
 }
 
 // ## Collecting
-
-fn start_session(id: Int, words: Str = usual_words, period_ms: PeriodMs = 10) {
-  expect send("start {id} {period_ms} {words}") == "ok start {id}"
-}
 
 test "datagrams may come late or twice, and a session is complete once they've all come" {
   with_server(() => {
@@ -275,14 +262,6 @@ test "whatever fails, an acknowledged start, end or event is kept" {
 
 // ## Reading a session
 
-// Records a whole session from one datagram of samples.
-fn record(id: Int, words: Str) {
-  start_session(id)
-  expect send("data {id} 0 {words}") == "ok data {id} 0"
-  expect send("end {id} {words.words().list().count(word => word.to_int() is not none)}")
-    == "ok end {id}"
-}
-
 test "a report says whether the replay matches the controller" {
   with_server(() => {
     expect enter("report") == "Nothing has been recorded yet."
@@ -394,14 +373,6 @@ test "strength can also rise, or stay steady" {
 }
 
 // ## Suggestions
-
-// Twelve soft puffs and twelve prompted hard ones, of which the last three fall short.
-fn tiring_puffs() -> Text {
-  soft = "0 500 500 500 fired:soft-puff "
-  hard = "0 prompt:hard-puff 1500 1500 fired:hard-puff 1500 "
-  weak = "0 prompt:hard-puff 1000 1000 1000 fired:soft-puff "
-  (soft + hard).repeat(9) + (soft + weak).repeat(3) + "0 250 250 250 250 250 0"
-}
 
 test "a suggestion needs a limit and a recording, and shows its tradeoffs" {
   with_server(() => {
@@ -525,16 +496,6 @@ const session_ids: List<Int> = [3, 20, 100, 101]
 
 data Played { id: Int, game: Game, is_faulty: Bool }
 
-fn send_game(edit rng: random.Rng, id: Int, game: Game) {
-  size = game.samples.size
-  start_session(id, game.setup.settings.words(), game.setup.period_ms)
-  for datagram in games.datagrams(edit rng, id, game, [Span { from: 0, to: size }], 800) {
-    expect send(datagram).starts_with("ok data")
-  }
-
-  expect send("end {id} {size}") == "ok end {id}"
-}
-
 // Sends a few sessions, in any order of their numbers and each under settings of its own. One may
 // be empty, or come from a controller that reports a command too many.
 fn play_sessions(edit rng: random.Rng) -> List<Played> {
@@ -553,11 +514,6 @@ fn play_sessions(edit rng: random.Rng) -> List<Played> {
     send_game(edit rng, id, game)
     Played { id, game, is_faulty }
   })
-}
-
-fn row_of(page: Str, title: Str) -> List<Text> {
-  cells = page.lines().filter_map(line => line.strip_prefix("{title}  ")).first()
-  (cells else panic("no {title} in:\n{page}")).words().map(word => "{word}")
 }
 
 fn labeled_in(used: [Played]) -> List<(Blow, Label)> {
@@ -681,15 +637,6 @@ test "most such sessions do get suggestions" {
 
 // ## Advice that would look safe, and not be
 
-fn play_steady(id: Int, settings: Settings, breaths: [Steady]) {
-  var rng = random.new(0)
-  send_game(edit rng, id, games.steady(settings, breaths))
-}
-
-fn state_limit(sip: Int, puff: Int) {
-  expect enter("limit {sip} {puff}").starts_with("Your comfortable limit is")
-}
-
 test "a cough that he undid is only fixed by settings under which it fires nothing" {
   with_server(() => {
     state_limit(2000, 2000)
@@ -715,13 +662,6 @@ test "a cough that he undid is only fixed by settings under which it fires nothi
     expect row_of(silenced, "New misreads") == ["0", "12"]
   })
 }
-
-fn listed_sessions(connection: Str = "player") -> List<Int> {
-  enter("sessions", connection).lines().filter_map(line => (try line.words().first()).to_int())
-}
-
-// The lines at the end of a `suggest` page, which give each suggestion or say that there's none.
-fn after_table(page: Str) -> Text { page.split_text("\n\n").last() else "" }
 
 test "after his controller's clock is reset, the session that began last is still the latest" {
   with_server(() => {
@@ -924,35 +864,6 @@ test "an ask is refused as an end would be, and needs nothing saved" {
   })
 }
 
-const lighter_words = "soft-sip=300/30 hard-sip=900/20 soft-puff=200/30 hard-puff=1200/20"
-
-// Sends an `ask` as the controller, and returns the settings, "none", or else the whole reply.
-fn offered(id: Int) -> Text {
-  reply = send("ask {id}")
-  reply.strip_prefix("ok ask {id} ") else reply
-}
-
-fn progress(connection: Str = "player") -> Text {
-  enter("status", connection).lines()[0].trim_prefix("The last change ")
-}
-
-fn send_zeros(id: Int, from: Int, to: Int) {
-  for first in from..to by 4000 {
-    zeros = " 0".repeat(min(4000, to - first))
-    expect send("data {id} {first}{zeros}") == "ok data {id} {first}"
-  }
-}
-
-fn play_first_session() {
-  state_limit(2000, 2000)
-  play_steady(1, usual, [Steady { count: 12, pressure: 500 }])
-}
-
-fn apply_lighter() {
-  play_first_session()
-  expect enter("apply soft-puff=200/30").starts_with("New: {lighter_words}\n")
-}
-
 test "his own changes wait for the controller, even through a power failure" {
   with_server(() => {
     apply_lighter()
@@ -1018,10 +929,6 @@ test "a change goes on trial with its first session, and is reverted by one with
     expect progress() == "was reverted."
   })
 }
-
-const not_on_trial = "No change is on trial, so there's nothing to keep."
-const nothing_to_revert = "There's no change that can be reverted."
-const going_back = "Your controller is going back to {usual_words}"
 
 test "only a change that's on trial can be kept, and he can still revert it" {
   with_server(() => {
@@ -1099,8 +1006,6 @@ test "a lower limit leaves a change on trial, and he can still keep it and rever
     expect enter("revert please") == going_back and offered(2) == usual_words
   })
 }
-
-const may_be_in_it = " If your controller is still in that session, it will start a new one."
 
 test "if he forgets the session that he's in, he's told what follows, and can still revert" {
   with_server(() => {
