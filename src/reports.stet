@@ -176,7 +176,7 @@ pub fn suggestions(
   pins: Pins,
   found: [Suggestion],
 ) -> Text {
-  var lines: List<Text> = [basis(history), limit(stated)]
+  var lines: List<Text> = [what_was_replayed(history), limit(stated)]
   if not advice.is_comfortable(current, stated) {
     lines.push("Your current settings ask for more than that.")
   }
@@ -201,14 +201,14 @@ pub fn suggestions(
 }
 
 // These settings are the player's own idea, so they're shown even if they're worse.
-pub fn trial(history: History, current: Settings, tried: Settings, stated: Limit?) -> Text {
+pub fn tried_changes(history: History, current: Settings, tried: Settings, stated: Limit?) -> Text {
   is_over = stated is some(most) and not advice.is_comfortable(tried, most)
   warning = if is_over { "\nThese settings ask for more than your comfortable limit." } else { "" }
   columns: List<Column> = [Column { title: "Tried", settings: tried }]
-  "{basis(history)}{warning}\n\n{comparison(history, current, columns)}"
+  "{what_was_replayed(history)}{warning}\n\n{comparison(history, current, columns)}"
 }
 
-fn basis(history: History) -> Text {
+fn what_was_replayed(history: History) -> Text {
   ids = history.used.map(id => "{id}").join(", ")
   used = match history.used.size {
     0 => "There's no usable recording."
@@ -234,7 +234,7 @@ fn comparison(history: History, current: Settings, others: List<Column>) -> Text
     row("Average pressure needed (Pa)", results.map(it => number_or_dash(it.average_pressure))),
     row("Added delay (ms)", results.map(it => number_or_dash(it.added_delay_ms))),
     row("Misread", results.map(it => "{it.misreads}")),
-    row("  late in a session", results.map(it => "{it.tired_misreads}")),
+    row("  late in a session", results.map(it => "{it.late_misreads}")),
     row("  fired by accident", results.map(it => "{it.accidental}")),
     row("Misreads fixed", results.map(it => "{it.fixed}")),
     row("New misreads", results.map(it => "{it.broken}")),

@@ -168,8 +168,10 @@ test "sessions that were saved with no turn go by their numbers, ahead of all ne
 
 // ## However many sessions there are
 
-// A controller that follows README.md, and the server that it's talking to.
-data Rig {
+// A controller that follows README.md, and the State that it calls directly. That's fast enough to
+// fill a server in every run, and the two can be copied to try a way out after each step. Nothing
+// comes late or twice here: UdpController, in scenes/drawn_trials.tests, is for that.
+data DirectController {
   state: State = State { limit: Limit { sip: 2000, puff: 2000 } },
   session: SessionId = 0,
   settings: Settings = usual,
@@ -177,12 +179,12 @@ data Rig {
   played: Position = 0,  // samples, at 100 ms
 }
 
-fn Rig.is_saved(edit self, packet: Packet) -> Bool {
+fn DirectController.is_saved(edit self, packet: Packet) -> Bool {
   @state.record(packet, Moment.epoch()) catch _ { return false }
   true
 }
 
-fn Rig.begin(edit self, settings: Settings) {
+fn DirectController.begin(edit self, settings: Settings) {
   if not @is_acknowledged { return }
   @session += 1
   @settings = settings
@@ -191,7 +193,7 @@ fn Rig.begin(edit self, settings: Settings) {
 }
 
 // It sends its `start` until that's acknowledged, and then `ask`.
-fn Rig.exchange(edit self) {
+fn DirectController.exchange(edit self) {
   if not @is_acknowledged {
     @is_acknowledged = @is_saved(:start(@session, Setup { period_ms: 100, settings: @settings }))
   } else if not @state.sessions.has(@session) {
@@ -201,24 +203,24 @@ fn Rig.exchange(edit self) {
   }
 }
 
-fn Rig.settle(edit self) {
+fn DirectController.settle(edit self) {
   for _ in 0..6 { @exchange() }
 }
 
-fn Rig.play(edit self, seconds: Int) {
+fn DirectController.play(edit self, seconds: Int) {
   @played += 10 * seconds
   _ = @is_saved(:data(@session, @played - 1, chunk_of([:rest])))
 }
 
 // It's switched off and on until the server has this many sessions.
-fn Rig.fill(edit self, sessions: Int) {
+fn DirectController.fill(edit self, sessions: Int) {
   for _ in @state.sessions.size()..sessions {
     @begin(@settings)
     @exchange()
   }
 }
 
-fn Rig.take_step(edit self, edit rng: random.Rng) {
+fn DirectController.take_step(edit self, edit rng: random.Rng) {
   match rng.below(16) {
     0..=4 => @exchange()
     5..=7 => @begin(@settings)
@@ -235,7 +237,7 @@ fn Rig.take_step(edit self, edit rng: random.Rng) {
 
 // A change is dropped if the controller had neither its old settings nor its new, which can happen
 // once he has forgotten the latest session.
-fn Rig.is_back(self) -> Bool {
+fn DirectController.is_back(self) -> Bool {
   change = @state.change else return true
   if change.stage is :dropped {
     @settings != change.new_settings
@@ -246,40 +248,40 @@ fn Rig.is_back(self) -> Bool {
 
 // Each of these tries a way out, on a copy.
 
-fn expect_not_stuck(take rig: Rig) {
-  if rig.is_saved(:start(rig.session + 1, setup_of(false))) { return }
-  (oldest, _) = rig.state.sessions.all_by(it => it.order).limit(1).to_list()[0]
-  expect rig.state.forget_part(oldest, 1000)
+fn expect_not_stuck(take controller: DirectController) {
+  if controller.is_saved(:start(controller.session + 1, setup_of(false))) { return }
+  (oldest, _) = controller.state.sessions.all_by(it => it.order).limit(1).to_list()[0]
+  expect controller.state.forget_part(oldest, 1000)
 }
 
-fn expect_revert_works(take rig: Rig) {
-  rig.settle()
-  if rig.is_back() { return }
-  restored = rig.state.revert()
-  rig.settle()
-  expect rig.is_back() and rig.settings == restored
+fn expect_revert_works(take controller: DirectController) {
+  controller.settle()
+  if controller.is_back() { return }
+  restored = controller.state.revert()
+  controller.settle()
+  expect controller.is_back() and controller.settings == restored
 }
 
-fn expect_trial_ends(take rig: Rig) {
-  if rig.state.change?.stage is some(:kept) { return }
-  rig.settle()
-  rig.play(300)
-  rig.settle()
-  expect rig.is_back()
+fn expect_trial_ends(take controller: DirectController) {
+  if controller.state.change?.stage is some(:kept) { return }
+  controller.settle()
+  controller.play(300)
+  controller.settle()
+  expect controller.is_back()
 }
 
 test "at any number of sessions, he can get his old settings back, and record or forget one" (
   seed: u32,
 ) {
   set_time_limit(120s)
-  var rng = random.new(seed), rig = Rig {}
+  var rng = random.new(seed), controller = DirectController {}
   fills_at = rng.below(20)
   for i in 0..100 {
-    if i == fills_at { rig.fill(9_997 + rng.below(4)) }
-    rig.take_step(edit rng)
-    expect_not_stuck(copy rig)
-    expect_revert_works(copy rig)
-    expect_trial_ends(copy rig)
+    if i == fills_at { controller.fill(9_997 + rng.below(4)) }
+    controller.take_step(edit rng)
+    expect_not_stuck(copy controller)
+    expect_revert_works(copy controller)
+    expect_trial_ends(copy controller)
   }
 }
 

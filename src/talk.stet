@@ -329,7 +329,7 @@ fn try_changes(words: [Str]) -> Text {
     (state.limit, base, with_changes(base, words), load_several(state, []))
   })
 
-  compute(() => reports.trial(history_of(sessions), current, tried, limit))
+  compute(() => reports.tried_changes(history_of(sessions), current, tried, limit))
 }
 
 // ## Settings on trial

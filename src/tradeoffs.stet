@@ -10,7 +10,7 @@ pub data History {
   used: List<SessionId> = [],
   mismatched: List<(SessionId, Int)> = [],  // each with the time at which its replay differs
   labeled: List<Labeled> = [],
-  tired: List<Labeled> = [],  // those from the last third of each session
+  late: List<Labeled> = [],  // those from the last third of each session's play
 }
 
 // If a session's replay isn't what the controller did, its other replays can't be trusted either.
@@ -19,7 +19,7 @@ pub fn History.add(edit self, id: SessionId, recording: Recording) {
     :differs(at_ms) => @mismatched == old @mismatched + [(id, at_ms)]
       and @used == old @used
       and @labeled == old @labeled
-      and @tired == old @tired
+      and @late == old @late
     :matches(_) => @mismatched == old @mismatched
       and @used == old @used + [id]
       and @labeled == old @labeled + labels.label(recording)
@@ -29,14 +29,14 @@ pub fn History.add(edit self, id: SessionId, recording: Recording) {
 
   labeled = labels.label(recording)
   @used.push(id)
-  @tired.extend(strength.last_third(labeled))
+  @late.extend(strength.last_third(labeled))
   @labeled.append(labeled)
 }
 
 pub data Tradeoffs {
   average_pressure: Int?,  // none if no breath was meant as a command
   misreads: Size,
-  tired_misreads: Size,
+  late_misreads: Size,
   accidental: Size,  // commands from breaths that meant nothing
 
   // These compare with the current settings.
@@ -52,7 +52,7 @@ pub fn measure(history: History, settings: Settings, current: Settings) -> Trade
   Tradeoffs {
     average_pressure: average(advice.effort(labeled, settings), commands),
     misreads: advice.misreads(labeled, settings),
-    tired_misreads: advice.misreads(history.tired, settings),
+    late_misreads: advice.misreads(history.late, settings),
     accidental: labeled.count(it => it.label.intent is :nothing and it.is_misread(settings)),
     fixed: labeled.count(it => it.is_misread(current) and not it.is_misread(settings)),
     broken: labeled.count(it => it.is_misread(settings) and not it.is_misread(current)),

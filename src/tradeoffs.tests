@@ -12,20 +12,20 @@ test "each gain and each cost of lighter settings is counted" {
       example(:puff, :command(:hard), [1500; 8]),
       example(:puff, :nothing, [300; 8]),
     ],
-    tired: [weak],
+    late: [weak],
   }
 
   lighter = usual_with("soft-puff=300/70 hard-puff=900/20")
   expect measure(history, lighter, usual) == Tradeoffs {
     average_pressure: 700,
     misreads: 2,
-    tired_misreads: 0,
+    late_misreads: 0,
     accidental: 1,
     fixed: 3,
     broken: 2,
     added_delay_ms: 20,
   }
 
-  expect measure(history, usual, usual).tired_misreads == 1
+  expect measure(history, usual, usual).late_misreads == 1
   expect measure(History {}, lighter, usual).average_pressure is none
 }

@@ -117,9 +117,9 @@ fn main() {
   link.deliver(socket, player.session(2, 360_000, 2))
   check_page(enter(port, "suggest 1 2"), "too long to replay together")
   accurate = advice.lines().filter_map(line => line.strip_prefix("Accurate:"))[0]
-  trial = enter(port, "try {accurate}")
-  check_page(trial, "from session 2.")
-  check(2 * row(trial, "Misread ")[1] < row(trial, "Misread ")[0], trial)
+  tried = enter(port, "try {accurate}")
+  check_page(tried, "from session 2.")
+  check(2 * row(tried, "Misread ")[1] < row(tried, "Misread ")[0], tried)
 
   check_page(enter(port, "forget 1"), "Forgot session 1.")
   check(enter(port, "sessions").count("complete") == 1, "session 1 is still listed")

@@ -110,8 +110,9 @@ test "a server that's often full does as the plain model says too" {
 
 // ## He's never left with settings that he didn't keep
 
-// A controller that follows README.md, and all that has passed between it and the server.
-data Device {
+// A controller that follows README.md, and all that has passed between it and the server, so that
+// any of it can come late or twice. DirectController, in state.tests, is for a full server.
+data UdpController {
   session: Int = 0,
   settings: Settings = usual,
   played: Int = 0,  // samples, at 100 ms
@@ -119,12 +120,12 @@ data Device {
   replies: List<Text> = [],
 }
 
-fn Device.send_saved(edit self, datagram: Str) {
+fn UdpController.send_saved(edit self, datagram: Str) {
   expect send(datagram).starts_with("ok")
   @sent.push(datagram)
 }
 
-fn Device.begin(edit self, settings: Settings) {
+fn UdpController.begin(edit self, settings: Settings) {
   @session += 1
   @settings = settings
   @played = 0
@@ -133,13 +134,13 @@ fn Device.begin(edit self, settings: Settings) {
 
 // Only the last of these samples gets through, and not even that if he has had the session
 // forgotten.
-fn Device.play(edit self, seconds: Int) {
+fn UdpController.play(edit self, seconds: Int) {
   @played += 10 * seconds
   @sent.push("data {@session} {@played - 1} 0")
   _ = send(@sent[@sent.size - 1])
 }
 
-fn Device.hear(edit self, reply: Str) {
+fn UdpController.hear(edit self, reply: Str) {
   words = reply.strip_prefix("ok ask {@session} ") else return
   if tuning.parse_settings(words.words().list()) is some(settings) { @begin(settings) }
 }
@@ -151,32 +152,34 @@ test "whatever comes late or twice, settings that he didn't keep give way to his
   seed: u32,
 ) {
   with_server(() => {
-    var rng = random.new(seed), device = Device {}, limit = Limit { sip: 2000, puff: 2000 }
+    var rng = random.new(seed)
+    var controller = UdpController {}
+    var limit = Limit { sip: 2000, puff: 2000 }
     var last: Applied? = none
     state_limit(2000, 2000)
-    device.begin(usual)
+    controller.begin(usual)
     for _ in 0..100 {
       match rng.below(16) {
-        0 => device.begin(device.settings)
-        1 => device.play(games.pick(edit rng, [1, 100]))
-        2..=4 => _ = send(games.pick(edit rng, device.sent))
-        5 | 6 => _ = enter("forget {1 + rng.below(device.session)}")
+        0 => controller.begin(controller.settings)
+        1 => controller.play(games.pick(edit rng, [1, 100]))
+        2..=4 => _ = send(games.pick(edit rng, controller.sent))
+        5 | 6 => _ = enter("forget {1 + rng.below(controller.session)}")
         7 | 8 => {
-          words = offered(device.session)
-          if words.ends_with("unknown_session") { device.begin(device.settings) }
+          words = offered(controller.session)
+          if words.ends_with("unknown_session") { controller.begin(controller.settings) }
           if tuning.parse_settings(words.words().list()) is some(settings) {
             change = last else panic("he applied nothing")
             is_within = settings.sip.hard.threshold <= limit.sip
               and settings.puff.hard.threshold <= limit.puff
             expect settings == change.before or (settings == change.after and is_within)
-            device.replies.push("ok ask {device.session} {words}")
+            controller.replies.push("ok ask {controller.session} {words}")
           }
         }
-        9 | 10 => if not device.replies.is_empty() {
-          was = device.settings
-          device.hear(games.pick(edit rng, device.replies.last_items(3)))
-          if edit last is some(change) and device.settings != was {
-            change.was_taken = device.settings == change.after
+        9 | 10 => if not controller.replies.is_empty() {
+          was = controller.settings
+          controller.hear(games.pick(edit rng, controller.replies.last_items(3)))
+          if edit last is some(change) and controller.settings != was {
+            change.was_taken = controller.settings == change.after
           }
         }
         11 | 12 => {
@@ -199,8 +202,8 @@ test "whatever comes late or twice, settings that he didn't keep give way to his
     }
 
     if last is some(change) and change.was_taken and not change.is_kept {
-      device.play(300)
-      expect offered(device.session) == change.before.words()
+      controller.play(300)
+      expect offered(controller.session) == change.before.words()
     }
   })
 }
