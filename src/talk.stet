@@ -9,15 +9,14 @@ import server/saved_state
 import server/store
 import ./advice { Goal, Suggestion }
 import ./labels
-import ./packets { SessionId }
-import ./recordings { Recording, Run }
+import ./loading { current_settings, history_of, stated_limit, Loaded }
+import ./packets
+import ./refusals { Refusal }
 import ./reports
-import ./state { database, Obstacle, Session, State }
-import ./tradeoffs { History }
+import ./state { database, Obstacle, State }
 import ./tuning { Limit, Pins, Settings }
 
-const max_line_size = 262_144  // This has room to name 10,000 sessions.
-const max_recent_sessions = 10
+const max_line_size = 262_144           // This has room to name 10,000 sessions.
 const chunks_forgotten_at_once = 1_000  // Datagrams wait for each batch.
 
 // A person is typing, and may take his time.
@@ -45,21 +44,7 @@ const help = """
 
 const not_a_command = "That isn't a command. These are:\n{help}\n.\n"
 
-// A request that can't be met, and what to tell the player.
-type Refusal { reason: Text }
 type UnknownCommand {}
-
-table explain(obstacle: Obstacle) -> Text {
-  :no_limit          => "State your comfortable limit first, as in: limit 1200 1800"
-  :no_session        => "Nothing has been recorded yet."
-  :under_way         => "A change is already under way. To see it, type: status"
-  :over_limit        => "Those settings would have a threshold over your comfortable limit."
-  :no_difference     => "Those are your current settings, so nothing would change."
-  :full(to_forget)   => reports.full(to_forget)
-  :not_on_trial      => "No change is on trial, so there's nothing to keep."
-  :nothing_to_revert => "There's no change that can be reverted."
-  :needed_by_change  => "That session can't be forgotten while your change is under way."
-}
 
 pub fn handle_connection(edit connection: listener.Connection) {
   // **No page waits for a later command,** since it could go stale meanwhile.
@@ -79,7 +64,7 @@ pub fn handle_connection(edit connection: listener.Connection) {
         // The client may be speaking another protocol, so its later lines mustn't run as commands.
         UnknownCommand(_) => return connection.send(not_a_command)
         Refusal(refusal) => refusal.reason
-        Obstacle(obstacle) => explain(obstacle)
+        Obstacle(obstacle) => refusals.explain(obstacle)
         error.Error(failure) => {
           Log.line("the store failed: {failure}")
           "The server couldn't use its saved data. Check whether a change took effect."
@@ -124,10 +109,6 @@ fn respond(words: [Str], edit last_advice: Advice?) -> Text {
 
 // ## The limit
 
-fn stated_limit(state: State) -> Limit {
-  state.limit else fail Refusal { reason: explain(:no_limit) }
-}
-
 fn parse_limit(words: [Str]) -> Limit? {
   [sip, puff] = words else return none
   Limit { sip: try tuning.parse_threshold(sip), puff: try tuning.parse_threshold(puff) }
@@ -159,47 +140,18 @@ fn set_pin(words: [Str], is_pinned: Bool) -> Text {
 
 // ## Reading sessions
 
-data Loaded { id: SessionId, session: Session, runs: List<Run> }
-
-fn Loaded.recording(self) -> Recording { Recording(@session.setup, @session.length, @runs) }
-
-fn latest(state: State) -> (SessionId, Session) {
-  state.latest() else fail Refusal { reason: explain(:no_session) }
-}
-
-fn find_session(state: State, word: Str) -> (SessionId, Session) {
-  if packets.parse_session_id(word) is some(id) and state.sessions.get(id) is some(session) {
-    return (id, session)
-  }
-
-  fail Refusal { reason: "There's no such session. To list them, type: sessions" }
-}
-
-// Loads the session that the words name, or else the latest.
-fn load_one(words: [Str]) -> Loaded {
-  store.read_state(database.state(), state => {
-    (id, session) = match words {
-      [] => latest(state)
-      [word] => find_session(state, word)
-      else => fail Refusal { reason: "Give one session's number, or none for the latest." }
-    }
-
-    Loaded { id, session, runs: state.runs(id) }
-  })
-}
-
 // Long work runs on another thread, so that datagrams are still collected meanwhile.
 fn compute<T: Copy + Owned>(work: pure fn() -> T) -> T {
   cores.compute(work) else fail Refusal { reason: "That was interrupted. Ask again." }
 }
 
 fn report(words: [Str]) -> Text {
-  loaded = load_one(words)
+  loaded = store.read_state(database.state(), state => loading.one(state, words))
   compute(() => reports.session(loaded.id, loaded.session, loaded.recording()))
 }
 
 fn show_strength(words: [Str]) -> Text {
-  loaded = load_one(words)
+  loaded = store.read_state(database.state(), state => loading.one(state, words))
   compute(() => {
     recording = loaded.recording()
     if recording.check() is :differs(at_ms) { return reports.mismatch(loaded.id, at_ms) }
@@ -209,46 +161,6 @@ fn show_strength(words: [Str]) -> Text {
 
 // ## Other settings
 
-fn current_settings(state: State) -> Settings {
-  claim if succeeds { state.has_current(result) }
-
-  latest(state).1.setup.settings
-}
-
-// The latest sessions that have samples, up to as many samples as one session may have.
-fn recent_sessions(state: State) -> Map<SessionId, Session> {
-  var chosen = Map<SessionId, Session>(), samples = 0
-  for row in state.sessions.all_by(it => it.order).reversed() {
-    session = row.value()
-    samples += session.received
-    if samples > packets.max_session_samples or chosen.size == max_recent_sessions { break }
-    if session.received > 0 { chosen[row.key()] = session }
-  }
-
-  chosen
-}
-
-// Loads the sessions that the words name, each once, or else the recent ones.
-fn load_several(state: State, words: [Str]) -> List<Loaded> {
-  chosen = if words.is_empty() {
-    recent_sessions(state)
-  } else {
-    Map.of(words, word => find_session(state, word))
-  }
-
-  if chosen.values().sum(session => session.received) > packets.max_session_samples {
-    fail Refusal { reason: "Those sessions are too long to replay together. Name fewer." }
-  }
-
-  chosen.map((id, session) => Loaded { id, session, runs: state.runs(id) })
-}
-
-fn history_of(sessions: [Loaded]) -> History {
-  var history = History {}
-  for loaded in sessions { history.add(loaded.id, loaded.recording()) }
-  history
-}
-
 // All that a suggestion is worked out from, as it was at one moment.
 data Basis { limit: Limit, current: Settings, pins: Pins, sessions: List<Loaded> }
 
@@ -257,7 +169,7 @@ fn load_basis(words: [Str]) -> Basis {
     limit: stated_limit(state),
     current: current_settings(state),
     pins: state.pins,
-    sessions: load_several(state, words),
+    sessions: loading.several(state, words),
   })
 }
 
@@ -326,7 +238,7 @@ fn with_changes(base: Settings, words: [Str]) -> Settings {
 fn try_changes(words: [Str]) -> Text {
   (limit, current, tried, sessions) = store.read_state(database.state(), state => {
     base = current_settings(state)
-    (state.limit, base, with_changes(base, words), load_several(state, []))
+    (state.limit, base, with_changes(base, words), loading.recent(state))
   })
 
   compute(() => reports.tried_changes(history_of(sessions), current, tried, limit))
@@ -405,18 +317,11 @@ fn revert() -> Text {
 fn status() -> Text {
   (change, before, after) = store.read_state(database.state(), state => {
     last = state.change else fail Refusal { reason: "There has been no change yet." }
-    with_old = load_played_with(state, last.old_settings)
-    (last, with_old, load_played_with(state, last.new_settings))
+    with_old = loading.played_with(state, last.old_settings)
+    (last, with_old, loading.played_with(state, last.new_settings))
   })
 
   compute(() => reports.status(change, history_of(before), history_of(after)))
-}
-
-// Loads those of the recent sessions that had exactly these settings.
-fn load_played_with(state: State, settings: Settings) -> List<Loaded> {
-  var chosen = recent_sessions(state)
-  chosen.retain((_, session) => session.setup.settings == settings)
-  chosen.map((id, session) => Loaded { id, session, runs: state.runs(id) })
 }
 
 // ## Forgetting
@@ -428,7 +333,7 @@ fn forget(words: [Str]) -> Text {
   }
 
   [word] = words else fail Refusal { reason: "Give the number of one session: forget N" }
-  (id, forgotten) = find_session(database.state(), word)
+  (id, forgotten) = loading.find_session(database.state(), word)
   may_be_in_use = database.state().latest()?.0 == id and forgotten.length is none
   var is_gone = false
   while not is_gone {
