@@ -7,14 +7,15 @@ import server/listener
 import server/rules
 import server/saved_state
 import server/store
-import ./advice { Goal, Suggestion }
+import ./advice { Goal }
 import ./labels
 import ./loading { current_settings, history_of, stated_limit, Loaded }
 import ./packets
 import ./refusals { Refusal }
 import ./reports
+import ./staleness { Advice, Terms }
 import ./state { database, Obstacle, State }
-import ./tuning { Limit, Pins, Settings }
+import ./tuning { Limit, Settings }
 
 const max_line_size = 262_144           // This has room to name 10,000 sessions.
 const chunks_forgotten_at_once = 1_000  // Datagrams wait for each batch.
@@ -162,31 +163,19 @@ fn show_strength(words: [Str]) -> Text {
 // ## Other settings
 
 // All that a suggestion is worked out from, as it was at one moment.
-data Basis { limit: Limit, current: Settings, pins: Pins, sessions: List<Loaded> }
+data Basis { terms: Terms, sessions: List<Loaded> }
 
 fn load_basis(words: [Str]) -> Basis {
-  store.read_state(database.state(), state => Basis {
-    limit: stated_limit(state),
-    current: current_settings(state),
-    pins: state.pins,
-    sessions: loading.several(state, words),
+  store.read_state(database.state(), state => {
+    Basis { terms: Terms(state), sessions: loading.several(state, words) }
   })
-}
-
-// A page of suggestions, and the limit, settings and pins that they're for.
-data Advice {
-  page: Text,
-  suggestions: List<Suggestion>,
-  limit: Limit,
-  current: Settings,
-  pins: Pins,
 }
 
 fn suggest(basis: Basis) -> Advice {
   // **Never stale.** The page is for the limit, the settings and the pins that are saved once the
   // work is done.
   claim before advice.suggest(_, current, limit, pins) {
-    current == basis.current and limit == basis.limit and pins == basis.pins
+    basis.terms == Terms { limit, current, pins }
   }
 
   claim if succeeds {
@@ -194,39 +183,26 @@ fn suggest(basis: Basis) -> Advice {
   }
 
   claim if succeeds {
-    last saved_state.Database<State>.state(_) returned now
-      and now.limit == basis.limit
-      and now.has_current(basis.current)
-      and now.pins == basis.pins
+    last saved_state.Database<State>.state(_) returned now and basis.terms.are_saved_in(now)
   }
 
   // **No pin is broken** by a column that he could apply.
   claim if succeeds {
-    result.pins == basis.pins
-      and result.current == basis.current
-      and every it in result.suggestions {
-        advice.keeps_pins(it.settings, basis.current, basis.pins)
-      }
+    result.terms == basis.terms and every it in result.suggestions {
+      advice.keeps_pins(it.settings, basis.terms.current, basis.terms.pins)
+    }
   }
 
-  Basis { limit, current, pins, sessions } = basis
+  Terms { limit, current, pins } = basis.terms
   (page, suggestions) = compute(() => {
-    history = history_of(sessions)
+    history = history_of(basis.sessions)
     found = advice.suggest(history.labeled, current, limit, pins)
     (reports.suggestions(history, current, limit, pins, found), found)
   })
 
   // The work can take seconds, and the promises are about what he has now.
-  now = database.state()
-  if stated_limit(now) != limit or current_settings(now) != current {
-    fail Refusal { reason: "Your limit or your settings changed meanwhile. Ask again." }
-  }
-
-  if now.pins != pins {
-    fail Refusal { reason: "Your pins changed meanwhile. Ask again." }
-  }
-
-  Advice { page, suggestions, limit, current, pins }
+  basis.terms.confirm(database.state())
+  Advice { page, suggestions, terms: basis.terms }
 }
 
 fn with_changes(base: Settings, words: [Str]) -> Settings {
@@ -250,39 +226,10 @@ fn try_changes(words: [Str]) -> Text {
 fn chosen_settings(state: State, words: [Str], last_advice: Advice?) -> Settings {
   current = current_settings(state)
   if words is [word] and Goal.from_name(word) is some(goal) {
-    return column_of(last_advice, goal, stated_limit(state), current, state.pins)
+    return staleness.column_of(last_advice, goal, state)
   }
 
   with_changes(current, words)
-}
-
-fn column_of(
-  last_advice: Advice?,
-  goal: Goal,
-  limit: Limit,
-  current: Settings,
-  pins: Pins,
-) -> Settings {
-  // A column is only given under the pins and the settings that its page was for.
-  claim if succeeds {
-    last_advice is some(page)
-      and page.pins == pins
-      and page.current == current
-      and any it in page.suggestions { it.settings == result }
-  }
-
-  given = last_advice else fail Refusal { reason: "Get a suggestion first. Type: suggest" }
-  column = given.suggestions.first_where(it => it.goal == goal)
-    else fail Refusal { reason: "Your last suggestions had no such column." }
-  if given.limit != limit or given.current != current {
-    fail Refusal { reason: "Your limit or your settings have changed since then. Type: suggest" }
-  }
-
-  if given.pins != pins {
-    fail Refusal { reason: "Your pins have changed since then. Type: suggest" }
-  }
-
-  column.settings
 }
 
 fn apply(words: [Str], last_advice: Advice?) -> Text {
