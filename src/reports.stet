@@ -39,6 +39,20 @@ fn completeness(session: Session) -> Text {
   "{count(length - session.received, "sample")} missing"
 }
 
+// `now_current` is the session that has become the latest in this one's place, if any.
+pub fn forgot(id: SessionId, now_current: SessionId?, may_be_running: Bool) -> Text {
+  var page = "Forgot session {id}."
+  if now_current is some(earlier) {
+    page.add(" The settings of session {earlier} now count as your current ones.")
+  }
+
+  if may_be_running {
+    page.add(" If your controller is still in that session, it will start a new one.")
+  }
+
+  page
+}
+
 // ## One session
 
 pub fn session(id: SessionId, saved: Session, recording: Recording) -> Text {
@@ -252,6 +266,8 @@ pub fn applied(settings: Settings) -> Text {
     Your old settings come back after that. To keep the new ones, during the trial type: keep
     """
 }
+
+pub const kept = "The new settings are kept. To go back to your old ones, type: revert"
 
 pub fn full(to_forget: Int) -> Text {
   "The server is full. To apply settings, first forget {count(to_forget, "session")}."

@@ -4,7 +4,7 @@ import server/store
 import ./advice
 import ./packets { Chunk, Packet, Position, SessionId, Setup }
 import ./recordings { Run }
-import ./trials { Change }
+import ./trials { Change, Place }
 import ./tuning { Command, Limit, Pins, Settings }
 
 const max_sessions = 10_000  // A change that's under way may go past this.
@@ -20,10 +20,15 @@ pub data Session {
   turn: Int = 0,
 }
 
-pub data SessionIndexes { order: store.Index<(Int, SessionId)> }
+pub fn Session.place(self, id: SessionId) -> Place { (@turn, id) }
+
+// The claims' own reading of that order, so that a slip in `place` can't change them too.
+spec fn rank(id: SessionId, session: Session) -> Place { (session.turn, id) }
+
+pub data SessionIndexes { order: store.Index<Place> }
 
 pub SessionIndexes is store.Indexes<SessionId, Session> {
-  fn add_keys(edit self, id: SessionId, session: Session) { @order.add((session.turn, id)) }
+  fn add_keys(edit self, id: SessionId, session: Session) { @order.add(session.place(id)) }
 }
 
 // Chunks never overlap or run past the end, so if the counts agree then nothing is missing.
@@ -145,7 +150,7 @@ pub const database = saved_state.Database<State>.new()
 
 spec fn State.is_latest(self, id: SessionId) -> Bool {
   @sessions.row(id) is some(session) and every other: SessionId {
-    if @sessions.row(other) is some(it) { (it.turn, other) <= (session.turn, id) }
+    if @sessions.row(other) is some(it) { rank(other, it) <= rank(id, session) }
   }
 }
 
@@ -171,6 +176,17 @@ pub fn State.latest(self) -> (SessionId, Session)? {
   }
 
   @sessions.all_by(it => it.order).reversed().limit(1).to_list().first()
+}
+
+// The latest session, if it began before this place.
+pub fn State.latest_if_before(self, place: Place) -> SessionId? {
+  (id, session) = try @latest()
+  if session.place(id) < place { id } else { none }
+}
+
+// Whether the controller may still be in this session.
+pub fn State.may_be_running(self, id: SessionId) -> Bool {
+  @latest() is some((latest, session)) and latest == id and session.length is none
 }
 
 pub fn State.runs(self, id: SessionId) -> List<Run> {
@@ -280,7 +296,7 @@ pub fn State.record(edit self, packet: Packet, now: Moment) fails Rejection {
       and setup.settings == was.new_settings {
     @change?.stage == some(:on_trial(300_000))
       and @sessions.row(id) is some(session)
-      and (session.turn, id) > was.applied_in
+      and rank(id, session) > was.applied_in
   }
 
   // **It runs out.** Each of its sessions uses up the time by which its furthest sample moves on.
@@ -290,7 +306,7 @@ pub fn State.record(edit self, packet: Packet, now: Moment) fails Rejection {
       and was.stage is :on_trial(had)
       and packet is :data(id, first, chunk)
       and (old self).sessions.row(id) is some(session) {
-    if (session.turn, id) > was.applied_in and session.setup.settings == was.new_settings {
+    if rank(id, session) > was.applied_in and session.setup.settings == was.new_settings {
       every furthest: Int {
         if (old self).reaches(id, furthest) {
           left = had - max(0, first + chunk.samples.size - furthest) * session.setup.period_ms
@@ -329,7 +345,7 @@ fn State.start_session(edit self, id: SessionId, setup: Setup, now: Moment) fail
   if @is_full() { fail :full }
 
   // It comes after the last `apply` too, even if that one's session has been forgotten.
-  turn = max(@latest()?.1.turn else 0, @change?.applied_in.0 else 0) + 1
+  turn = max(@latest()?.1.turn else 0, @change?.applied_turn() else 0) + 1
   @sessions.insert(id, Session { setup, started: now, turn })
   if edit @change is some(change) { change.see_start(setup.settings) }
 }
@@ -351,7 +367,7 @@ fn State.add_chunk(edit self, id: SessionId, first: Position, chunk: Chunk) fail
 // Samples up to `end` are about to be saved. A session counts through its furthest sample, so those
 // that only fill a gap add no time.
 fn State.time_trial(edit self, id: SessionId, session: Session, end: Position) {
-  if @change?.is_timing((session.turn, id), session.setup.settings) != true { return }
+  if @change?.is_timing(session.place(id), session.setup.settings) != true { return }
 
   added = end - @reach(id)
   if added > 0 and edit @change is some(change) { change.see_play(added * session.setup.period_ms) }
@@ -375,7 +391,7 @@ pub fn State.forget_part(edit self, id: SessionId, max_chunks: Size) -> Bool fai
     fails
       == ((old self).is_changing()
         and old @change is some(change)
-        and (session.turn, id) >= change.applied_in)
+        and rank(id, session) >= change.applied_in)
   }
 
   claim if fails { identical(self, old self) }
@@ -384,7 +400,7 @@ pub fn State.forget_part(edit self, id: SessionId, max_chunks: Size) -> Bool fai
   }
 
   session = @sessions.get(id) else return true
-  if @change is some(change) and change.needs((session.turn, id)) { fail :needed_by_change }
+  if @change is some(change) and change.needs(session.place(id)) { fail :needed_by_change }
 
   @forgets += 1
   @last_forgotten = id
@@ -480,7 +496,7 @@ pub fn State.apply(edit self, settings: Settings) fails Obstacle {
   @change = Change {
     old_settings: latest.setup.settings,
     new_settings: settings,
-    applied_in: (latest.turn, id),
+    applied_in: latest.place(id),
   }
 }
 

@@ -249,7 +249,7 @@ fn keep(words: [Str]) -> Text {
   }
 
   database.change(rules.no_caller(), (state, _) => state.keep())
-  "The new settings are kept. To go back to your old ones, type: revert"
+  reports.kept
 }
 
 fn revert() -> Text {
@@ -281,7 +281,7 @@ fn forget(words: [Str]) -> Text {
 
   [word] = words else fail Refusal { reason: "Give the number of one session: forget N" }
   (id, forgotten) = loading.find_session(database.state(), word)
-  may_be_in_use = database.state().latest()?.0 == id and forgotten.length is none
+  may_be_running = database.state().may_be_running(id)
   var is_gone = false
   while not is_gone {
     is_gone = database.change(rules.no_caller(), (state, tx) => {
@@ -290,15 +290,6 @@ fn forget(words: [Str]) -> Text {
     })
   }
 
-  var page = "Forgot session {id}."
-  if database.state().latest() is some((earlier, session))
-      and (session.turn, earlier) < (forgotten.turn, id) {
-    page.add(" The settings of session {earlier} now count as your current ones.")
-  }
-
-  if may_be_in_use {
-    page.add(" If your controller is still in that session, it will start a new one.")
-  }
-
-  page
+  now_current = database.state().latest_if_before(forgotten.place(id))
+  reports.forgot(id, now_current, may_be_running)
 }

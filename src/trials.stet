@@ -9,7 +9,8 @@ pub type TimeLeft = Int where 0 < it <= trial_ms
 
 pub type Stage = waiting | on_trial(left_ms: TimeLeft) | going_back | kept | reverted | dropped
 
-// A session's turn and its number, which together put the sessions in order.
+// A session's turn and its number, which together put the sessions in order. `Session.place` gives
+// it. It's saved as part of a change, so it has to stay a tuple.
 pub type Place = (Int, SessionId)
 
 pub data Change {
@@ -20,6 +21,12 @@ pub data Change {
 }
 
 pub fn Change.is_under_way(self) -> Bool { @stage is :waiting | :on_trial(_) | :going_back }
+
+// The turn of the session that it was applied in.
+pub fn Change.applied_turn(self) -> Int {
+  (turn, _) = @applied_in
+  turn
+}
 
 // Whether the session at this place mustn't be forgotten yet.
 pub fn Change.needs(self, place: Place) -> Bool { @is_under_way() and place >= @applied_in }
