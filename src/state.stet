@@ -502,8 +502,7 @@ pub fn State.apply(edit self, settings: Settings) fails Obstacle {
 
 pub fn State.keep(edit self) fails Obstacle {
   edit change = @change else fail :not_on_trial
-  if change.stage is not :on_trial(_) { fail :not_on_trial }
-  change.stage = :kept
+  if not change.keep() { fail :not_on_trial }
 }
 
 // Returns the settings that it's going back to.
@@ -523,26 +522,14 @@ pub fn State.revert(edit self) -> Settings fails Obstacle {
   current = @latest()?.1.setup.settings
   is_full = @is_full()
   edit change = @change else fail :nothing_to_revert
-
-  // Forgetting the session with the new settings can make the old ones current. If the server is
-  // still full, the controller can't start another to show that it has the new.
-  may_be_in_use = current == change.new_settings or (is_full and current == change.old_settings)
-  can_revert = change.is_under_way() or (change.stage is :kept and may_be_in_use)
-  if not can_revert { fail :nothing_to_revert }
-  change.stage = :going_back
-  change.old_settings
+  change.revert(current, is_full) else fail :nothing_to_revert
 }
 
 // If that reverts a waiting change, it returns the settings that it's going back to.
 pub fn State.set_limit(edit self, limit: Limit) -> Settings? {
   @limit = limit
   edit change = @change else return none
-  if change.stage is not :waiting or advice.is_comfortable(change.new_settings, limit) {
-    return none
-  }
-
-  change.stage = :going_back
-  change.old_settings
+  change.see_limit(limit)
 }
 
 // The settings for a controller that's in this session, if it should change them.
