@@ -49,10 +49,32 @@ pub fn Labeled.is_meant_as(self, command: Command) -> Bool {
 // Misreads are shown as a share of these, so that a noisy sensor can't dilute them.
 pub fn Labeled.is_counted(self) -> Bool { @label.evidence is not :stray }
 
+// The misreads of real play, and how many counted breaths they're out of.
+pub data Misreads { wrong: List<read Labeled>, counted: Size }
+
+// This is only for the settings that the breaths were played with. Under those a stray breath fired
+// nothing, which is what it meant, so leaving it out hides no misread. `label` claims that. Other
+// settings may fire it, so count theirs with `advice.misreads`.
+pub fn misreads_as_played(labeled: [Labeled], played_with: Settings) -> Misreads {
+  var wrong = List<read Labeled>(), counted = 0
+  for it in labeled {
+    if not it.is_counted() { continue }
+    counted += 1
+    if it.is_misread(played_with) { wrong.push(it) }
+  }
+
+  Misreads { wrong, counted }
+}
+
 // Leaves out any breath whose label could depend on something that didn't arrive.
 pub fn label(recording: Recording) -> List<Labeled> {
   claim every it in result {
     any stretch in recording.stretches { is_inside(it, stretch, recording.setup.period_ms) }
+  }
+
+  // **Every misread is counted,** under the settings that it was played with.
+  claim every it in result {
+    if it.is_misread(recording.setup.settings) { it.is_counted() }
   }
 
   recording.stretches.flat_map(stretch => label_stretch(stretch, recording.setup))
@@ -101,6 +123,9 @@ spec fn is_inside(it: Labeled, stretch: Stretch, period_ms: Int) -> Bool {
 
 fn label_stretch(stretch: Stretch, setup: Setup) -> List<Labeled> {
   claim every it in result { is_inside(it, stretch, setup.period_ms) }
+  claim every it in result {
+    if it.is_misread(setup.settings) { it.is_counted() }
+  }
 
   var clues = stretch.breaths.map(breath => first_clues(breath, setup.settings))
   add_prompts(edit clues, stretch, setup.period_ms)

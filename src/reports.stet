@@ -1,7 +1,7 @@
 // The pages that the player reads.
 import unicode
 import ./advice { Goal, Suggestion }
-import ./labels { Evidence, Labeled }
+import ./labels { Evidence, Labeled, Misreads }
 import ./packets { SessionId }
 import ./recordings { Recording }
 import ./state { Session }
@@ -92,7 +92,7 @@ fn evidence_summary(recording: Recording, labeled: [Labeled]) -> Text {
 }
 
 fn misreads(labeled: [Labeled], settings: Settings) -> Text {
-  wrong = labeled.filter(it => it.is_misread(settings))
+  Misreads { wrong, counted } = labels.misreads_as_played(labeled, settings)
   if wrong.is_empty() { return "None was misread." }
 
   var totals = Map<(Text, Text), Int>()
@@ -117,7 +117,7 @@ fn misreads(labeled: [Labeled], settings: Settings) -> Text {
   }
 
   """
-    Misread: {wrong.size} ({percent(wrong.size, labeled.count(it => it.is_counted()))}%)
+    Misread: {wrong.size} ({percent(wrong.size, counted)}%)
     {table_of(kinds, [:right])}
 
     The latest:
@@ -305,10 +305,9 @@ pub fn status(change: Change, before: History, after: History) -> Text {
 }
 
 fn real_play(history: History, settings: Settings) -> List<Text> {
-  total = history.labeled.count(it => it.is_counted())
-  if total == 0 { return ["-", "-", "-"] }
-  wrong = advice.misreads(history.labeled, settings)
-  ["{total}", "{wrong}", "{percent(wrong, total)}%"]
+  Misreads { wrong, counted } = labels.misreads_as_played(history.labeled, settings)
+  if counted == 0 { return ["-", "-", "-"] }
+  ["{counted}", "{wrong.size}", "{percent(wrong.size, counted)}%"]
 }
 
 fn progress(stage: Stage) -> Text {

@@ -1,6 +1,6 @@
 // How the player's strength changes during a session. A command's strength is the median peak of
 // the breaths that were meant as it, so those that fell short count too.
-import ./labels { Labeled }
+import ./labels { Labeled, Misreads }
 import ./tuning { Command, Settings }
 
 const max_parts = 6
@@ -19,11 +19,12 @@ pub fn parts(labeled: [Labeled], settings: Settings) -> List<Part> {
   List.filled_by(span_ms.ceil_div(part_ms), index => {
     from_ms = start_ms + index * part_ms
     inside = between(labeled, from_ms, from_ms + part_ms)
+    Misreads { wrong, counted } = labels.misreads_as_played(inside, settings)
     Part {
       from_ms,
       peaks: tuning.commands.map(command => median(peaks(inside, command))),
-      counted: inside.count(it => it.is_counted()),
-      misreads: inside.count(it => it.is_misread(settings)),
+      counted,
+      misreads: wrong.size,
     }
   })
 }
