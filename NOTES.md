@@ -19,7 +19,6 @@
 ## Other rules
 - The latest session's settings are his current ones even if it has no samples yet.
 - Effort is the threshold of each command that he meant, averaged over his breaths. Hold times don't count toward it, and their cost is shown as added delay. One threshold may rise if the average falls. The page rounds it to whole pascals, so a very small gain can look like none.
-- The recent sessions are the latest ten that have samples, or as many of those as fit in 5,000,000 samples. Sessions that he names have to fit in that too.
 - For a command that isn't pinned and has ten examples or more, the search tries thresholds from 50% to 120% of the current one, or of the limit if that's lower, kept between 50 Pa and the limit, and hold times two steps either way. A step is a quarter of the hold time, rounded up to 10 ms. So "nothing was found" doesn't mean that nothing exists.
 - The rules for a seldom-used command never give way to find a suggestion. If the threshold that the limit forces on one would cost accuracy that nothing else makes up, nothing is suggested.
 - If his limit, his pins or his current settings change while a suggestion is being worked out, he's told to ask again.
