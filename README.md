@@ -98,46 +98,82 @@ A line that isn't a command gets this list, and closes the connection.
 
 **Trials.** The controller's settings only change if he applies some. They're then on trial for five minutes of play, and his old ones come back unless he types `keep`. `revert` brings them back sooner, or after a `keep`. `status` shows the time left, and compares his real misreads before and after the change.
 
-## What's proved, checked and tested
+## What's proved, and what's only tested
 
-**Proved,** for all samples, settings and limits. The proofs don't cover reading his commands and the controller's datagrams, or writing the pages and the settings in a reply. Those are only tested. Each line says where else its proof stops.
+No real controller or player has been tried, only made-up ones. And **it isn't proved that his controller gets its old settings back.** The server's steps are proved one by one, and the whole way back is only tested.
 
-- **Suggestions.** Each suggestion is within his limit, misreads no more of the labeled breaths than his current settings, and needs less pressure on average. The search can't crash, except by running out of memory. That it's given the right breaths, that it finds anything, and how pressure is added up are only tested.
-- **Seldom-used commands.** Each suggestion follows the three rules above for a command that fewer than ten of those breaths meant.
-- **Pins.** Each suggestion has exactly the current threshold and hold time of every pinned command. Pinning or unpinning a command changes no other pin. That pins last through a restart, and that the other commands still get tuned, are only tested. That nothing but `pin` and `unpin` changes them isn't proved.
-- **Misreads.** A labeled breath counts as read correctly if, and only if, it fires the command that it meant, or fires nothing when it meant none. Which label it gets, and adding up the counts on a page, are only tested.
-- **Current settings.** Saving the `start` of a new session makes its settings the current ones, whatever its number. No other datagram changes which are current, and saved sessions never change their order. Which sessions are recent is only tested.
-- **No stale advice.** A suggestion is given only if the limit, pins and settings that it was worked out for are still the saved ones once the work is done. It's sent before that connection's next command begins.
-- **Replay.** Cutting an unbroken run of samples into breaths and replaying them gives exactly the commands that the controller's rule gives, at the same samples. A steady breath at just a command's threshold, for its hold time, gives that command.
-- **Joining.** Reading a session back gives every saved sample and event at its own position, and nothing else. Consecutive datagrams are joined into one run.
-- **Whether a replay matches.** A recording with no gaps is said to match if, and only if, the controller reported exactly the commands of its rule. A session that doesn't match isn't used for advice. Matching a recording with gaps, and the time that's given for a difference, are only tested.
-- **Lost datagrams.** Whatever is lost, each labeled breath is a whole one that the player took, at the time that's given. A session's own start and end count as the edges of a breath. That it gets the label which it would have had with nothing lost is only tested.
-- **Applying.** Settings are accepted if, and only if, they're within his limit, differ from his current ones, no change is under way, and there are fewer than 10,000 sessions. They're then the new settings, and his current ones are the old. A refusal changes nothing. That a column stands for the settings shown under it, and how many sessions he's told to forget, are only tested.
-- **Room.** A `start` with a number that has never been used is refused as `full` if there are 10,000 sessions or more and no change is under way. Otherwise it's accepted, and becomes the latest. While no change is under way, no session is barred from `forget`. That the store itself takes more than 10,000, and that forgetting makes room, are only tested.
-- **What's offered.** Only the latest session is offered settings. They're his old ones, or exactly those that he applied while they're within his limit. A change that's waiting always offers that session the new ones, and one that's going back the old ones. An `ask` changes nothing. What's offered in each of the other states is only tested.
-- **A trial's time.** A waiting change gets five minutes when a session starts with the new settings. Samples saved in the trial's sessions use that time up, gaps included, and at zero the change is going back. That a whole trial adds up to five minutes is only tested.
-- **A change that's under way.** Its settings stay the same, and it never gains time. A repeated `start` changes nothing, even if its session has been forgotten (unless that was before the server had trials). While the new settings are current, the change can only end as kept, and only during its trial. That nothing but his `keep` keeps it is only tested. So are the rest of the table of states, and that `forget` refuses the right sessions.
-- **Reverting.** `revert` is accepted if a change is under way, or if it's kept and the new settings are current. The change is then going back. What it does at other times is only tested.
-- **Saving.** Except for an `ask`, the reply is `ok` only once the datagram has been recorded, just as it was read, and the store has confirmed it. Saved samples, events, starts and ends are never altered. Only `forget` removes them, and only from the session that he named. Once he has stated a limit, he always has one. A session's samples never overlap or run past its end. That valid datagrams are accepted, that "complete" means nothing is missing, and what a `forget` leaves are only tested.
+What's proved holds for all samples, settings and limits. The proofs about saved data assume that Stet's store does what it says, such as having a change on disk before it confirms it. Reading his commands and the controller's datagrams, and writing the pages and the settings in a reply, are only tested.
 
-**It isn't proved that his controller gets its old settings back.** The server's steps are proved one by one, above, and the whole way back is only tested.
+### Advice
 
-The proofs about saved data assume that Stet's store does what it says, such as having a change on disk before it confirms it.
+**Proved**
+- Each suggestion is within his limit, misreads no more of the labeled breaths than his current settings, and needs less pressure on average.
+- It leaves every pinned command exactly as it is, and follows the three rules for a seldom-used one.
+- It's given only if the limit, pins and settings that it was worked out for are still the saved ones once the work is done. It's sent before that connection's next command begins.
+- Pinning or unpinning a command changes no other pin.
+- The search can't crash, except by running out of memory.
 
-**Checked as it runs.** Each session's replay is compared with the commands that the controller reported, since no proof can cover a real device. Two proved rules are checked again anyway. Each suggestion's limit, misreads and pressure are checked before it's shown, and the store refuses to alter a recording, or to remove one without a `forget`.
+**Only tested**
+- The search is given the right breaths, from the right sessions.
+- It finds anything at all, and still tunes the commands that aren't pinned.
+- Pressure and the counts on a page are added up correctly.
+- Pins last through a restart. That only `pin` and `unpin` change them isn't proved either.
 
-**Only tested:**
-- Against a plain model of this page (src/model.tests), on drawn sessions: the labels, with and without gaps, the three promises, the pins and the rules for seldom-used commands as the `suggest` page shows them, and the counts of misreads on it and on the `try` page, over several sessions with different settings. That covers which sessions, limit, pins and settings a suggestion is worked out from. Also the percentage on `report`, the table on `status`, and that the rows of `strength` add up to the report, even with gaps.
-- On drawn input: that datagrams and lines get their answers, and that the search has settings to try under any limit over 50 Pa if nothing is pinned, and under any pins if his current settings are within the limit.
-- Against a plain model of the store: which datagrams are accepted, and what a `forget` leaves.
-- On drawn runs of starts, forgets, power failures and changes of the server's clock: the order of the sessions on each page, and what `forget` says.
-- Against a plain model of a change (src/trial_model.tests), on drawn runs with power failures: its states, the time left, each reply to an `ask`, and which commands are refused. One run is on a server that's often full.
-- With a made-up controller whose datagrams and replies come late or twice: that it's offered his old settings after any that he didn't keep.
-- With a made-up controller, on drawn runs that go past 10,000 sessions: that a `revert` or the end of a trial brings his old settings back, and that he can always record a session or forget one.
-- In simulation: crashes, power failures, disk faults and races.
-- By examples: that the search finds good settings, the other tradeoffs, the peaks and trends of `strength`, applying a column, which sessions are Before and After, and the other pages.
+### Replays and labels
 
-No real controller or player has been tried, only made-up ones.
+**Proved**
+- Replaying an unbroken run of samples gives exactly the commands of the controller's rule, at the same samples. A steady breath at just a command's threshold, for its hold time, gives that command.
+- A recording with no gaps is said to match if, and only if, the controller reported exactly those commands. A session that doesn't match isn't used for advice.
+- Whatever is lost, each labeled breath is a whole one that he took, at the time that's given. A session's own start and end count as the edges of a breath.
+- A labeled breath is read correctly if, and only if, it fires the command that it meant, or fires nothing when it meant none.
+
+**Only tested**
+- Each breath gets the right label, which is the one that it would have had with nothing lost.
+- A recording with gaps is matched correctly, and the right time is given for a difference.
+- The peaks and trends of `strength` are right, and its rows add up to the `report`.
+
+### Trials
+
+**Proved**
+- Settings are accepted if, and only if, they're within his limit, they differ from his current ones, no change is under way, and there are fewer than 10,000 sessions. They become the new settings, and his current ones the old. A refusal changes nothing.
+- Only the latest session is offered settings. They're his old ones, or exactly those that he applied while they're within his limit.
+- A waiting change always offers that session the new ones, and one that's going back the old ones. An `ask` changes nothing.
+- A waiting change gets five minutes when a session starts with the new settings. Samples saved in the trial's sessions use that up, gaps included, and at zero it's going back.
+- A change that's under way keeps its settings, and never gains time. While the new settings are current, it can only end as kept, and only during its trial.
+- While a change is under way, a repeated `start` changes nothing, even if its session has been forgotten. That leaves out a session that was forgotten before the server had trials, which isn't recognized.
+- `revert` starts a change going back if it's under way, or if it's kept and the new settings are current.
+
+**Only tested**
+- A column stands for the settings that are shown under it.
+- A whole trial adds up to five minutes, and nothing but his `keep` keeps it.
+- The rest of the table of states holds, including what's offered, and `revert` does the right thing at other times.
+- `forget` refuses the right sessions, and `status` compares the right ones.
+
+### Saved data
+
+**Proved**
+- Except for an `ask`, the reply is `ok` only once the datagram has been recorded, just as it was read, and the store has confirmed it.
+- Saved samples, events, starts and ends are never altered. Only `forget` removes them, and only from the session that he named. Once he has stated a limit, he always has one.
+- A session's samples never overlap or run past its end. Reading it back gives every saved sample and event at its own position, and nothing else, with consecutive datagrams joined into one run.
+- Saving a new session's `start` makes its settings the current ones, whatever its number. No other datagram changes which are current, and saved sessions never change their order.
+- A `start` whose number has never been used is refused if the server is full, and is otherwise accepted as the latest. While no change is under way, no session is barred from `forget`.
+
+**Only tested**
+- Other valid datagrams are accepted, and "complete" means that nothing is missing.
+- The store itself takes more than 10,000 sessions.
+- A `forget` leaves what it should and makes room, and he's told the right number of sessions to forget.
+
+### Checked as it runs
+
+Each session's replay is compared with the commands that the controller reported, since no proof can cover a real device. Two proved rules are checked again anyway. Each suggestion's limit, misreads and pressure are checked before it's shown, and the store refuses to alter a recording, or to remove one without a `forget`.
+
+### How it's tested
+
+- Drawn sessions and runs are compared with plain models of the labels and the pages' counts, of the store, of the order of sessions, and of a change.
+- Two made-up controllers check the way back to his old settings. One has datagrams and replies that come late or twice. The other goes past 10,000 sessions, and also checks that he can always record a session or forget one.
+- Drawn input checks that datagrams and lines get their answers, and that the search has settings to try.
+- Simulations add crashes, power failures, disk faults and races.
+- The rest is tested by examples, including the one above.
 
 ## Limits
 
